@@ -1,0 +1,17 @@
+# Notes
+
+## Open questions
+- **Should forgiveness have a limit?** The spec gives none, so all overspending is forgiven and the
+  player keeps what was bought. A tampered device could use that to get things for nothing. The
+  amount has its own line, so the server can refuse or flag a merge before it stores the save.
+- **Can coins be earned again and again,** as by replaying a level or watching an advert? The spec
+  names no such source, so coins come only from purchases, one-time rewards and the daily bonus.
+
+## Rules that must always hold
+1. I never lose a level that I finished, or my best stars or score on it.
+2. I never lose a purchase that I paid for, and its coins arrive once.
+3. I get each one-time reward that I've earned, and each day's bonus, once and only once.
+4. It makes no difference which of my devices is called the first.
+5. My coins never go below zero, and overspending that's forgiven has a line of its own.
+6. The explanation accounts for every coin that I gained or lost.
+7. If my devices send the same play again, my save doesn't change.
