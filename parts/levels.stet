@@ -1,0 +1,36 @@
+// Keeps the best result of each level.
+
+import ./adjustments { Adjustment, Improvement }
+import ./values { Id }
+
+// A finished level. In a history it's one finish, and in a save it's the most stars and the highest
+// score of all the finishes, which may come from different ones.
+pub data Level { id: Id, stars: u8, score: Int }
+
+Level is Ordered
+
+// Returns the best result of each level in order of id, and a line for each that's new or better.
+pub fn merge(saved: [Level], finishes: [Level]) -> (List<Level>, List<Adjustment>) {
+  before = best_of(saved)
+  merged = best_of(saved + finishes).values().sorted()
+  (merged, merged.filter_map(level => change(before.get(level.id), level)))
+}
+
+fn best_of(finishes: [Level]) -> Map<Id, Level> {
+  var best = Map<Id, Level>()
+  for finish in finishes {
+    so_far = best.get(finish.id) else finish
+    best[finish.id] = Level {
+      id: finish.id,
+      stars: max(so_far.stars, finish.stars),
+      score: max(so_far.score, finish.score),
+    }
+  }
+
+  best
+}
+
+fn change(saved: Level?, after: Level) -> Adjustment? {
+  before = saved else return :level_finished(after)
+  if before == after { none } else { :level_improved(Improvement { before, after }) }
+}

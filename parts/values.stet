@@ -1,0 +1,7 @@
+// The small types that the other parts share.
+
+// The game's or the store's name for something. An empty one is refused, since it usually means a
+// field that wasn't filled in, and would make different things look like the same one.
+pub type Id = Text where it.size > 0, "an id can't be empty"
+
+pub type Coins = Int where it >= 0, "an amount of coins can't be negative"
