@@ -1,0 +1,16 @@
+import ./values { Id }
+
+// Why a merge was refused. In each case, any save that it returned would have been a guess.
+pub type MergeError =
+  // Two purchases have this transaction id, but differ in their product or coins.
+  | conflicting_purchase(Id)
+  // The balance, or the amount to forgive, doesn't fit in 64 bits.
+  | too_many_coins
+
+// Says what's wrong, in English.
+export fn MergeError.explain(self) -> Text {
+  match self {
+    :conflicting_purchase(id) => "transaction {id} is given with different products or coins"
+    :too_many_coins => "the balance doesn't fit in 64 bits"
+  }
+}
