@@ -15,3 +15,8 @@
 5. My coins never go below zero, and overspending that's forgiven has a line of its own.
 6. The explanation accounts for every coin that I gained or lost.
 7. If my devices send the same play again, my save doesn't change.
+
+## Other rules
+- All of a merge's income, from either device, pays for its spending before any is forgiven. What's
+  forgiven is never taken back from later income.
+- Spends that share an id but differ in item or price are different spends, and each is charged.

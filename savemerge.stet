@@ -4,18 +4,29 @@ import ./parts/adjustments { Adjustment }
 import ./parts/errors { MergeError }
 import ./parts/levels { Level }
 import ./parts/purchases { Purchase }
-import ./parts/values { Coins }
+import ./parts/spending { Spend, Unlock }
+import ./parts/values { Coins, Id }
 import ./parts/wallet
 
 // A player's progress. A new player's is empty. A merge accepts its lists in any order, and returns
 // them sorted and without repeats.
-pub data Save { coins: Coins = 0, levels: List<Level> = [], purchases: List<Purchase> = [] }
+pub data Save {
+  coins: Coins = 0,
+  levels: List<Level> = [],
+  purchases: List<Purchase> = [],
+  // The spends that have been charged, so that a history that's sent again isn't charged again.
+  spends: List<Spend> = [],
+  // The items that were unlocked with coins.
+  unlocks: List<Id> = [],
+}
 
 // What one device did since it last got a save. The order of each list doesn't matter.
 pub data History {
   finishes: List<Level> = [],
   // Leave out a purchase until it's verified, and pass it to a later merge.
   verified_purchases: List<Purchase> = [],
+  spends: List<Spend> = [],
+  unlocks: List<Unlock> = [],
 }
 
 pub data Merged { save: Save, adjustments: List<Adjustment> }
@@ -31,14 +42,19 @@ fn pool(first: History, second: History) -> History {
   History {
     finishes: (first.finishes + second.finishes).sorted(),
     verified_purchases: (first.verified_purchases + second.verified_purchases).sorted(),
+    spends: (first.spends + second.spends).sorted(),
+    unlocks: (first.unlocks + second.unlocks).sorted(),
   }
 }
 
 fn apply(shared: Save, played: History) -> Merged {
   (best, level_lines) = levels.merge(shared.levels, played.finishes)
   (bought, purchase_lines) = purchases.merge(shared.purchases, played.verified_purchases)
+  (spends, spend_lines) = spending.merge_spends(shared.spends, played.spends)
+  (unlocks, unlock_lines) = spending.merge_unlocks(shared.unlocks, played.unlocks)
 
-  lines = level_lines + purchase_lines
-  coins = wallet.settle(shared.coins, lines)
-  Merged { save: Save { coins, levels: best, purchases: bought }, adjustments: lines }
+  lines = level_lines + purchase_lines + spend_lines + unlock_lines
+  (coins, forgiveness) = wallet.settle(shared.coins, lines)
+  save = Save { coins, levels: best, purchases: bought, spends, unlocks }
+  Merged { save, adjustments: lines + forgiveness }
 }

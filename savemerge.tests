@@ -1,5 +1,3 @@
-import ./parts/values { Id }
-
 test "levels from the save and from both devices are kept" {
   shared = Save { coins: 7, levels: [Level { id: "1", stars: 1, score: 10 }] }
   phone = History { finishes: [Level { id: "3", stars: 3, score: 30 }] }
@@ -22,4 +20,32 @@ test "a balance that doesn't fit is refused" {
   most = Int.max_value()
   expect merge(Save {}, buying("t1", most), History {}).save.coins == most
   expect merge(Save {}, buying("t1", most), buying("t2", 1)) fails :too_many_coins
+}
+
+fn paying(id: Id, price: Coins) -> History {
+  History { spends: [Spend { id, item: "hint", price }] }
+}
+
+test "the same coins spent on both devices are forgiven in a line of their own" {
+  merged = merge(Save { coins: 100 }, paying("p1", 80), paying("t1", 70))
+  expect merged.save.coins == 0
+  expect merged.save.spends.size == 2
+  expect merged.adjustments.map(line => line.coins()) == [-80, -70, 50]
+  expect merged.adjustments[2].explain() == "Forgave 50 coins of overspending."
+}
+
+test "spending exactly the balance needs no forgiveness" {
+  merged = merge(Save { coins: 100 }, paying("p1", 30), paying("t1", 70))
+  expect merged.save.coins == 0
+  expect merged.adjustments.map(line => line.coins()) == [-30, -70]
+}
+
+test "one device's income pays for the other's spending before any is forgiven" {
+  expect merge(Save { coins: 10 }, paying("p1", 50), buying("t1", 100)).save.coins == 60
+}
+
+test "a shortfall that doesn't fit is refused" {
+  most = Int.max_value()
+  expect merge(Save { coins: most }, paying("p1", most), paying("t1", most)).save.coins == 0
+  expect merge(Save {}, paying("p1", most), paying("t1", 1)) fails :too_many_coins
 }

@@ -2,6 +2,8 @@
 
 import ./levels { Level }
 import ./purchases { Purchase }
+import ./spending { Spend, Unlock }
+import ./values { Coins }
 
 // One thing that a merge changed, or declined to change.
 pub type Adjustment =
@@ -13,6 +15,16 @@ pub type Adjustment =
   | purchase_credited(Purchase)
   // The purchase has been credited already, in the shared save or by another line.
   | purchase_repeated(Purchase)
+  // The spend was added to the save, and its price taken from the balance.
+  | spend_charged(Spend)
+  // The spend has been charged already, in the shared save or by another line.
+  | spend_repeated(Spend)
+  // The item was added to the save, and its price taken from the balance.
+  | unlock_charged(Unlock)
+  // The player owns the item already, so this price isn't charged.
+  | unlock_repeated(Unlock)
+  // The player spent this many more coins than they had, and keeps what they bought.
+  | overspending_forgiven(Coins)
 
 pub data Improvement { before: Level, after: Level }
 
@@ -20,7 +32,11 @@ pub data Improvement { before: Level, after: Level }
 export fn Adjustment.coins(self) -> Int {
   match self {
     :purchase_credited(purchase) => purchase.coins
-    :level_finished(_) | :level_improved(_) | :purchase_repeated(_) => 0
+    :spend_charged(spend) => -spend.price
+    :unlock_charged(unlock) => -unlock.price
+    :overspending_forgiven(coins) => coins
+    :level_finished(_) | :level_improved(_) => 0
+    :purchase_repeated(_) | :spend_repeated(_) | :unlock_repeated(_) => 0
   }
 }
 
@@ -32,6 +48,12 @@ export fn Adjustment.explain(self) -> Text {
       "Improved level {after.id} from {outcome(before)} to {outcome(after)}."
     :purchase_credited(purchase) => "Credited {amount(purchase.coins)} for {receipt(purchase)}."
     :purchase_repeated(purchase) => "Didn't credit {receipt(purchase)} again."
+    :spend_charged(spend) => "Charged {amount(spend.price)} for {spend.item} (spend {spend.id})."
+    :spend_repeated(spend) => "Didn't charge for {spend.item} (spend {spend.id}) again."
+    :unlock_charged(unlock) => "Charged {amount(unlock.price)} to unlock {unlock.item}."
+    :unlock_repeated(unlock) =>
+      "Didn't charge {amount(unlock.price)} to unlock {unlock.item} again."
+    :overspending_forgiven(coins) => "Forgave {amount(coins)} of overspending."
   }
 }
 
