@@ -5,7 +5,8 @@ import ./parts/errors { MergeError }
 import ./parts/levels { Level }
 import ./parts/purchases { Purchase }
 import ./parts/spending { Spend, Unlock }
-import ./parts/values { Coins, Id }
+import ./parts/streaks { Calendar, Streak }
+import ./parts/values { Coins, Day, Id }
 import ./parts/wallet
 
 // A player's progress. A new player's is empty. A merge accepts its lists in any order, and returns
@@ -14,6 +15,10 @@ pub data Save {
   coins: Coins = 0,
   levels: List<Level> = [],
   purchases: List<Purchase> = [],
+  // Every day that the player has checked in on.
+  days: List<Day> = [],
+  // Each merge works this out again from `days`.
+  streak: Streak = Streak {},
   // The spends that have been charged, so that a history that's sent again isn't charged again.
   spends: List<Spend> = [],
   // The items that were unlocked with coins.
@@ -25,15 +30,20 @@ pub data History {
   finishes: List<Level> = [],
   // Leave out a purchase until it's verified, and pass it to a later merge.
   verified_purchases: List<Purchase> = [],
+  // The days that the device counted toward the streak, and paid the daily bonus for.
+  check_ins: List<Day> = [],
   spends: List<Spend> = [],
   unlocks: List<Unlock> = [],
 }
 
+pub data Rules { calendar: Calendar, daily_bonus: Coins = 0 }
+
 pub data Merged { save: Save, adjustments: List<Adjustment> }
 
 // Adds the play in two devices' histories to the last shared save.
-export fn merge(shared: Save, first: History, second: History) -> Merged fails MergeError {
-  apply(shared, pool(first, second))
+export fn merge(shared: Save, first: History, second: History, rules: Rules) -> Merged
+    fails MergeError {
+  apply(shared, pool(first, second), rules)
 }
 
 // Makes one history of two. Sorting leaves no trace of which device an entry came from, so nothing
@@ -42,19 +52,23 @@ fn pool(first: History, second: History) -> History {
   History {
     finishes: (first.finishes + second.finishes).sorted(),
     verified_purchases: (first.verified_purchases + second.verified_purchases).sorted(),
+    check_ins: (first.check_ins + second.check_ins).sorted(),
     spends: (first.spends + second.spends).sorted(),
     unlocks: (first.unlocks + second.unlocks).sorted(),
   }
 }
 
-fn apply(shared: Save, played: History) -> Merged {
+fn apply(shared: Save, played: History, rules: Rules) -> Merged {
   (best, level_lines) = levels.merge(shared.levels, played.finishes)
   (bought, purchase_lines) = purchases.merge(shared.purchases, played.verified_purchases)
+  (days, day_lines) =
+    streaks.merge_days(shared.days, played.check_ins, rules.calendar, rules.daily_bonus)
+  (streak, streak_lines) = streaks.rebuild(shared.streak, days, rules.calendar.today)
   (spends, spend_lines) = spending.merge_spends(shared.spends, played.spends)
   (unlocks, unlock_lines) = spending.merge_unlocks(shared.unlocks, played.unlocks)
 
-  lines = level_lines + purchase_lines + spend_lines + unlock_lines
+  lines = level_lines + purchase_lines + day_lines + streak_lines + spend_lines + unlock_lines
   (coins, forgiveness) = wallet.settle(shared.coins, lines)
-  save = Save { coins, levels: best, purchases: bought, spends, unlocks }
+  save = Save { coins, levels: best, purchases: bought, days, streak, spends, unlocks }
   Merged { save, adjustments: lines + forgiveness }
 }

@@ -1,8 +1,10 @@
+const rules = Rules { calendar: Calendar { earliest: 1, today: 10 }, daily_bonus: 5 }
+
 test "levels from the save and from both devices are kept" {
   shared = Save { coins: 7, levels: [Level { id: "1", stars: 1, score: 10 }] }
   phone = History { finishes: [Level { id: "3", stars: 3, score: 30 }] }
   tablet = History { finishes: [Level { id: "2", stars: 2, score: 20 }] }
-  save = merge(shared, phone, tablet).save
+  save = merge(shared, phone, tablet, rules).save
   expect save.levels.map(level => level.score) == [10, 20, 30]
   expect save.coins == 7
 }
@@ -12,14 +14,14 @@ fn buying(transaction: Id, coins: Coins) -> History {
 }
 
 test "each transaction adds its coins to the balance once" {
-  expect merge(Save { coins: 5 }, buying("t1", 100), buying("t2", 30)).save.coins == 135
-  expect merge(Save { coins: 5 }, buying("t1", 100), buying("t1", 100)).save.coins == 105
+  expect merge(Save { coins: 5 }, buying("t1", 100), buying("t2", 30), rules).save.coins == 135
+  expect merge(Save { coins: 5 }, buying("t1", 100), buying("t1", 100), rules).save.coins == 105
 }
 
 test "a balance that doesn't fit is refused" {
   most = Int.max_value()
-  expect merge(Save {}, buying("t1", most), History {}).save.coins == most
-  expect merge(Save {}, buying("t1", most), buying("t2", 1)) fails :too_many_coins
+  expect merge(Save {}, buying("t1", most), History {}, rules).save.coins == most
+  expect merge(Save {}, buying("t1", most), buying("t2", 1), rules) fails :too_many_coins
 }
 
 fn paying(id: Id, price: Coins) -> History {
@@ -27,7 +29,7 @@ fn paying(id: Id, price: Coins) -> History {
 }
 
 test "the same coins spent on both devices are forgiven in a line of their own" {
-  merged = merge(Save { coins: 100 }, paying("p1", 80), paying("t1", 70))
+  merged = merge(Save { coins: 100 }, paying("p1", 80), paying("t1", 70), rules)
   expect merged.save.coins == 0
   expect merged.save.spends.size == 2
   expect merged.adjustments.map(line => line.coins()) == [-80, -70, 50]
@@ -35,17 +37,24 @@ test "the same coins spent on both devices are forgiven in a line of their own" 
 }
 
 test "spending exactly the balance needs no forgiveness" {
-  merged = merge(Save { coins: 100 }, paying("p1", 30), paying("t1", 70))
+  merged = merge(Save { coins: 100 }, paying("p1", 30), paying("t1", 70), rules)
   expect merged.save.coins == 0
   expect merged.adjustments.map(line => line.coins()) == [-30, -70]
 }
 
 test "one device's income pays for the other's spending before any is forgiven" {
-  expect merge(Save { coins: 10 }, paying("p1", 50), buying("t1", 100)).save.coins == 60
+  expect merge(Save { coins: 10 }, paying("p1", 50), buying("t1", 100), rules).save.coins == 60
 }
 
 test "a shortfall that doesn't fit is refused" {
   most = Int.max_value()
-  expect merge(Save { coins: most }, paying("p1", most), paying("t1", most)).save.coins == 0
-  expect merge(Save {}, paying("p1", most), paying("t1", 1)) fails :too_many_coins
+  expect merge(Save { coins: most }, paying("p1", most), paying("t1", most), rules).save.coins == 0
+  expect merge(Save {}, paying("p1", most), paying("t1", 1), rules) fails :too_many_coins
+}
+
+test "days on different devices join into one streak" {
+  shared = Save { days: [6, 7], streak: Streak { current: 2, longest: 2 } }
+  save = merge(shared, History { check_ins: [8, 10] }, History { check_ins: [9, 10] }, rules).save
+  expect save.streak == Streak { current: 5, longest: 5 }
+  expect save.coins == 15
 }

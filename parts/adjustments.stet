@@ -1,9 +1,11 @@
 // The lines of a merge's explanation.
 
+import time
 import ./levels { Level }
 import ./purchases { Purchase }
 import ./spending { Spend, Unlock }
-import ./values { Coins }
+import ./streaks { Streak }
+import ./values { Coins, Day }
 
 // One thing that a merge changed, or declined to change.
 pub type Adjustment =
@@ -15,6 +17,14 @@ pub type Adjustment =
   | purchase_credited(Purchase)
   // The purchase has been credited already, in the shared save or by another line.
   | purchase_repeated(Purchase)
+  // The day was added to the save, and its bonus to the balance.
+  | check_in_paid(DailyBonus)
+  // The day's bonus has been paid already, in the shared save or by another line.
+  | check_in_repeated(Day)
+  // The day is outside the rules' calendar, so it earns no bonus and adds to no streak.
+  | check_in_refused(Day)
+  // The streak isn't what it was in the shared save.
+  | streak_rebuilt(StreakChange)
   // The spend was added to the save, and its price taken from the balance.
   | spend_charged(Spend)
   // The spend has been charged already, in the shared save or by another line.
@@ -27,15 +37,19 @@ pub type Adjustment =
   | overspending_forgiven(Coins)
 
 pub data Improvement { before: Level, after: Level }
+pub data DailyBonus { day: Day, coins: Coins }
+pub data StreakChange { before: Streak, after: Streak }
 
 // Returns what this line added to the balance, which is negative for a charge.
 export fn Adjustment.coins(self) -> Int {
   match self {
     :purchase_credited(purchase) => purchase.coins
+    :check_in_paid(bonus) => bonus.coins
     :spend_charged(spend) => -spend.price
     :unlock_charged(unlock) => -unlock.price
     :overspending_forgiven(coins) => coins
-    :level_finished(_) | :level_improved(_) => 0
+    :level_finished(_) | :level_improved(_) | :streak_rebuilt(_) => 0
+    :check_in_repeated(_) | :check_in_refused(_) => 0
     :purchase_repeated(_) | :spend_repeated(_) | :unlock_repeated(_) => 0
   }
 }
@@ -48,6 +62,12 @@ export fn Adjustment.explain(self) -> Text {
       "Improved level {after.id} from {outcome(before)} to {outcome(after)}."
     :purchase_credited(purchase) => "Credited {amount(purchase.coins)} for {receipt(purchase)}."
     :purchase_repeated(purchase) => "Didn't credit {receipt(purchase)} again."
+    :check_in_paid(bonus) => "Paid {amount(bonus.coins)} for checking in on {date(bonus.day)}."
+    :check_in_repeated(day) => "Didn't pay again for checking in on {date(day)}."
+    :check_in_refused(day) =>
+      "Refused a check-in on {date(day)}, which is too early or in the future."
+    :streak_rebuilt(StreakChange { before, after }) =>
+      "Rebuilt the streak from {lengths(before)} to {lengths(after)}."
     :spend_charged(spend) => "Charged {amount(spend.price)} for {spend.item} (spend {spend.id})."
     :spend_repeated(spend) => "Didn't charge for {spend.item} (spend {spend.id}) again."
     :unlock_charged(unlock) => "Charged {amount(unlock.price)} to unlock {unlock.item}."
@@ -64,3 +84,13 @@ fn outcome(level: Level) -> Text {
 fn amount(coins: Int) -> Text { coins.with_noun("coin") }
 
 fn receipt(purchase: Purchase) -> Text { "{purchase.product} (transaction {purchase.transaction})" }
+
+fn lengths(streak: Streak) -> Text {
+  "{streak.current.with_noun("day")} (longest {streak.longest})"
+}
+
+// A broken clock can give a day that has no four-digit year.
+fn date(day: Day) -> Text {
+  number = time.DayNumber.of(day) else return "day {day}"
+  "{time.Date.from_day_number(number)}"
+}
