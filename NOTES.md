@@ -23,3 +23,6 @@
 - Only a check-in makes a day count, so a finish alone doesn't. A check-in that arrives late still
   fills its gap in a streak, and one that was refused counts if it's sent again once it's allowed.
 - The streak comes from the save's days alone. A saved streak that they don't bear out is replaced.
+- A reward that's added to the rules goes to a player who met its goal earlier, at their next merge.
+- A reward that has left the rules stays in the saves that have it, but a new claim for it is
+  refused, even if the device made that claim while the reward was on offer.

@@ -4,6 +4,7 @@ import ./parts/adjustments { Adjustment }
 import ./parts/errors { MergeError }
 import ./parts/levels { Level }
 import ./parts/purchases { Purchase }
+import ./parts/rewards { Progress, Reward }
 import ./parts/spending { Spend, Unlock }
 import ./parts/streaks { Calendar, Streak }
 import ./parts/values { Coins, Day, Id }
@@ -19,6 +20,8 @@ pub data Save {
   days: List<Day> = [],
   // Each merge works this out again from `days`.
   streak: Streak = Streak {},
+  // The one-time rewards that have been granted.
+  rewards: List<Id> = [],
   // The spends that have been charged, so that a history that's sent again isn't charged again.
   spends: List<Spend> = [],
   // The items that were unlocked with coins.
@@ -32,11 +35,13 @@ pub data History {
   verified_purchases: List<Purchase> = [],
   // The days that the device counted toward the streak, and paid the daily bonus for.
   check_ins: List<Day> = [],
+  // The one-time rewards that the device gave the player.
+  claims: List<Id> = [],
   spends: List<Spend> = [],
   unlocks: List<Unlock> = [],
 }
 
-pub data Rules { calendar: Calendar, daily_bonus: Coins = 0 }
+pub data Rules { calendar: Calendar, daily_bonus: Coins = 0, rewards: List<Reward> = [] }
 
 pub data Merged { save: Save, adjustments: List<Adjustment> }
 
@@ -53,6 +58,7 @@ fn pool(first: History, second: History) -> History {
     finishes: (first.finishes + second.finishes).sorted(),
     verified_purchases: (first.verified_purchases + second.verified_purchases).sorted(),
     check_ins: (first.check_ins + second.check_ins).sorted(),
+    claims: (first.claims + second.claims).sorted(),
     spends: (first.spends + second.spends).sorted(),
     unlocks: (first.unlocks + second.unlocks).sorted(),
   }
@@ -64,11 +70,29 @@ fn apply(shared: Save, played: History, rules: Rules) -> Merged {
   (days, day_lines) =
     streaks.merge_days(shared.days, played.check_ins, rules.calendar, rules.daily_bonus)
   (streak, streak_lines) = streaks.rebuild(shared.streak, days, rules.calendar.today)
+  (granted, reward_lines) =
+    rewards.merge(shared.rewards, played.claims, rules.rewards, Progress(best, streak.longest))
   (spends, spend_lines) = spending.merge_spends(shared.spends, played.spends)
   (unlocks, unlock_lines) = spending.merge_unlocks(shared.unlocks, played.unlocks)
 
-  lines = level_lines + purchase_lines + day_lines + streak_lines + spend_lines + unlock_lines
+  lines = level_lines
+    + purchase_lines
+    + day_lines
+    + streak_lines
+    + reward_lines
+    + spend_lines
+    + unlock_lines
   (coins, forgiveness) = wallet.settle(shared.coins, lines)
-  save = Save { coins, levels: best, purchases: bought, days, streak, spends, unlocks }
+  save = Save {
+    coins,
+    levels: best,
+    purchases: bought,
+    days,
+    streak,
+    rewards: granted,
+    spends,
+    unlocks,
+  }
+
   Merged { save, adjustments: lines + forgiveness }
 }

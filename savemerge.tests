@@ -58,3 +58,34 @@ test "days on different devices join into one streak" {
   expect save.streak == Streak { current: 5, longest: 5 }
   expect save.coins == 15
 }
+
+test "a reward that neither device earned alone is granted, and pays for spending" {
+  offers = Rules {
+    ..rules,
+    rewards: [
+      Reward { id: "five-stars", goal: :total_stars(5), coins: 100 },
+      Reward { id: "two-days", goal: :streak(2), coins: 20 },
+    ],
+  }
+
+  phone = History { finishes: [Level { id: "1", stars: 3, score: 1 }], check_ins: [2] }
+  tablet = History {
+    ..paying("t1", 40),
+    finishes: [Level { id: "2", stars: 2, score: 1 }],
+    check_ins: [3],
+  }
+
+  save = merge(Save {}, phone, tablet, offers).save
+  expect save.rewards == ["five-stars", "two-days"]
+  expect save.coins == 100 + 20 + 2 * 5 - 40
+}
+
+test "the same level on both devices counts once toward a total of stars" {
+  offers = Rules {
+    ..rules,
+    rewards: [Reward { id: "five-stars", goal: :total_stars(5), coins: 100 }],
+  }
+
+  played = History { finishes: [Level { id: "1", stars: 3, score: 1 }] }
+  expect merge(Save {}, played, played, offers).save.rewards == []
+}

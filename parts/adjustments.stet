@@ -3,9 +3,10 @@
 import time
 import ./levels { Level }
 import ./purchases { Purchase }
+import ./rewards { Reward }
 import ./spending { Spend, Unlock }
 import ./streaks { Streak }
-import ./values { Coins, Day }
+import ./values { Coins, Day, Id }
 
 // One thing that a merge changed, or declined to change.
 pub type Adjustment =
@@ -25,6 +26,14 @@ pub type Adjustment =
   | check_in_refused(Day)
   // The streak isn't what it was in the shared save.
   | streak_rebuilt(StreakChange)
+  // The reward was added to the save, and its coins to the balance.
+  | reward_granted(Reward)
+  // A device claimed a reward that has been granted already, in the shared save or by another line.
+  | reward_repeated(Id)
+  // A device claimed a reward whose goal the merged progress doesn't meet.
+  | reward_unearned(Id)
+  // A device claimed a reward that isn't in the rules.
+  | reward_unknown(Id)
   // The spend was added to the save, and its price taken from the balance.
   | spend_charged(Spend)
   // The spend has been charged already, in the shared save or by another line.
@@ -45,11 +54,13 @@ export fn Adjustment.coins(self) -> Int {
   match self {
     :purchase_credited(purchase) => purchase.coins
     :check_in_paid(bonus) => bonus.coins
+    :reward_granted(reward) => reward.coins
     :spend_charged(spend) => -spend.price
     :unlock_charged(unlock) => -unlock.price
     :overspending_forgiven(coins) => coins
     :level_finished(_) | :level_improved(_) | :streak_rebuilt(_) => 0
     :check_in_repeated(_) | :check_in_refused(_) => 0
+    :reward_repeated(_) | :reward_unearned(_) | :reward_unknown(_) => 0
     :purchase_repeated(_) | :spend_repeated(_) | :unlock_repeated(_) => 0
   }
 }
@@ -68,6 +79,10 @@ export fn Adjustment.explain(self) -> Text {
       "Refused a check-in on {date(day)}, which is too early or in the future."
     :streak_rebuilt(StreakChange { before, after }) =>
       "Rebuilt the streak from {lengths(before)} to {lengths(after)}."
+    :reward_granted(reward) => "Granted the reward {reward.id}, worth {amount(reward.coins)}."
+    :reward_repeated(id) => "Didn't grant the reward {id} again."
+    :reward_unearned(id) => "Refused the reward {id}, whose goal hasn't been met."
+    :reward_unknown(id) => "Refused the reward {id}, which isn't in the rules."
     :spend_charged(spend) => "Charged {amount(spend.price)} for {spend.item} (spend {spend.id})."
     :spend_repeated(spend) => "Didn't charge for {spend.item} (spend {spend.id}) again."
     :unlock_charged(unlock) => "Charged {amount(unlock.price)} to unlock {unlock.item}."

@@ -4,6 +4,8 @@ import ./values { Id }
 pub type MergeError =
   // Two purchases have this transaction id, but differ in their product or coins.
   | conflicting_purchase(Id)
+  // The rules list two rewards with this id.
+  | repeated_reward(Id)
   // The balance, or the amount to forgive, doesn't fit in 64 bits.
   | too_many_coins
 
@@ -11,6 +13,7 @@ pub type MergeError =
 export fn MergeError.explain(self) -> Text {
   match self {
     :conflicting_purchase(id) => "transaction {id} is given with different products or coins"
+    :repeated_reward(id) => "the rules list the reward {id} more than once"
     :too_many_coins => "the balance doesn't fit in 64 bits"
   }
 }

@@ -1,5 +1,7 @@
 // Tells the entries that count from those that have been counted already.
 
+import ./values { Id }
+
 pub data Sifted<T: Owned> {
   // Every entry that's saved or reported, sorted and without repeats.
   all: List<T>,
@@ -16,4 +18,14 @@ pub fn sift<T: Owned + Copy + Key + Ordered>(saved: [T], reported: [T]) -> Sifte
   }
 
   Sifted { all: seen.keys().sorted(), fresh, repeats }
+}
+
+// Returns an id that's listed more than once, if there is one.
+pub fn find_repeat(ids: [Id]) -> Id? {
+  var seen = Set<Id>()
+  for id in ids {
+    if not seen.add(id) { return id }
+  }
+
+  none
 }

@@ -14,19 +14,13 @@ Purchase is Ordered
 // Returns every purchase in order of transaction, and a line for each in `verified`.
 pub fn merge(saved: [Purchase], verified: [Purchase]) -> (List<Purchase>, List<Adjustment>) {
   sifted = once.sift(saved, verified)
-  if find_conflict(sifted.all) is some(id) { fail MergeError.conflicting_purchase(id) }
+
+  // Crediting both sides of a conflict would pay twice, and choosing one could lose what was
+  // bought.
+  transactions = sifted.all.map(purchase => purchase.transaction)
+  if once.find_repeat(transactions) is some(id) { fail MergeError.conflicting_purchase(id) }
 
   credited = sifted.fresh.map(purchase => Adjustment.purchase_credited(purchase))
   repeated = sifted.repeats.map(purchase => Adjustment.purchase_repeated(purchase))
   (sifted.all, credited + repeated)
-}
-
-// Crediting both sides of a conflict would pay twice, and choosing one could lose what was bought.
-fn find_conflict(purchases: [Purchase]) -> Id? {
-  var seen = Set<Id>()
-  for purchase in purchases {
-    if not seen.add(purchase.transaction) { return purchase.transaction }
-  }
-
-  none
 }

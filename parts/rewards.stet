@@ -1,0 +1,80 @@
+// Grants each one-time reward once, by what the merged progress has earned.
+
+import ./adjustments { Adjustment }
+import ./errors { MergeError }
+import ./levels { Level }
+import ./once
+import ./values { Coins, Id }
+
+// A reward that a player can get only once. One that isn't coins, such as a badge, has 0 coins.
+pub data Reward { id: Id, goal: Goal, coins: Coins }
+
+// What earns a reward.
+pub type Goal =
+  // Claiming it on a device is enough.
+  | gift
+  // Finishing a level with at least some number of stars.
+  | level(LevelGoal)
+  // Having at least this many stars over all levels.
+  | total_stars(Size)
+  // Having had a streak of at least this many days.
+  | streak(Size)
+
+pub data LevelGoal { id: Id, stars: u8 }
+
+// What goals are judged by.
+pub type Progress { stars: Map<Id, u8>, total_stars: Int, longest_streak: Size }
+
+// `best` has one result for each level.
+pub fn Progress.new(best: [Level], longest_streak: Size) -> Progress {
+  Progress {
+    stars: Map.of(best, level => (level.id, level.stars)),
+    total_stars: best.sum(level => Int(level.stars)),
+    longest_streak,
+  }
+}
+
+fn Progress.meets(self, goal: Goal, is_claimed: Bool) -> Bool {
+  match goal {
+    :gift => is_claimed
+    :level(level) => @stars.get(level.id) is some(stars) and stars >= level.stars
+    :total_stars(stars) => @total_stars >= stars
+    :streak(days) => @longest_streak >= days
+  }
+}
+
+// Returns the sorted ids of all the rewards that the player has had. There's a line for each one
+// that's granted now, and for each claim that gets nothing.
+pub fn merge(
+  saved: [Id],
+  claims: [Id],
+  offered: [Reward],
+  progress: Progress,
+) -> (List<Id>, List<Adjustment>) {
+  offered_ids = offered.map(reward => reward.id)
+  if once.find_repeat(offered_ids) is some(id) { fail MergeError.repeated_reward(id) }
+
+  had = Set.of(saved)
+  claimed = Set.of(claims)
+  earned = offered.filter(
+    reward => not had.has(reward.id) and progress.meets(reward.goal, claimed.has(reward.id))
+  )
+  granted = Set.of(saved + earned.map(reward => reward.id))
+
+  lines = earned.map(reward => Adjustment.reward_granted(reward))
+  (granted.keys().sorted(), lines + decline(claims, had, granted, Set.of(offered_ids)))
+}
+
+// Explains each claim, apart from the first for a reward that's granted now.
+fn decline(claims: [Id], had: Set<Id>, granted: Set<Id>, offered: Set<Id>) -> List<Adjustment> {
+  var answered = copy had, lines = List<Adjustment>()
+  for id in claims {
+    if not granted.has(id) {
+      lines.push(if offered.has(id) { :reward_unearned(id) } else { :reward_unknown(id) })
+    } else if not answered.add(id) {
+      lines.push(:reward_repeated(id))
+    }
+  }
+
+  lines
+}
