@@ -65,6 +65,22 @@ export fn Adjustment.coins(self) -> Int {
   }
 }
 
+// Returns the id or the date that this line is about. It's empty for a streak or for forgiveness.
+export fn Adjustment.subject(self) -> Text {
+  match self {
+    :level_finished(level) => level.id
+    :level_improved(improvement) => improvement.after.id
+    :purchase_credited(purchase) | :purchase_repeated(purchase) => purchase.transaction
+    :check_in_paid(bonus) => date(bonus.day)
+    :check_in_repeated(day) | :check_in_refused(day) => date(day)
+    :reward_granted(reward) => reward.id
+    :reward_repeated(id) | :reward_unearned(id) | :reward_unknown(id) => id
+    :spend_charged(spend) | :spend_repeated(spend) => spend.id
+    :unlock_charged(unlock) | :unlock_repeated(unlock) => unlock.item
+    :streak_rebuilt(_) | :overspending_forgiven(_) => ""
+  }
+}
+
 // Says what happened, in an English sentence.
 export fn Adjustment.explain(self) -> Text {
   match self {

@@ -1,0 +1,54 @@
+// Merges a few days of play on a phone and an offline tablet, and prints the explanation.
+#include <cinttypes>
+#include <cstdio>
+
+#include "savemerge.hpp"
+
+using namespace savemerge;
+
+int main() {
+  const Day monday = 20822;  // 2027-01-04
+
+  const Rules rules{
+      .calendar = {.earliest = monday - 30, .today = monday + 3},
+      .daily_bonus = 5,
+      .rewards = {{"forest-cleared", LevelGoal{"forest-2", 1}, 50},
+                  {"four-day-streak", StreakGoal{4}, 20}},
+  };
+
+  const Save shared{
+      .coins = 200,
+      .levels = {{"forest-1", 2, 800}},
+      .days = {monday},
+      .streak = {.current = 1, .longest = 1},
+  };
+
+  const History phone{
+      .finishes = {{"forest-1", 3, 950}, {"forest-2", 1, 400}},
+      .verified_purchases = {{"store-7041", "small-pack", 100}},
+      .check_ins = {monday + 1, monday + 3},
+      .claims = {"forest-cleared"},
+      .spends = {{"phone-1", "hint-bundle", 280}},
+      .unlocks = {{"night-theme", 60}},
+  };
+
+  const History tablet{
+      .finishes = {{"forest-2", 2, 350}},
+      .check_ins = {monday + 2, monday + 3},
+      .claims = {"forest-cleared"},
+      .spends = {{"tablet-1", "extra-moves", 90}},
+      .unlocks = {{"night-theme", 60}},
+  };
+
+  try {
+    const Merged merged = merge(shared, phone, tablet, rules);
+    std::printf("%5" PRId64 "  Shared save\n", shared.coins);
+    for (const Adjustment& line : merged.adjustments) {
+      std::printf("%+5" PRId64 "  %s\n", line.coins, line.text.c_str());
+    }
+    std::printf("%5" PRId64 "  Merged save\n", merged.save.coins);
+  } catch (const std::exception& error) {
+    std::fprintf(stderr, "couldn't merge: %s\n", error.what());
+    return 1;
+  }
+}

@@ -1,0 +1,151 @@
+// The C++20 interface of savemerge. Its types own their data, and match those in the generated
+// savemerge.h, whose comments describe each field.
+#pragma once
+
+#include <cstdint>
+#include <stdexcept>
+#include <string>
+#include <variant>
+#include <vector>
+
+#include "savemerge.h"
+
+namespace savemerge {
+
+using Id = std::string;      // UTF-8, and not empty.
+using Coins = std::int64_t;  // Not negative.
+using Day = std::int32_t;    // The player's local date, in days from 1970-01-01.
+
+struct Level {
+  Id id;
+  std::uint8_t stars;
+  std::int64_t score;
+  bool operator==(const Level&) const = default;
+};
+
+struct Purchase {
+  Id transaction;
+  Id product;
+  Coins coins;
+  bool operator==(const Purchase&) const = default;
+};
+
+// For something that can be bought again. The id has to be unique over all the player's devices.
+struct Spend {
+  Id id;
+  Id item;
+  Coins price;
+  bool operator==(const Spend&) const = default;
+};
+
+// For something that's owned for good.
+struct Unlock {
+  Id item;
+  Coins price;
+};
+
+struct Streak {
+  std::int64_t current = 0;
+  std::int64_t longest = 0;
+  bool operator==(const Streak&) const = default;
+};
+
+// Store all of it. Its lists are how a later merge knows what has been paid or charged.
+struct Save {
+  Coins coins = 0;
+  std::vector<Level> levels{};
+  std::vector<Purchase> purchases{};
+  std::vector<Day> days{};
+  Streak streak{};
+  std::vector<Id> rewards{};
+  std::vector<Spend> spends{};
+  std::vector<Id> unlocks{};
+  bool operator==(const Save&) const = default;
+};
+
+struct History {
+  std::vector<Level> finishes{};
+  std::vector<Purchase> verified_purchases{};
+  std::vector<Day> check_ins{};
+  std::vector<Id> claims{};
+  std::vector<Spend> spends{};
+  std::vector<Unlock> unlocks{};
+};
+
+struct Gift {};
+struct LevelGoal { Id id; std::uint8_t stars; };
+struct TotalStarsGoal { std::int64_t stars; };
+struct StreakGoal { std::int64_t days; };
+using Goal = std::variant<Gift, LevelGoal, TotalStarsGoal, StreakGoal>;
+
+struct Reward {
+  Id id;
+  Goal goal;
+  Coins coins;
+};
+
+// A check-in counts only if it's from `earliest` to `today`, inclusive.
+struct Calendar {
+  Day earliest;
+  Day today;
+};
+
+struct Rules {
+  Calendar calendar;
+  Coins daily_bonus = 0;
+  std::vector<Reward> rewards{};
+};
+
+struct Adjustment {
+  enum class Kind {
+    level_finished = savemerge_Adjustment_level_finished,
+    level_improved = savemerge_Adjustment_level_improved,
+    purchase_credited = savemerge_Adjustment_purchase_credited,
+    purchase_repeated = savemerge_Adjustment_purchase_repeated,
+    check_in_paid = savemerge_Adjustment_check_in_paid,
+    check_in_repeated = savemerge_Adjustment_check_in_repeated,
+    check_in_refused = savemerge_Adjustment_check_in_refused,
+    streak_rebuilt = savemerge_Adjustment_streak_rebuilt,
+    reward_granted = savemerge_Adjustment_reward_granted,
+    reward_repeated = savemerge_Adjustment_reward_repeated,
+    reward_unearned = savemerge_Adjustment_reward_unearned,
+    reward_unknown = savemerge_Adjustment_reward_unknown,
+    spend_charged = savemerge_Adjustment_spend_charged,
+    spend_repeated = savemerge_Adjustment_spend_repeated,
+    unlock_charged = savemerge_Adjustment_unlock_charged,
+    unlock_repeated = savemerge_Adjustment_unlock_repeated,
+    overspending_forgiven = savemerge_Adjustment_overspending_forgiven,
+  };
+
+  Kind kind;
+  std::string subject;  // The id or date that it's about. A streak or forgiveness has none.
+  std::int64_t coins;   // What it added to the balance, which is negative for a charge.
+  std::string text;     // An English sentence. It quotes ids as given, so escape it for display.
+  bool operator==(const Adjustment&) const = default;
+};
+
+struct Merged {
+  Save save;
+  std::vector<Adjustment> adjustments;
+  bool operator==(const Merged&) const = default;
+};
+
+struct MergeError : std::runtime_error {
+  enum class Kind {
+    conflicting_purchase = savemerge_MergeError_conflicting_purchase,
+    repeated_reward = savemerge_MergeError_repeated_reward,
+    too_many_coins = savemerge_MergeError_too_many_coins,
+  };
+
+  MergeError(Kind kind, const std::string& message) : std::runtime_error(message), kind(kind) {}
+  Kind kind;
+};
+
+// Adds the play in two devices' histories to the last shared save. It keeps no state, so any number
+// of threads can call it at once.
+//
+// Throws std::invalid_argument for a value that its type rules out, such as a negative price,
+// MergeError for input that has no right answer, and std::bad_alloc if memory runs out.
+Merged merge(const Save& shared, const History& first, const History& second, const Rules& rules);
+
+}  // namespace savemerge
