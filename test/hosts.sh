@@ -7,3 +7,5 @@ make -s -j4 -f hosts/cpp/Makefile LIB=dist/test/c OUT=dist/test/cpp CXXFLAGS='-O
 
 dist/test/cpp/example > dist/test/example.txt
 diff hosts/cpp/example.txt dist/test/example.txt
+
+dist/test/cpp/tests
