@@ -1,0 +1,202 @@
+// Compares merges with a plain model, which plays one action at a time on an unsorted save. There
+// are few names and days, so the save and the two devices often overlap.
+
+import ../savemerge { History, Merged, Rules, Save, merge }
+import ../parts/levels { Level }
+import ../parts/purchases { Purchase }
+import ../parts/rewards { LevelGoal, Reward }
+import ../parts/spending { Spend, Unlock }
+import ../parts/streaks { Calendar, Streak }
+
+type Name = a | b | c
+type Small = u8 where it <= 3
+type Weekday = i32 where 0 <= it <= 7
+type Offer = Int where 0 <= it <= 5
+
+type Action =
+  | finish(Name, Small, Small)
+  | buy(Name)
+  | check_in(Weekday)
+  | take_reward(Offer)
+  | spend(Name, Small)
+  | unlock(Name, Small)
+
+// Days 0 and 7 are outside the calendar, and the reward r5 isn't offered.
+const rules = Rules {
+  calendar: Calendar { earliest: 1, today: 6 },
+  daily_bonus: 3,
+  rewards: [
+    Reward { id: "r3", goal: :streak(2), coins: 13 },
+    Reward { id: "r0", goal: :gift, coins: 7 },
+    Reward { id: "r1", goal: :level(LevelGoal { id: "a", stars: 2 }), coins: 11 },
+    Reward { id: "r2", goal: :total_stars(4), coins: 17 },
+    Reward { id: "r4", goal: :level(LevelGoal { id: "b", stars: 0 }), coins: 0 },
+  ],
+}
+
+fn pack(name: Name) -> Purchase {
+  Purchase { transaction: name.name, product: "pack", coins: 20 * Int(name) }
+}
+
+fn hint(name: Name, tens: Small) -> Spend {
+  Spend { id: name.name, item: "hint", price: 10 * Int(tens) }
+}
+
+fn history(actions: [Action]) -> History {
+  var played = History {}
+  for action in actions {
+    match action {
+      :finish(name, stars, score) => played.finishes.push(Level { id: name.name, stars, score })
+      :buy(name) => played.verified_purchases.push(pack(name))
+      :check_in(day) => played.check_ins.push(day)
+      :take_reward(offer) => played.claims.push("r{offer}")
+      :spend(name, tens) => played.spends.push(hint(name, tens))
+      :unlock(name, tens) => played.unlocks.push(Unlock { item: name.name, price: 10 * Int(tens) })
+    }
+  }
+
+  played
+}
+
+// Returns the next save, and how many coins were forgiven.
+fn model(shared: Save, actions: [Action]) -> (Save, Int) {
+  var save = shared, balance: Int = shared.coins
+  for action in actions {
+    match action {
+      :finish(name, stars, score) => if save.levels.find_where(level => level.id == name.name)
+          is some(at) {
+        if stars > save.levels[at].stars { save.levels[at].stars = stars }
+        if score > save.levels[at].score { save.levels[at].score = score }
+      } else {
+        save.levels.push(Level { id: name.name, stars, score })
+      }
+      :buy(name) => if not save.purchases.has(pack(name)) {
+        save.purchases.push(pack(name))
+        balance += pack(name).coins
+      }
+      :check_in(day) => if 1 <= day <= 6 and not save.days.has(day) {
+        save.days.push(day)
+        balance += 3
+      }
+      :take_reward(_) => {}
+      :spend(name, tens) => if not save.spends.has(hint(name, tens)) {
+        save.spends.push(hint(name, tens))
+        balance -= 10 * Int(tens)
+      }
+      :unlock(name, tens) => {
+        is_cheapest =
+          not actions.any(other => other is :unlock(item, price) and item == name and price < tens)
+        if is_cheapest and not save.unlocks.has(name.name) {
+          save.unlocks.push(name.name)
+          balance -= 10 * Int(tens)
+        }
+      }
+    }
+  }
+
+  save.streak = Streak {
+    current: run_ending(save.days, if save.days.has(6) { 6 } else { 5 }),
+    longest: save.days.map(day => run_ending(save.days, day)).max() else 0,
+  }
+
+  for reward in rules.rewards {
+    is_earned = match reward.goal {
+      :gift => actions.any(action => action is :take_reward(offer) and "r{offer}" == reward.id)
+      :level(goal) => save.levels.any(level => level.id == goal.id and level.stars >= goal.stars)
+      :total_stars(stars) => save.levels.sum(level => Int(level.stars)) >= stars
+      :streak(days) => save.streak.longest >= days
+    }
+
+    if is_earned and not save.rewards.has(reward.id) {
+      save.rewards.push(reward.id)
+      balance += reward.coins
+    }
+  }
+
+  save.coins = max(balance, 0)
+  (in_order(save), max(-balance, 0))
+}
+
+fn run_ending(days: [i32], last: i32) -> Size {
+  if days.has(last) { 1 + run_ending(days, last - 1) } else { 0 }
+}
+
+fn in_order(take save: Save) -> Save {
+  save.levels.sort()
+  save.purchases.sort()
+  save.days.sort()
+  save.rewards.sort()
+  save.spends.sort()
+  save.unlocks.sort()
+  save
+}
+
+fn save_after(coins: u8, earlier: [Action]) -> Save { model(Save { coins }, earlier).0 }
+
+fn forgiven(merged: Merged) -> List<Int> {
+  merged.adjustments.filter(line => line is :overspending_forgiven(_)).map(line => line.coins())
+}
+
+test "a merge agrees with the model" (
+  coins: u8,
+  earlier: List<Action>,
+  phone: List<Action>,
+  tablet: List<Action>,
+) {
+  shared = save_after(coins, earlier)
+  (expected, shortfall) = model(shared, phone + tablet)
+  merged = merge(shared, history(phone), history(tablet), rules)
+  expect merged.save == expected
+  expect forgiven(merged) == if shortfall > 0 { [shortfall] } else { [] }
+  expect shared.coins + merged.adjustments.sum(line => line.coins()) == expected.coins
+}
+
+test "neither the device nor the order of its play matters" (
+  earlier: List<Action>,
+  phone: List<Action>,
+  tablet: List<Action>,
+) {
+  shared = save_after(10, earlier)
+  merged = merge(shared, history(phone), history(tablet), rules)
+  expect merge(shared, history(tablet), history(phone), rules) == merged
+  expect merge(shared, History {}, history((phone + tablet).reversed()), rules) == merged
+}
+
+test "play that's sent again changes nothing" (
+  earlier: List<Action>,
+  phone: List<Action>,
+  tablet: List<Action>,
+) {
+  save = merge(save_after(10, earlier), history(phone), history(tablet), rules).save
+  again = merge(save, history(phone), history(tablet), rules)
+  expect again.save == save
+  expect again.adjustments.all(line => line.coins() == 0)
+  expect merge(save, History {}, History {}, rules) == Merged { save, adjustments: [] }
+}
+
+test "devices that sync one after the other end with the same progress" (
+  phone: List<Action>,
+  tablet: List<Action>,
+) {
+  together = merge(Save {}, history(phone), history(tablet), rules).save
+  halfway = merge(Save {}, history(phone), History {}, rules).save
+  in_turn = merge(halfway, History {}, history(tablet), rules).save
+
+  // The coins can differ, as the first merge can't know of the tablet's income or its lower prices.
+  expect Save { ..in_turn, coins: together.coins } == together
+}
+
+// Returns the merge, or the reason that it's refused, for any values that a caller can pass.
+fn outcome(shared: Save, first: History, second: History, any_rules: Rules) -> (Merged?, Text) {
+  merged = merge(shared, first, second, any_rules) catch error { return (none, error.explain()) }
+  (merged, merged.adjustments.map(line => line.subject() + line.explain()).join("\n"))
+}
+
+test "any input is merged or refused the same way when it's swapped" (
+  shared: Save,
+  first: History,
+  second: History,
+  any_rules: Rules,
+) {
+  expect outcome(shared, first, second, any_rules) == outcome(shared, second, first, any_rules)
+}
