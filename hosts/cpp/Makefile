@@ -7,7 +7,7 @@ CXXFLAGS ?= -O2 -Wall -Wextra
 
 objects = $(OUT)/savemerge.o $(OUT)/savemerge_rt.o $(OUT)/savemerge_try.o
 
-all: $(OUT)/example $(OUT)/tests
+all: $(OUT)/example $(OUT)/tests $(OUT)/scale
 
 $(OUT)/%: $(OUT)/%.o $(objects) $(LIB)/libsavemerge.a
 	$(CXX) $(LDFLAGS) $^ -pthread -o $@
