@@ -1,11 +1,14 @@
 // Merges the puzzle progress that a player made offline on two devices into one save.
 
+must only panic explicitly
+
 import ./parts/adjustments { Adjustment }
 import ./parts/errors { MergeError }
+import ./parts/histories { History, pool, pool_is_symmetric }
 import ./parts/levels { Level }
 import ./parts/purchases { Purchase }
 import ./parts/rewards { Progress, Reward }
-import ./parts/spending { Spend, Unlock }
+import ./parts/spending { Spend }
 import ./parts/streaks { Calendar, Streak }
 import ./parts/values { Coins, Day, Id }
 import ./parts/wallet
@@ -28,19 +31,6 @@ pub data Save {
   unlocks: List<Id> = [],
 }
 
-// What one device did since it last got a save. The order of each list doesn't matter.
-pub data History {
-  finishes: List<Level> = [],
-  // Leave out a purchase until it's verified, and pass it to a later merge.
-  verified_purchases: List<Purchase> = [],
-  // The days that the device counted toward the streak, and paid the daily bonus for.
-  check_ins: List<Day> = [],
-  // The one-time rewards that the device gave the player.
-  claims: List<Id> = [],
-  spends: List<Spend> = [],
-  unlocks: List<Unlock> = [],
-}
-
 pub data Rules { calendar: Calendar, daily_bonus: Coins = 0, rewards: List<Reward> = [] }
 
 pub data Merged { save: Save, adjustments: List<Adjustment> }
@@ -48,20 +38,22 @@ pub data Merged { save: Save, adjustments: List<Adjustment> }
 // Adds the play in two devices' histories to the last shared save.
 export fn merge(shared: Save, first: History, second: History, rules: Rules) -> Merged
     fails MergeError {
+  spec finishes = shared.levels + first.finishes + second.finishes
+
+  // **Levels.** Each is saved once, with the best stars and the best score that it was finished
+  // with.
+  claim if succeeds { levels.are_best(result.save.levels, finishes) }
+
   apply(shared, pool(first, second), rules)
 }
 
-// Makes one history of two. Sorting leaves no trace of which device an entry came from, so nothing
-// after this can favor either.
-fn pool(first: History, second: History) -> History {
-  History {
-    finishes: (first.finishes + second.finishes).sorted(),
-    verified_purchases: (first.verified_purchases + second.verified_purchases).sorted(),
-    check_ins: (first.check_ins + second.check_ins).sorted(),
-    claims: (first.claims + second.claims).sorted(),
-    spends: (first.spends + second.spends).sorted(),
-    unlocks: (first.unlocks + second.unlocks).sorted(),
+// **Swapping.** The save and the explanation are the same whichever device is first.
+pub proof fn devices_can_be_swapped(shared: Save, phone: History, tablet: History, rules: Rules) {
+  claim if merge(shared, phone, tablet, rules) returns merged {
+    merge(shared, tablet, phone, rules) == merged
   }
+
+  pool_is_symmetric(phone, tablet)
 }
 
 fn apply(shared: Save, played: History, rules: Rules) -> Merged {

@@ -1,7 +1,8 @@
 // Compares merges with a plain model, which plays one action at a time on an unsorted save. There
 // are few names and days, so the save and the two devices often overlap.
 
-import ../savemerge { History, Merged, Rules, Save, merge }
+import ../savemerge { Merged, Rules, Save, merge }
+import ../parts/histories { History }
 import ../parts/levels { Level }
 import ../parts/purchases { Purchase }
 import ../parts/rewards { LevelGoal, Reward }

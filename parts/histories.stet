@@ -1,0 +1,61 @@
+// What the devices did while they were apart.
+
+import ./levels { Level }
+import ./purchases { Purchase }
+import ./spending { Spend, Unlock }
+import ./values { Day, Id }
+
+// What one device did since it last got a save. The order of each list doesn't matter.
+pub data History {
+  finishes: List<Level> = [],
+  // Leave out a purchase until it's verified, and pass it to a later merge.
+  verified_purchases: List<Purchase> = [],
+  // The days that the device counted toward the streak, and paid the daily bonus for.
+  check_ins: List<Day> = [],
+  // The one-time rewards that the device gave the player.
+  claims: List<Id> = [],
+  spends: List<Spend> = [],
+  unlocks: List<Unlock> = [],
+}
+
+// Makes one history of two. Sorting leaves no trace of which device an entry came from, so nothing
+// after this can favor either.
+pub fn pool(first: History, second: History) -> History {
+  History {
+    finishes: combine(first.finishes, second.finishes),
+    verified_purchases: combine(first.verified_purchases, second.verified_purchases),
+    check_ins: combine(first.check_ins, second.check_ins),
+    claims: combine(first.claims, second.claims),
+    spends: combine(first.spends, second.spends),
+    unlocks: combine(first.unlocks, second.unlocks),
+  }
+}
+
+fn combine<T: Copy + Ordered>(first: [T], second: [T]) -> List<T> { (first + second).sorted() }
+
+pub proof fn pool_is_symmetric(a: History, b: History) {
+  claim if pool(a, b) returns ab {
+    if pool(b, a) returns ba { identical(ab, ba) }
+  }
+
+  sorting_hides_the_order(a.finishes, b.finishes)
+  sorting_hides_the_order(a.verified_purchases, b.verified_purchases)
+  sorting_hides_the_order(a.check_ins, b.check_ins)
+  sorting_hides_the_order(a.claims, b.claims)
+  sorting_hides_the_order(a.spends, b.spends)
+  sorting_hides_the_order(a.unlocks, b.unlocks)
+}
+
+proof fn sorting_hides_the_order<T: Copy + Ordered>(a: [T], b: [T]) {
+  claim if combine(a, b) returns ab {
+    if combine(b, a) returns ba { identical(ab, ba) }
+  }
+
+  if combine(a, b) returns ab {
+    if combine(b, a) returns ba {
+      prove is_permutation(a + b, b + a)
+      prove is_permutation(ab, ba)
+      permutation_sorted(ab, ba, (x, y) => x < y)
+    }
+  }
+}
