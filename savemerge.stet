@@ -39,10 +39,29 @@ pub data Merged { save: Save, adjustments: List<Adjustment> }
 export fn merge(shared: Save, first: History, second: History, rules: Rules) -> Merged
     fails MergeError {
   spec finishes = shared.levels + first.finishes + second.finishes
+  spec verified = first.verified_purchases + second.verified_purchases
 
   // **Levels.** Each is saved once, with the best stars and the best score that it was finished
   // with.
   claim if succeeds { levels.are_best(result.save.levels, finishes) }
+
+  // **Purchases.** Each is saved, and is credited once unless the shared save had it.
+  claim if succeeds {
+    purchases.are_kept(result.save.purchases, shared.purchases + verified)
+  }
+
+  claim if succeeds {
+    purchases.are_credited_once(result.adjustments, shared.purchases, verified)
+  }
+
+  // **Coins.** The lines account for the whole change in the balance.
+  claim if succeeds {
+    result.save.coins == shared.coins + result.adjustments.sum(line => line.coins())
+  }
+
+  claim if succeeds {
+    wallet.is_forgiveness_exact(result.adjustments, result.save.coins)
+  }
 
   apply(shared, pool(first, second), rules)
 }

@@ -51,6 +51,16 @@ pub data StreakChange { before: Streak, after: Streak }
 
 // Returns what this line added to the balance, which is negative for a charge.
 export fn Adjustment.coins(self) -> Int {
+  // A line about a repeat or a refusal never moves a coin.
+  claim if result > 0 {
+    self is :purchase_credited(_)
+      | :check_in_paid(_)
+      | :reward_granted(_)
+      | :overspending_forgiven(_)
+  }
+
+  claim if result < 0 { self is :spend_charged(_) | :unlock_charged(_) }
+
   match self {
     :purchase_credited(purchase) => purchase.coins
     :check_in_paid(bonus) => bonus.coins

@@ -29,6 +29,7 @@ spec fn was_reached(level: Level, finishes: [Level]) -> Bool {
 // Returns the best result of each level in order of id, and a line for each that's new or better.
 pub fn merge(saved: [Level], finishes: [Level]) -> (List<Level>, List<Adjustment>) {
   claim are_best(result.0, saved + finishes)
+  claim every line in result.1 { line is :level_finished(_) | :level_improved(_) }
 
   before = best_of(saved)
   merged = best_of(saved + finishes).values().sorted()

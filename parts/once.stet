@@ -12,8 +12,26 @@ pub data Sifted<T: Owned> {
 }
 
 pub fn sift<T: Owned + Copy + Key + Ordered>(saved: [T], reported: [T]) -> Sifted<T> {
+  claim every entry: T {
+    result.all.has(entry) == (saved.has(entry) or reported.has(entry))
+  }
+
+  claim every i in 1..result.all.size { result.all[i - 1] < result.all[i] }
+  claim every entry: T {
+    result.fresh.count_of(entry) == if reported.has(entry) and not saved.has(entry) { 1 } else { 0 }
+  }
+
   var seen = Set.of(saved), fresh = List<T>(), repeats = List<T>()
-  for entry in reported {
+  for at, entry in reported {
+    invariant every other: T {
+      seen.has(other) == (saved.has(other) or reported[..at].has(other))
+    }
+
+    invariant every other: T {
+      fresh.count_of(other)
+        == if reported[..at].has(other) and not saved.has(other) { 1 } else { 0 }
+    }
+
     if seen.add(entry) { fresh.push(entry) } else { repeats.push(entry) }
   }
 
@@ -22,6 +40,8 @@ pub fn sift<T: Owned + Copy + Key + Ordered>(saved: [T], reported: [T]) -> Sifte
 
 // Returns an id that's listed more than once, if there is one.
 pub fn find_repeat(ids: [Id]) -> Id? {
+  claim (result is none) == ids.all_distinct(id => id)
+
   var seen = Set<Id>()
   for id in ids {
     if not seen.add(id) { return id }

@@ -11,8 +11,37 @@ pub data Purchase { transaction: Id, product: Id, coins: Coins }
 
 Purchase is Ordered
 
+pub spec fn have_conflict(purchases: [Purchase]) -> Bool {
+  any a in purchases {
+    any b in purchases { a.transaction == b.transaction and a != b }
+  }
+}
+
+pub spec fn are_kept(kept: [Purchase], purchases: [Purchase]) -> Bool {
+  kept.all_distinct(purchase => purchase.transaction)
+    and every purchase: Purchase { kept.has(purchase) == purchases.has(purchase) }
+}
+
+pub spec fn are_credited_once(
+  lines: [Adjustment],
+  saved: [Purchase],
+  verified: [Purchase],
+) -> Bool {
+  every purchase: Purchase {
+    lines.count_of(:purchase_credited(purchase))
+      == if verified.has(purchase) and not saved.has(purchase) { 1 } else { 0 }
+  }
+}
+
 // Returns every purchase in order of transaction, and a line for each in `verified`.
 pub fn merge(saved: [Purchase], verified: [Purchase]) -> (List<Purchase>, List<Adjustment>) {
+  claim fails == have_conflict(saved + verified)
+  claim if succeeds { are_kept(result.0, saved + verified) }
+  claim if succeeds { are_credited_once(result.1, saved, verified) }
+  claim if succeeds {
+    every line in result.1 { line is :purchase_credited(_) | :purchase_repeated(_) }
+  }
+
   sifted = once.sift(saved, verified)
 
   // Crediting both sides of a conflict would pay twice, and choosing one could lose what was

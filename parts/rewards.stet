@@ -51,6 +51,12 @@ pub fn merge(
   offered: [Reward],
   progress: Progress,
 ) -> (List<Id>, List<Adjustment>) {
+  claim if succeeds {
+    every line in result.1 {
+      line is :reward_granted(_) | :reward_repeated(_) | :reward_unearned(_) | :reward_unknown(_)
+    }
+  }
+
   offered_ids = offered.map(reward => reward.id)
   if once.find_repeat(offered_ids) is some(id) { fail MergeError.repeated_reward(id) }
 
@@ -67,6 +73,10 @@ pub fn merge(
 
 // Explains each claim, apart from the first for a reward that's granted now.
 fn decline(claims: [Id], had: Set<Id>, granted: Set<Id>, offered: Set<Id>) -> List<Adjustment> {
+  claim every line in result {
+    line is :reward_repeated(_) | :reward_unearned(_) | :reward_unknown(_)
+  }
+
   var answered = copy had, lines = List<Adjustment>()
   for id in claims {
     if not granted.has(id) {

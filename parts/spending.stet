@@ -17,6 +17,8 @@ Unlock is Ordered
 // Returns every spend in order of id, and a line for each in `reported`. Spends that share an id
 // but differ in item or price aren't copies of each other, so each is charged.
 pub fn merge_spends(saved: [Spend], reported: [Spend]) -> (List<Spend>, List<Adjustment>) {
+  claim every line in result.1 { line is :spend_charged(_) | :spend_repeated(_) }
+
   sifted = once.sift(saved, reported)
   charged = sifted.fresh.map(spend => Adjustment.spend_charged(spend))
   repeated = sifted.repeats.map(spend => Adjustment.spend_repeated(spend))
@@ -25,6 +27,8 @@ pub fn merge_spends(saved: [Spend], reported: [Spend]) -> (List<Spend>, List<Adj
 
 // Returns the items that the player owns, sorted, and a line for each in `reported`.
 pub fn merge_unlocks(saved: [Id], reported: [Unlock]) -> (List<Id>, List<Adjustment>) {
+  claim every line in result.1 { line is :unlock_charged(_) | :unlock_repeated(_) }
+
   var owned = Set.of(saved), lines = List<Adjustment>()
 
   // An item's lowest price sorts first, and so is the one that's charged.

@@ -28,6 +28,10 @@ pub fn merge_days(
   calendar: Calendar,
   bonus: Coins,
 ) -> (List<Day>, List<Adjustment>) {
+  claim every line in result.1 {
+    line is :check_in_paid(_) | :check_in_repeated(_) | :check_in_refused(_)
+  }
+
   sifted = once.sift(saved, check_ins.filter(day => calendar.allows(day)))
   paid = sifted.fresh.map(day => Adjustment.check_in_paid(DailyBonus { day, coins: bonus }))
   repeated = sifted.repeats.map(day => Adjustment.check_in_repeated(day))
@@ -39,6 +43,8 @@ pub fn merge_days(
 // Returns the streak that `days` make, and a line if it isn't the saved one. The days are sorted
 // and have no repeats.
 pub fn rebuild(saved: Streak, days: [Day], today: Day) -> (Streak, List<Adjustment>) {
+  claim every line in result.1 { line is :streak_rebuilt(_) }
+
   var streak = Streak {}, run: Size = 0
   for at, day in days {
     run = if at > 0 and Int(days[at - 1]) + 1 == day { run + 1 } else { 1 }
