@@ -38,32 +38,23 @@ pub data Merged { save: Save, adjustments: List<Adjustment> }
 // Adds the play in two devices' histories to the last shared save.
 export fn merge(shared: Save, first: History, second: History, rules: Rules) -> Merged
     fails MergeError {
-  spec finishes = shared.levels + first.finishes + second.finishes
-  spec verified = first.verified_purchases + second.verified_purchases
-
-  // **Levels.** Each is saved once, with the best stars and the best score that it was finished
-  // with.
-  claim if succeeds { levels.are_best(result.save.levels, finishes) }
-
-  // **Purchases.** Each is saved, and is credited once unless the shared save had it.
-  claim if succeeds {
-    purchases.are_kept(result.save.purchases, shared.purchases + verified)
-  }
-
-  claim if succeeds {
-    purchases.are_credited_once(result.adjustments, shared.purchases, verified)
-  }
-
-  // **Coins.** The lines account for the whole change in the balance.
-  claim if succeeds {
-    result.save.coins == shared.coins + result.adjustments.sum(line => line.coins())
-  }
-
-  claim if succeeds {
-    wallet.is_forgiveness_exact(result.adjustments, result.save.coins)
-  }
+  claim if succeeds { result.is_faithful(shared, pool(first, second), rules) }
 
   apply(shared, pool(first, second), rules)
+}
+
+// What every merge promises, given the play of both devices.
+spec fn Merged.is_faithful(self, shared: Save, played: History, rules: Rules) -> Bool {
+  levels.are_best(@save.levels, shared.levels + played.finishes)
+    and purchases.are_kept(@save.purchases, shared.purchases + played.verified_purchases)
+    and purchases.are_credited_once(@adjustments, shared.purchases, played.verified_purchases)
+    and streaks.are_kept(@save.days, shared.days, played.check_ins, rules.calendar)
+    and streaks.are_paid_once(@adjustments, shared.days, @save.days)
+    and rewards.are_granted_once(@adjustments, shared.rewards, @save.rewards)
+    and spending.are_charged_once(@adjustments, shared.spends, played.spends, @save.spends)
+    and spending.are_unlocked_once(@adjustments, shared.unlocks, played.unlocks, @save.unlocks)
+    and @save.coins == shared.coins + @adjustments.sum(line => line.coins())
+    and wallet.is_forgiveness_exact(@adjustments, @save.coins)
 }
 
 // **Swapping.** The save and the explanation are the same whichever device is first.
@@ -76,6 +67,8 @@ pub proof fn devices_can_be_swapped(shared: Save, phone: History, tablet: Histor
 }
 
 fn apply(shared: Save, played: History, rules: Rules) -> Merged {
+  claim if succeeds { result.is_faithful(shared, played, rules) }
+
   (best, level_lines) = levels.merge(shared.levels, played.finishes)
   (bought, purchase_lines) = purchases.merge(shared.purchases, played.verified_purchases)
   (days, day_lines) =
@@ -86,6 +79,27 @@ fn apply(shared: Save, played: History, rules: Rules) -> Merged {
   (spends, spend_lines) = spending.merge_spends(shared.spends, played.spends)
   (unlocks, unlock_lines) = spending.merge_unlocks(shared.unlocks, played.unlocks)
 
+  spec before_rewards = level_lines + purchase_lines + day_lines + streak_lines
+  spec after_rewards = spend_lines + unlock_lines
+  proof streaks.others_pay_no_day(
+    level_lines + purchase_lines,
+    day_lines,
+    streak_lines + reward_lines + after_rewards,
+    shared.days,
+    days,
+  )
+  proof rewards.others_grant_nothing(
+    before_rewards, reward_lines, after_rewards, shared.rewards, granted,
+  )
+  proof spending.others_charge_no_spend(
+    before_rewards + reward_lines,
+    spend_lines,
+    unlock_lines,
+    shared.spends,
+    played.spends,
+    spends,
+  )
+
   lines = level_lines
     + purchase_lines
     + day_lines
@@ -94,6 +108,15 @@ fn apply(shared: Save, played: History, rules: Rules) -> Merged {
     + spend_lines
     + unlock_lines
   (coins, forgiveness) = wallet.settle(shared.coins, lines)
+  adjustments = lines + forgiveness
+  prove purchases.are_credited_once(adjustments, shared.purchases, played.verified_purchases)
+  prove streaks.are_paid_once(adjustments, shared.days, days)
+  prove rewards.are_granted_once(adjustments, shared.rewards, granted)
+  prove spending.are_charged_once(adjustments, shared.spends, played.spends, spends)
+  prove spending.are_unlocked_once(adjustments, shared.unlocks, played.unlocks, unlocks)
+  prove coins == shared.coins + adjustments.sum(line => line.coins())
+  prove wallet.is_forgiveness_exact(adjustments, coins)
+
   save = Save {
     coins,
     levels: best,
@@ -105,5 +128,5 @@ fn apply(shared: Save, played: History, rules: Rules) -> Merged {
     unlocks,
   }
 
-  Merged { save, adjustments: lines + forgiveness }
+  Merged { save, adjustments }
 }

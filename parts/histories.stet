@@ -21,6 +21,16 @@ pub data History {
 // Makes one history of two. Sorting leaves no trace of which device an entry came from, so nothing
 // after this can favor either.
 pub fn pool(first: History, second: History) -> History {
+  claim is_permutation(result.finishes, first.finishes + second.finishes)
+  claim is_permutation(
+    result.verified_purchases,
+    first.verified_purchases + second.verified_purchases,
+  )
+  claim is_permutation(result.check_ins, first.check_ins + second.check_ins)
+  claim is_permutation(result.claims, first.claims + second.claims)
+  claim is_permutation(result.spends, first.spends + second.spends)
+  claim is_permutation(result.unlocks, first.unlocks + second.unlocks)
+
   History {
     finishes: combine(first.finishes, second.finishes),
     verified_purchases: combine(first.verified_purchases, second.verified_purchases),

@@ -43,6 +43,14 @@ fn Progress.meets(self, goal: Goal, is_claimed: Bool) -> Bool {
   }
 }
 
+// A reward's id has one granting line if it's newly in the save, and otherwise none.
+pub spec fn are_granted_once(lines: [Adjustment], before: [Id], after: [Id]) -> Bool {
+  (every id in before { after.has(id) }) and every id: Id {
+    lines.count(line => line is :reward_granted(reward) and reward.id == id)
+      == if after.has(id) and not before.has(id) { 1 } else { 0 }
+  }
+}
+
 // Returns the sorted ids of all the rewards that the player has had. There's a line for each one
 // that's granted now, and for each claim that gets nothing.
 pub fn merge(
@@ -51,6 +59,8 @@ pub fn merge(
   offered: [Reward],
   progress: Progress,
 ) -> (List<Id>, List<Adjustment>) {
+  claim fails == not offered.all_distinct(reward => reward.id)
+  claim if succeeds { are_granted_once(result.1, saved, result.0) }
   claim if succeeds {
     every line in result.1 {
       line is :reward_granted(_) | :reward_repeated(_) | :reward_unearned(_) | :reward_unknown(_)
@@ -68,7 +78,28 @@ pub fn merge(
   granted = Set.of(saved + earned.map(reward => reward.id))
 
   lines = earned.map(reward => Adjustment.reward_granted(reward))
-  (granted.keys().sorted(), lines + decline(claims, had, granted, Set.of(offered_ids)))
+  declined = decline(claims, had, granted, Set.of(offered_ids))
+  prove earned.all_distinct(reward => reward.id)
+  proof distinct_rewards_have_one_line(earned)
+  prove every id: Id {
+    declined.count(line => line is :reward_granted(reward) and reward.id == id) == 0
+  }
+
+  prove every id: Id {
+    (granted.has(id) and not saved.has(id)) == earned.any(reward => reward.id == id)
+  }
+
+  (granted.keys().sorted(), lines + declined)
+}
+
+proof fn distinct_rewards_have_one_line(earned: [Reward]) {
+  require earned.all_distinct(reward => reward.id)
+  claim every id: Id {
+    earned
+        .map(reward => Adjustment.reward_granted(reward))
+        .count(line => line is :reward_granted(reward) and reward.id == id)
+      == if earned.any(reward => reward.id == id) { 1 } else { 0 }
+  }
 }
 
 // Explains each claim, apart from the first for a reward that's granted now.
@@ -87,4 +118,16 @@ fn decline(claims: [Id], had: Set<Id>, granted: Set<Id>, offered: Set<Id>) -> Li
   }
 
   lines
+}
+
+pub proof fn others_grant_nothing(
+  above: [Adjustment],
+  own: [Adjustment],
+  below: [Adjustment],
+  before: [Id],
+  after: [Id],
+) {
+  require are_granted_once(own, before, after)
+  require every line in above + below { line is not :reward_granted(_) }
+  claim are_granted_once(above + own + below, before, after)
 }

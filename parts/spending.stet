@@ -14,9 +14,38 @@ pub data Unlock { item: Id, price: Coins }
 Spend is Ordered
 Unlock is Ordered
 
+// Every spend is kept, and has one charging line unless it was saved.
+pub spec fn are_charged_once(
+  lines: [Adjustment],
+  saved: [Spend],
+  reported: [Spend],
+  kept: [Spend],
+) -> Bool {
+  every spend: Spend {
+    kept.has(spend) == (saved.has(spend) or reported.has(spend))
+      and lines.count_of(:spend_charged(spend))
+        == if reported.has(spend) and not saved.has(spend) { 1 } else { 0 }
+  }
+}
+
+// Every item is kept, and has one charging line unless it was saved.
+pub spec fn are_unlocked_once(
+  lines: [Adjustment],
+  saved: [Id],
+  reported: [Unlock],
+  kept: [Id],
+) -> Bool {
+  every item: Id {
+    kept.has(item) == (saved.has(item) or reported.any(unlock => unlock.item == item))
+      and lines.count(line => line is :unlock_charged(unlock) and unlock.item == item)
+        == if kept.has(item) and not saved.has(item) { 1 } else { 0 }
+  }
+}
+
 // Returns every spend in order of id, and a line for each in `reported`. Spends that share an id
 // but differ in item or price aren't copies of each other, so each is charged.
 pub fn merge_spends(saved: [Spend], reported: [Spend]) -> (List<Spend>, List<Adjustment>) {
+  claim are_charged_once(result.1, saved, reported, result.0)
   claim every line in result.1 { line is :spend_charged(_) | :spend_repeated(_) }
 
   sifted = once.sift(saved, reported)
@@ -27,16 +56,40 @@ pub fn merge_spends(saved: [Spend], reported: [Spend]) -> (List<Spend>, List<Adj
 
 // Returns the items that the player owns, sorted, and a line for each in `reported`.
 pub fn merge_unlocks(saved: [Id], reported: [Unlock]) -> (List<Id>, List<Adjustment>) {
+  claim are_unlocked_once(result.1, saved, reported, result.0)
   claim every line in result.1 { line is :unlock_charged(_) | :unlock_repeated(_) }
 
   var owned = Set.of(saved), lines = List<Adjustment>()
 
   // An item's lowest price sorts first, and so is the one that's charged.
-  for unlock in reported.sorted() {
+  in_order = reported.sorted()
+  for at, unlock in in_order {
+    invariant every item: Id {
+      owned.has(item) == (saved.has(item) or in_order[..at].any(done => done.item == item))
+    }
+
+    invariant every item: Id {
+      lines.count(line => line is :unlock_charged(done) and done.item == item)
+        == if owned.has(item) and not saved.has(item) { 1 } else { 0 }
+    }
+
     lines.push(
       if owned.add(unlock.item) { :unlock_charged(unlock) } else { :unlock_repeated(unlock) }
     )
   }
 
   (owned.keys().sorted(), lines)
+}
+
+pub proof fn others_charge_no_spend(
+  above: [Adjustment],
+  own: [Adjustment],
+  below: [Adjustment],
+  saved: [Spend],
+  reported: [Spend],
+  kept: [Spend],
+) {
+  require are_charged_once(own, saved, reported, kept)
+  require every line in above + below { line is not :spend_charged(_) }
+  claim are_charged_once(above + own + below, saved, reported, kept)
 }

@@ -21,6 +21,22 @@ pub data Calendar {
 
 fn Calendar.allows(self, day: Day) -> Bool { @earliest <= day <= @today }
 
+// The saved days are kept, and each check-in that's in the calendar is added.
+pub spec fn are_kept(kept: [Day], saved: [Day], check_ins: [Day], calendar: Calendar) -> Bool {
+  every day: Day {
+    kept.has(day)
+      == (saved.has(day) or (check_ins.has(day) and calendar.earliest <= day <= calendar.today))
+  }
+}
+
+// A day has one paying line if it's newly in the save, and otherwise none.
+pub spec fn are_paid_once(lines: [Adjustment], before: [Day], after: [Day]) -> Bool {
+  every day: Day {
+    lines.count(line => line is :check_in_paid(bonus) and bonus.day == day)
+      == if after.has(day) and not before.has(day) { 1 } else { 0 }
+  }
+}
+
 // Returns the days that were played, sorted, and a line for each of `check_ins`.
 pub fn merge_days(
   saved: [Day],
@@ -28,6 +44,8 @@ pub fn merge_days(
   calendar: Calendar,
   bonus: Coins,
 ) -> (List<Day>, List<Adjustment>) {
+  claim are_kept(result.0, saved, check_ins, calendar)
+  claim are_paid_once(result.1, saved, result.0)
   claim every line in result.1 {
     line is :check_in_paid(_) | :check_in_repeated(_) | :check_in_refused(_)
   }
@@ -54,4 +72,16 @@ pub fn rebuild(saved: Streak, days: [Day], today: Day) -> (Streak, List<Adjustme
 
   if streak == saved { return (streak, []) }
   (streak, [:streak_rebuilt(StreakChange { before: saved, after: streak })])
+}
+
+pub proof fn others_pay_no_day(
+  above: [Adjustment],
+  own: [Adjustment],
+  below: [Adjustment],
+  before: [Day],
+  after: [Day],
+) {
+  require are_paid_once(own, before, after)
+  require every line in above + below { line is not :check_in_paid(_) }
+  claim are_paid_once(above + own + below, before, after)
 }
