@@ -7,7 +7,7 @@ import ./parts/errors { MergeError }
 import ./parts/histories { History, pool, pool_is_symmetric }
 import ./parts/levels { Level }
 import ./parts/purchases { Purchase }
-import ./parts/rewards { Progress, Reward }
+import ./parts/rewards { Reward }
 import ./parts/spending { Spend }
 import ./parts/streaks { Calendar, Streak }
 import ./parts/values { Coins, Day, Id }
@@ -50,6 +50,11 @@ spec fn Merged.is_faithful(self, shared: Save, played: History, rules: Rules) ->
     and purchases.are_credited_once(@adjustments, shared.purchases, played.verified_purchases)
     and streaks.are_kept(@save.days, shared.days, played.check_ins, rules.calendar)
     and streaks.are_paid_once(@adjustments, shared.days, @save.days)
+    and streaks.is_streak_of(@save.streak, @save.days, rules.calendar.today)
+    and rewards.are_earned(
+      @save.rewards, shared.rewards, played.claims, rules.rewards, @save.levels,
+      @save.streak.longest,
+    )
     and rewards.are_granted_once(@adjustments, shared.rewards, @save.rewards)
     and spending.are_charged_once(@adjustments, shared.spends, played.spends, @save.spends)
     and spending.are_unlocked_once(@adjustments, shared.unlocks, played.unlocks, @save.unlocks)
@@ -75,7 +80,7 @@ fn apply(shared: Save, played: History, rules: Rules) -> Merged {
     streaks.merge_days(shared.days, played.check_ins, rules.calendar, rules.daily_bonus)
   (streak, streak_lines) = streaks.rebuild(shared.streak, days, rules.calendar.today)
   (granted, reward_lines) =
-    rewards.merge(shared.rewards, played.claims, rules.rewards, Progress(best, streak.longest))
+    rewards.merge(shared.rewards, played.claims, rules.rewards, best, streak.longest)
   (spends, spend_lines) = spending.merge_spends(shared.spends, played.spends)
   (unlocks, unlock_lines) = spending.merge_unlocks(shared.unlocks, played.unlocks)
 

@@ -23,10 +23,9 @@ pub type Goal =
 pub data LevelGoal { id: Id, stars: u8 }
 
 // What goals are judged by.
-pub type Progress { stars: Map<Id, u8>, total_stars: Int, longest_streak: Size }
+type Progress { stars: Map<Id, u8>, total_stars: Int, longest_streak: Size }
 
-// `best` has one result for each level.
-pub fn Progress.new(best: [Level], longest_streak: Size) -> Progress {
+fn Progress.new(best: [Level], longest_streak: Size) -> Progress {
   Progress {
     stars: Map.of(best, level => (level.id, level.stars)),
     total_stars: best.sum(level => Int(level.stars)),
@@ -40,6 +39,33 @@ fn Progress.meets(self, goal: Goal, is_claimed: Bool) -> Bool {
     :level(level) => @stars.get(level.id) is some(stars) and stars >= level.stars
     :total_stars(stars) => @total_stars >= stars
     :streak(days) => @longest_streak >= days
+  }
+}
+
+spec fn is_earned(reward: Reward, claims: [Id], best: [Level], longest_streak: Int) -> Bool {
+  match reward.goal {
+    :gift => claims.has(reward.id)
+    :level(goal) => any level in best { level.id == goal.id and level.stars >= goal.stars }
+    :total_stars(stars) => best.sum(level => Int(level.stars)) >= stars
+    :streak(days) => longest_streak >= days
+  }
+}
+
+// The rewards that are kept are just those that were saved, and those on offer that are earned.
+pub spec fn are_earned(
+  kept: [Id],
+  saved: [Id],
+  claims: [Id],
+  offered: [Reward],
+  best: [Level],
+  longest_streak: Int,
+) -> Bool {
+  every id: Id {
+    kept.has(id)
+      == (saved.has(id)
+        or offered.any(
+          reward => reward.id == id and is_earned(reward, claims, best, longest_streak)
+        ))
   }
 }
 
@@ -57,9 +83,15 @@ pub fn merge(
   saved: [Id],
   claims: [Id],
   offered: [Reward],
-  progress: Progress,
+  best: [Level],
+  longest_streak: Size,
 ) -> (List<Id>, List<Adjustment>) {
+  proved require best.all_distinct(level => level.id)
   claim fails == not offered.all_distinct(reward => reward.id)
+  claim if succeeds {
+    are_earned(result.0, saved, claims, offered, best, longest_streak)
+  }
+
   claim if succeeds { are_granted_once(result.1, saved, result.0) }
   claim if succeeds {
     every line in result.1 {
@@ -70,11 +102,17 @@ pub fn merge(
   offered_ids = offered.map(reward => reward.id)
   if once.find_repeat(offered_ids) is some(id) { fail MergeError.repeated_reward(id) }
 
+  progress = Progress(best, longest_streak)
   had = Set.of(saved)
   claimed = Set.of(claims)
   earned = offered.filter(
     reward => not had.has(reward.id) and progress.meets(reward.goal, claimed.has(reward.id))
   )
+  prove every reward in offered {
+    progress.meets(reward.goal, claimed.has(reward.id))
+      == is_earned(reward, claims, best, longest_streak)
+  }
+
   granted = Set.of(saved + earned.map(reward => reward.id))
 
   lines = earned.map(reward => Adjustment.reward_granted(reward))

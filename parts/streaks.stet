@@ -44,6 +44,7 @@ pub fn merge_days(
   calendar: Calendar,
   bonus: Coins,
 ) -> (List<Day>, List<Adjustment>) {
+  claim is_rising(result.0)
   claim are_kept(result.0, saved, check_ins, calendar)
   claim are_paid_once(result.1, saved, result.0)
   claim every line in result.1 {
@@ -58,13 +59,49 @@ pub fn merge_days(
   (sifted.all, paid + repeated + refused)
 }
 
-// Returns the streak that `days` make, and a line if it isn't the saved one. The days are sorted
-// and have no repeats.
+// How many days in a row were played, counting back from `last`.
+spec fn run_ending(days: [Day], last: Int) -> Int {
+  decreases last - i32.min_value() + 1
+  claim result >= 0
+
+  if days.any(day => day == last) { 1 + run_ending(days, last - 1) } else { 0 }
+}
+
+pub spec fn is_streak_of(streak: Streak, days: [Day], today: Day) -> Bool {
+  streak.current == run_ending(days, if days.has(today) { today } else { today - 1 })
+    and (every day in days { run_ending(days, day) <= streak.longest })
+    and (streak.longest == 0 or any day in days { run_ending(days, day) == streak.longest })
+}
+
+pub spec fn is_rising(days: [Day]) -> Bool {
+  every i in 1..days.size { days[i - 1] < days[i] }
+}
+
+// Returns the streak that `days` make, and a line if it isn't the saved one.
 pub fn rebuild(saved: Streak, days: [Day], today: Day) -> (Streak, List<Adjustment>) {
+  proved require is_rising(days)
+  claim is_streak_of(result.0, days, today)
   claim every line in result.1 { line is :streak_rebuilt(_) }
 
   var streak = Streak {}, run: Size = 0
+  prove every j in 0..days.size {
+    every i in 0..j { days[i] < days[j] }
+  }
+
   for at, day in days {
+    invariant run <= at and (at == 0 or run == run_ending(days, days[at - 1]))
+    invariant every done in days[..at] { run_ending(days, done) <= streak.longest }
+    invariant streak.longest == 0 or any done in days { run_ending(days, done) == streak.longest }
+    invariant streak.current
+      == if days[..at].has(today) {
+        run_ending(days, today)
+      } else if days[..at].any(done => done == today - 1) {
+        run_ending(days, today - 1)
+      } else {
+        0
+      }
+
+    prove days.any(other => other == day - 1) == (at > 0 and days[at - 1] + 1 == day)
     run = if at > 0 and Int(days[at - 1]) + 1 == day { run + 1 } else { 1 }
     streak.longest = max(streak.longest, run)
     if Int(today) - 1 <= day <= today { streak.current = run }
