@@ -38,9 +38,20 @@ pub data Merged { save: Save, adjustments: List<Adjustment> }
 // Adds the play in two devices' histories to the last shared save.
 export fn merge(shared: Save, first: History, second: History, rules: Rules) -> Merged
     fails MergeError {
+  claim if is_ambiguous(shared, pool(first, second), rules) {
+    fails
+  } else {
+    succeeds or fails MergeError.too_many_coins
+  }
+
   claim if succeeds { result.is_faithful(shared, pool(first, second), rules) }
 
   apply(shared, pool(first, second), rules)
+}
+
+spec fn is_ambiguous(shared: Save, played: History, rules: Rules) -> Bool {
+  purchases.have_conflict(shared.purchases + played.verified_purchases)
+    or not rules.rewards.all_distinct(reward => reward.id)
 }
 
 // What every merge promises, given the play of both devices.
@@ -72,6 +83,12 @@ pub proof fn devices_can_be_swapped(shared: Save, phone: History, tablet: Histor
 }
 
 fn apply(shared: Save, played: History, rules: Rules) -> Merged {
+  claim if is_ambiguous(shared, played, rules) {
+    fails
+  } else {
+    succeeds or fails MergeError.too_many_coins
+  }
+
   claim if succeeds { result.is_faithful(shared, played, rules) }
 
   (best, level_lines) = levels.merge(shared.levels, played.finishes)

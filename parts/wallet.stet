@@ -14,13 +14,18 @@ pub spec fn is_forgiveness_exact(lines: [Adjustment], closing: Int) -> Bool {
 // Returns the closing balance, and the line that forgives any shortfall. All the income counts
 // before any is forgiven, since two offline clocks can't say what came first.
 pub fn settle(opening: Coins, lines: [Adjustment]) -> (Coins, List<Adjustment>) {
-  spec owed = opening + lines.sum(line => line.coins())
+  spec net = opening + lines.sum(line => line.coins())
 
-  claim fails == (owed > Int.max_value() or -owed > Int.max_value())
-  claim if succeeds { result.0 == max(owed, 0) }
+  claim if -Int.max_value() <= net <= Int.max_value() {
+    succeeds
+  } else {
+    fails MergeError.too_many_coins
+  }
+
+  claim if succeeds { result.0 == max(net, 0) }
   claim if succeeds {
-    if owed < 0 {
-      result.1 is [:overspending_forgiven(coins)] and coins == -owed
+    if net < 0 {
+      result.1 is [:overspending_forgiven(coins)] and coins == -net
     } else {
       result.1.is_empty()
     }
