@@ -1,6 +1,7 @@
 // Merges the puzzle progress that a player made offline on two devices into one save.
 
-must only panic explicitly
+// The C++ interface relies on this, to report any panic as a bad argument.
+must not panic
 
 import ./parts/adjustments { Adjustment }
 import ./parts/errors { MergeError }
@@ -101,6 +102,7 @@ fn apply(shared: Save, played: History, rules: Rules) -> Merged {
   (spends, spend_lines) = spending.merge_spends(shared.spends, played.spends)
   (unlocks, unlock_lines) = spending.merge_unlocks(shared.unlocks, played.unlocks)
 
+  // Each part has lines of its own kinds, so joining them leaves what it counted unchanged.
   spec before_rewards = level_lines + purchase_lines + day_lines + streak_lines
   spec after_rewards = spend_lines + unlock_lines
   proof streaks.others_pay_no_day(
@@ -120,6 +122,13 @@ fn apply(shared: Save, played: History, rules: Rules) -> Merged {
     shared.spends,
     played.spends,
     spends,
+  )
+  proof spending.others_charge_no_unlock(
+    before_rewards + reward_lines + spend_lines,
+    unlock_lines,
+    shared.unlocks,
+    played.unlocks,
+    unlocks,
   )
 
   lines = level_lines

@@ -93,3 +93,15 @@ pub proof fn others_charge_no_spend(
   require every line in above + below { line is not :spend_charged(_) }
   claim are_charged_once(above + own + below, saved, reported, kept)
 }
+
+pub proof fn others_charge_no_unlock(
+  above: [Adjustment],
+  own: [Adjustment],
+  saved: [Id],
+  reported: [Unlock],
+  kept: [Id],
+) {
+  require are_unlocked_once(own, saved, reported, kept)
+  require every line in above { line is not :unlock_charged(_) }
+  claim are_unlocked_once(above + own, saved, reported, kept)
+}

@@ -101,7 +101,6 @@ pub fn rebuild(saved: Streak, days: [Day], today: Day) -> (Streak, List<Adjustme
         0
       }
 
-    prove days.any(other => other == day - 1) == (at > 0 and days[at - 1] + 1 == day)
     run = if at > 0 and Int(days[at - 1]) + 1 == day { run + 1 } else { 1 }
     streak.longest = max(streak.longest, run)
     if Int(today) - 1 <= day <= today { streak.current = run }
