@@ -14,7 +14,7 @@
 4. It makes no difference which of my devices is called the first.
 5. My coins never go below zero, and overspending that's forgiven has a line of its own.
 6. The explanation accounts for every coin that I gained or lost.
-7. If my devices send the same play again, my save doesn't change.
+7. If my devices send the same play again, nothing is paid or charged a second time.
 
 ## Other rules
 - All of a merge's income, from either device, pays for its spending before any is forgiven. What's

@@ -1,3 +1,94 @@
 # savemerge
-Merges the puzzle progress that a player made offline on two devices into one save, and explains
-each adjustment. It's a library for a C++ server.
+Merges the puzzle progress that a player made offline on two devices. A C++ server passes in the
+last shared save, both play histories and the reward rules, and gets back one save and a line that
+explains each adjustment. Storage and purchase verification stay with the server.
+
+## Build it
+You need Stet, make and a C++20 compiler that takes GNU C, such as gcc or clang.
+```sh
+stet release savemerge.stet --lib c -o dist/c
+make -f hosts/cpp/Makefile
+dist/cpp/example
+```
+That runs [example.cpp](hosts/cpp/example.cpp), which prints [this explanation](hosts/cpp/example.txt).
+Its tests are `dist/cpp/tests`.
+
+## Call it
+```cpp
+#include <iostream>
+#include "savemerge.hpp"
+
+int main() {
+  using namespace savemerge;
+  const Day today = 20825;  // 2027-01-07, in days from 1970-01-01.
+  const Rules rules{.calendar = {.earliest = today - 30, .today = today},
+                    .rewards = {{"welcome", Gift{}, 50}}};
+  const Save shared{.coins = 30};
+  const History phone{.claims = {"welcome"}, .spends = {{"phone-1", "hint", 70}}};
+  const History tablet{.claims = {"welcome"}, .spends = {{"tablet-1", "undo", 40}}};
+
+  const Merged merged = merge(shared, phone, tablet, rules);
+  for (const Adjustment& line : merged.adjustments) std::cout << line.text << '\n';
+}
+```
+Save that as server.cpp, and run it:
+```sh
+c++ -std=c++20 -Ihosts/cpp -Idist/c server.cpp dist/cpp/savemerge*.o dist/c/libsavemerge.a -pthread -o dist/server
+dist/server
+```
+```text
+Granted the reward welcome, worth 50 coins.
+Didn't grant the reward welcome again.
+Charged 70 coins for hint (spend phone-1).
+Charged 40 coins for undo (spend tablet-1).
+Forgave 30 coins of overspending.
+```
+[savemerge.hpp](hosts/cpp/savemerge.hpp) has the types. Each line also has a `kind`, a `subject` and
+its `coins`. `merge` keeps no state, so threads can call it at once. It throws
+`std::invalid_argument` for a bad value, such as an empty id or a negative price. It throws
+`MergeError` if one transaction is given with different products or coins, if the rules list a
+reward twice, or if the balance or the shortfall doesn't fit in 64 bits.
+
+The server has to:
+- pass only the purchases that it has verified
+- give each spend an id that's unique over all the player's devices
+- store the whole merged save, and only if the stored one is still the one that it passed in.
+  Otherwise it should merge again with the newer one, which is safe even if that has the same play.
+
+## How it merges
+| What | Rule |
+|-|-|
+| Levels | Each keeps its most stars and its highest score, even from different finishes. |
+| Purchases | Each transaction is kept, and credited once. |
+| Check-ins | Each day earns the daily bonus once. One outside the rules' calendar is refused, since a device's clock may be wrong. |
+| Streak | It's rebuilt from all the days. The current one ends today or yesterday. |
+| One-time rewards | Each is granted once, as soon as the merged progress meets its goal: a level, a total of stars or a streak. A gift is granted when a device claims it. |
+| Spends | Each is kept, and charged once. |
+| Unlocks | An item that's owned for good is charged once, at the lowest price in the two histories. |
+| Coins | The shared balance changes by the sum of the lines. A shortfall is forgiven in the last line, and the player keeps what was bought. |
+
+Time and memory grow about in step with the input. A merge takes roughly a microsecond for each line
+that it returns, and `dist/cpp/scale 1000` times one on your machine.
+
+## What's proved
+These hold for every input to the library's `merge`:
+- No finished level is lost, and each has exactly the best stars and score that were reached.
+- No verified purchase is lost. Each new one has one line that credits it, and a saved one has none.
+- The save has just the rewards that it had and those that are earned. Each new one has one line that
+  grants it, and a saved one has none.
+- Likewise, each new day in the calendar, spend and unlocked item is kept, and has one line that pays
+  or charges for it.
+- The current and longest streaks are exactly those of the saved days.
+- If a merge succeeds, swapping the devices gives the same save and the same explanation.
+- Coins never go below zero, and the lines add up to the change in the balance. A line about a repeat
+  or a refusal moves no coins. Forgiveness has one line, and only brings the balance up to zero.
+- A merge is refused only for the three reasons above, and never panics on valid arguments
+  unless memory runs out.
+
+These are only tested, by examples and in part against a plain model on generated play:
+- the amount on each line that pays or charges, including an unlock's lowest price
+- the lines that move no coins, and all the wording
+- that play which is sent again leaves the save as it is, and that a refusal is the same when swapped
+- the C++ interface, including its use from several threads
+
+Ids, ranges and UTF-8 are checked on every call.
