@@ -78,6 +78,8 @@ These hold for every input to the library's `merge`:
   grants it, and a saved one has none.
 - Likewise, each new day in the calendar, spend and unlocked item is kept, and has one line that pays
   or charges for it.
+- Each of those lines moves the right amount: the purchase's coins, the rules' bonus or reward, the
+  spend's price, or the lowest price that either device gave for the item.
 - The current and longest streaks are exactly those of the saved days.
 - If a merge succeeds, swapping the devices gives the same save and the same explanation.
 - Coins never go below zero, and the lines add up to the change in the balance. A line about a repeat
@@ -86,7 +88,6 @@ These hold for every input to the library's `merge`:
   unless memory runs out.
 
 These are only tested, by examples and in part against a plain model on generated play:
-- the amount on each line that pays or charges, including an unlock's lowest price
 - the lines that move no coins, and all the wording
 - that play which is sent again leaves the save as it is, and that a refusal is the same when swapped
 - the C++ interface, including its use from several threads

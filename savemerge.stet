@@ -62,14 +62,17 @@ spec fn Merged.is_faithful(self, shared: Save, played: History, rules: Rules) ->
     and purchases.are_credited_once(@adjustments, shared.purchases, played.verified_purchases)
     and streaks.are_kept(@save.days, shared.days, played.check_ins, rules.calendar)
     and streaks.are_paid_once(@adjustments, shared.days, @save.days)
+    and streaks.are_paid_in_full(@adjustments, rules.daily_bonus)
     and streaks.is_streak_of(@save.streak, @save.days, rules.calendar.today)
     and rewards.are_earned(
       @save.rewards, shared.rewards, played.claims, rules.rewards, @save.levels,
       @save.streak.longest,
     )
     and rewards.are_granted_once(@adjustments, shared.rewards, @save.rewards)
+    and rewards.are_granted_as_offered(@adjustments, rules.rewards)
     and spending.are_charged_once(@adjustments, shared.spends, played.spends, @save.spends)
     and spending.are_unlocked_once(@adjustments, shared.unlocks, played.unlocks, @save.unlocks)
+    and spending.are_unlocked_cheapest(@adjustments, played.unlocks)
     and @save.coins == shared.coins + @adjustments.sum(line => line.coins())
     and wallet.is_forgiveness_exact(@adjustments, @save.coins)
 }

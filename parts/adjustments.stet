@@ -61,6 +61,14 @@ export fn Adjustment.coins(self) -> Int {
 
   claim if result < 0 { self is :spend_charged(_) | :unlock_charged(_) }
 
+  // Every other line moves the whole amount that it names.
+  claim if self is :purchase_credited(purchase) { result == purchase.coins }
+  claim if self is :check_in_paid(bonus) { result == bonus.coins }
+  claim if self is :reward_granted(reward) { result == reward.coins }
+  claim if self is :spend_charged(spend) { result == -spend.price }
+  claim if self is :unlock_charged(unlock) { result == -unlock.price }
+  claim if self is :overspending_forgiven(coins) { result == coins }
+
   match self {
     :purchase_credited(purchase) => purchase.coins
     :check_in_paid(bonus) => bonus.coins

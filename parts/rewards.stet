@@ -77,6 +77,13 @@ pub spec fn are_granted_once(lines: [Adjustment], before: [Id], after: [Id]) -> 
   }
 }
 
+// A line grants a reward just as the rules list it, and so with all its coins.
+pub spec fn are_granted_as_offered(lines: [Adjustment], offered: [Reward]) -> Bool {
+  every line in lines {
+    if line is :reward_granted(reward) { offered.has(reward) }
+  }
+}
+
 // Returns the sorted ids of all the rewards that the player has had. There's a line for each one
 // that's granted now, and for each claim that gets nothing.
 pub fn merge(
@@ -93,6 +100,7 @@ pub fn merge(
   }
 
   claim if succeeds { are_granted_once(result.1, saved, result.0) }
+  claim if succeeds { are_granted_as_offered(result.1, offered) }
   claim if succeeds {
     every line in result.1 {
       line is :reward_granted(_) | :reward_repeated(_) | :reward_unearned(_) | :reward_unknown(_)

@@ -42,6 +42,19 @@ pub spec fn are_unlocked_once(
   }
 }
 
+// An item is charged at a price that a device reported, and no device reported a lower one.
+pub spec fn are_unlocked_cheapest(lines: [Adjustment], reported: [Unlock]) -> Bool {
+  every line in lines {
+    if line is :unlock_charged(unlock) { is_cheapest(unlock, reported) }
+  }
+}
+
+spec fn is_cheapest(unlock: Unlock, reported: [Unlock]) -> Bool {
+  reported.has(unlock) and every other in reported {
+    if other.item == unlock.item { unlock.price <= other.price }
+  }
+}
+
 // Returns every spend in order of id, and a line for each in `reported`. Spends that share an id
 // but differ in item or price aren't copies of each other, so each is charged.
 pub fn merge_spends(saved: [Spend], reported: [Spend]) -> (List<Spend>, List<Adjustment>) {
@@ -57,6 +70,7 @@ pub fn merge_spends(saved: [Spend], reported: [Spend]) -> (List<Spend>, List<Adj
 // Returns the items that the player owns, sorted, and a line for each in `reported`.
 pub fn merge_unlocks(saved: [Id], reported: [Unlock]) -> (List<Id>, List<Adjustment>) {
   claim are_unlocked_once(result.1, saved, reported, result.0)
+  claim are_unlocked_cheapest(result.1, reported)
   claim every line in result.1 { line is :unlock_charged(_) | :unlock_repeated(_) }
 
   var owned = Set.of(saved), lines = List<Adjustment>()
@@ -72,6 +86,8 @@ pub fn merge_unlocks(saved: [Id], reported: [Unlock]) -> (List<Id>, List<Adjustm
       lines.count(line => line is :unlock_charged(done) and done.item == item)
         == if owned.has(item) and not saved.has(item) { 1 } else { 0 }
     }
+
+    invariant are_unlocked_cheapest(lines, in_order)
 
     lines.push(
       if owned.add(unlock.item) { :unlock_charged(unlock) } else { :unlock_repeated(unlock) }

@@ -37,6 +37,12 @@ pub spec fn are_paid_once(lines: [Adjustment], before: [Day], after: [Day]) -> B
   }
 }
 
+pub spec fn are_paid_in_full(lines: [Adjustment], bonus: Coins) -> Bool {
+  every line in lines {
+    if line is :check_in_paid(paid) { paid.coins == bonus }
+  }
+}
+
 // Returns the days that were played, sorted, and a line for each of `check_ins`.
 pub fn merge_days(
   saved: [Day],
@@ -47,6 +53,7 @@ pub fn merge_days(
   claim is_rising(result.0)
   claim are_kept(result.0, saved, check_ins, calendar)
   claim are_paid_once(result.1, saved, result.0)
+  claim are_paid_in_full(result.1, bonus)
   claim every line in result.1 {
     line is :check_in_paid(_) | :check_in_repeated(_) | :check_in_refused(_)
   }
