@@ -81,6 +81,7 @@ These hold for every input to the library's `merge`:
 - Each of those lines moves the right amount: the purchase's coins, the rules' bonus or reward, the
   spend's price, or the lowest price that either device gave for the item.
 - The current and longest streaks are exactly those of the saved days.
+- Each list in the save is sorted and has no repeats, even if the shared save's wasn't.
 - If a merge succeeds, swapping the devices gives the same save and the same explanation.
 - Coins never go below zero, and the lines add up to the change in the balance. A line about a repeat
   or a refusal moves no coins. Forgiveness has one line, and only brings the balance up to zero.

@@ -7,6 +7,7 @@ import ./parts/adjustments { Adjustment }
 import ./parts/errors { MergeError }
 import ./parts/histories { History, pool, pool_is_symmetric }
 import ./parts/levels { Level }
+import ./parts/once
 import ./parts/purchases { Purchase }
 import ./parts/rewards { Reward }
 import ./parts/spending { Spend }
@@ -32,6 +33,16 @@ pub data Save {
   unlocks: List<Id> = [],
 }
 
+// Each list is in rising order, so nothing is in it twice.
+spec fn Save.is_tidy(self) -> Bool {
+  once.is_rising(@levels.map(level => level.id))
+    and once.is_rising(@purchases.map(purchase => purchase.transaction))
+    and once.is_rising(@days)
+    and once.is_rising(@rewards)
+    and once.is_rising(@spends)
+    and once.is_rising(@unlocks)
+}
+
 pub data Rules { calendar: Calendar, daily_bonus: Coins = 0, rewards: List<Reward> = [] }
 
 pub data Merged { save: Save, adjustments: List<Adjustment> }
@@ -46,6 +57,7 @@ export fn merge(shared: Save, first: History, second: History, rules: Rules) -> 
   }
 
   claim if succeeds { result.is_faithful(shared, pool(first, second), rules) }
+  claim if succeeds { result.save.is_tidy() }
 
   apply(shared, pool(first, second), rules)
 }
@@ -94,6 +106,7 @@ fn apply(shared: Save, played: History, rules: Rules) -> Merged {
   }
 
   claim if succeeds { result.is_faithful(shared, played, rules) }
+  claim if succeeds { result.save.is_tidy() }
 
   (best, level_lines) = levels.merge(shared.levels, played.finishes)
   (bought, purchase_lines) = purchases.merge(shared.purchases, played.verified_purchases)

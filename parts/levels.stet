@@ -1,6 +1,7 @@
 // Keeps the best result of each level.
 
 import ./adjustments { Adjustment, Improvement }
+import ./once
 import ./values { Id }
 
 // A finished level. In a history it's one finish, and in a save it's the most stars and the highest
@@ -29,6 +30,7 @@ spec fn was_reached(level: Level, finishes: [Level]) -> Bool {
 // Returns the best result of each level in order of id, and a line for each that's new or better.
 pub fn merge(saved: [Level], finishes: [Level]) -> (List<Level>, List<Adjustment>) {
   claim are_best(result.0, saved + finishes)
+  claim once.is_rising(result.0.map(level => level.id))
   claim every line in result.1 { line is :level_finished(_) | :level_improved(_) }
 
   before = best_of(saved)

@@ -11,12 +11,17 @@ pub data Sifted<T: Owned> {
   repeats: List<T>,
 }
 
+// Sorted, and without repeats.
+pub spec fn is_rising<T: Exact + Ordered>(entries: [T]) -> Bool {
+  every i in 1..entries.size { entries[i - 1] < entries[i] }
+}
+
 pub fn sift<T: Owned + Copy + Key + Ordered>(saved: [T], reported: [T]) -> Sifted<T> {
   claim every entry: T {
     result.all.has(entry) == (saved.has(entry) or reported.has(entry))
   }
 
-  claim every i in 1..result.all.size { result.all[i - 1] < result.all[i] }
+  claim is_rising(result.all)
   claim every entry: T {
     result.fresh.count_of(entry) == if reported.has(entry) and not saved.has(entry) { 1 } else { 0 }
   }

@@ -37,6 +37,10 @@ pub spec fn are_credited_once(
 pub fn merge(saved: [Purchase], verified: [Purchase]) -> (List<Purchase>, List<Adjustment>) {
   claim fails == have_conflict(saved + verified)
   claim if succeeds { are_kept(result.0, saved + verified) }
+  claim if succeeds {
+    once.is_rising(result.0.map(purchase => purchase.transaction))
+  }
+
   claim if succeeds { are_credited_once(result.1, saved, verified) }
   claim if succeeds {
     every line in result.1 { line is :purchase_credited(_) | :purchase_repeated(_) }

@@ -99,6 +99,7 @@ pub fn merge(
     are_earned(result.0, saved, claims, offered, best, longest_streak)
   }
 
+  claim if succeeds { once.is_rising(result.0) }
   claim if succeeds { are_granted_once(result.1, saved, result.0) }
   claim if succeeds { are_granted_as_offered(result.1, offered) }
   claim if succeeds {

@@ -58,6 +58,7 @@ spec fn is_cheapest(unlock: Unlock, reported: [Unlock]) -> Bool {
 // Returns every spend in order of id, and a line for each in `reported`. Spends that share an id
 // but differ in item or price aren't copies of each other, so each is charged.
 pub fn merge_spends(saved: [Spend], reported: [Spend]) -> (List<Spend>, List<Adjustment>) {
+  claim once.is_rising(result.0)
   claim are_charged_once(result.1, saved, reported, result.0)
   claim every line in result.1 { line is :spend_charged(_) | :spend_repeated(_) }
 
@@ -69,6 +70,7 @@ pub fn merge_spends(saved: [Spend], reported: [Spend]) -> (List<Spend>, List<Adj
 
 // Returns the items that the player owns, sorted, and a line for each in `reported`.
 pub fn merge_unlocks(saved: [Id], reported: [Unlock]) -> (List<Id>, List<Adjustment>) {
+  claim once.is_rising(result.0)
   claim are_unlocked_once(result.1, saved, reported, result.0)
   claim are_unlocked_cheapest(result.1, reported)
   claim every line in result.1 { line is :unlock_charged(_) | :unlock_repeated(_) }

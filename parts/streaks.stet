@@ -50,7 +50,7 @@ pub fn merge_days(
   calendar: Calendar,
   bonus: Coins,
 ) -> (List<Day>, List<Adjustment>) {
-  claim is_rising(result.0)
+  claim once.is_rising(result.0)
   claim are_kept(result.0, saved, check_ins, calendar)
   claim are_paid_once(result.1, saved, result.0)
   claim are_paid_in_full(result.1, bonus)
@@ -80,13 +80,9 @@ pub spec fn is_streak_of(streak: Streak, days: [Day], today: Day) -> Bool {
     and (streak.longest == 0 or any day in days { run_ending(days, day) == streak.longest })
 }
 
-pub spec fn is_rising(days: [Day]) -> Bool {
-  every i in 1..days.size { days[i - 1] < days[i] }
-}
-
 // Returns the streak that `days` make, and a line if it isn't the saved one.
 pub fn rebuild(saved: Streak, days: [Day], today: Day) -> (Streak, List<Adjustment>) {
-  proved require is_rising(days)
+  proved require once.is_rising(days)
   claim is_streak_of(result.0, days, today)
   claim every line in result.1 { line is :streak_rebuilt(_) }
 
