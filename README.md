@@ -82,15 +82,16 @@ These hold for every input to the library's `merge`:
   spend's price, or the lowest price that either device gave for the item.
 - The current and longest streaks are exactly those of the saved days.
 - Each list in the save is sorted and has no repeats, even if the shared save's wasn't.
-- If a merge succeeds, swapping the devices gives the same save and the same explanation.
+- Swapping the devices gives the same save and the same explanation, or the same refusal.
 - Coins never go below zero, and the lines add up to the change in the balance. A line about a repeat
   or a refusal moves no coins. Forgiveness has one line, and only brings the balance up to zero.
-- A merge is refused only for the three reasons above, and never panics on valid arguments
-  unless memory runs out.
+- A merge is refused exactly when one of the three reasons above holds, and its error names a reason
+  that does, with the transaction or reward at fault.
+- A merge never panics on valid arguments, unless memory runs out.
 
 These are only tested, by examples and in part against a plain model on generated play:
 - the lines that move no coins, and all the wording
-- that play which is sent again leaves the save as it is, and that a refusal is the same when swapped
+- that play which is sent again leaves the save as it is
 - the C++ interface, including its use from several threads
 
 Ids, ranges and UTF-8 are checked on every call.

@@ -50,14 +50,22 @@ pub data Merged { save: Save, adjustments: List<Adjustment> }
 // Adds the play in two devices' histories to the last shared save.
 export fn merge(shared: Save, first: History, second: History, rules: Rules) -> Merged
     fails MergeError {
-  claim if is_ambiguous(shared, pool(first, second), rules) {
-    fails
-  } else {
-    succeeds or fails MergeError.too_many_coins
+  spec played = pool(first, second)
+
+  claim if succeeds {
+    result.is_faithful(shared, played, rules) and result.is_settled(shared)
   }
 
-  claim if succeeds { result.is_faithful(shared, pool(first, second), rules) }
   claim if succeeds { result.save.is_tidy() }
+
+  // A merge is refused just when it has no right answer, and the reason that it gives is true.
+  claim if is_ambiguous(shared, played, rules) {
+    fails error and names_ambiguity(error, shared, played, rules)
+  } else if wallet.fits(shared.coins, reconcile(shared, played, rules).adjustments) {
+    succeeds
+  } else {
+    fails MergeError.too_many_coins
+  }
 
   apply(shared, pool(first, second), rules)
 }
@@ -67,7 +75,16 @@ spec fn is_ambiguous(shared: Save, played: History, rules: Rules) -> Bool {
     or not rules.rewards.all_distinct(reward => reward.id)
 }
 
-// What every merge promises, given the play of both devices.
+spec fn names_ambiguity(error: MergeError, shared: Save, played: History, rules: Rules) -> Bool {
+  match error {
+    :conflicting_purchase(id) =>
+      purchases.conflict_over(id, shared.purchases + played.verified_purchases)
+    :repeated_reward(id) => rules.rewards.count(reward => reward.id == id) > 1
+    :too_many_coins => false
+  }
+}
+
+// What every merge promises of the progress and its lines, given the play of both devices.
 spec fn Merged.is_faithful(self, shared: Save, played: History, rules: Rules) -> Bool {
   levels.are_best(@save.levels, shared.levels + played.finishes)
     and purchases.are_kept(@save.purchases, shared.purchases + played.verified_purchases)
@@ -85,28 +102,57 @@ spec fn Merged.is_faithful(self, shared: Save, played: History, rules: Rules) ->
     and spending.are_charged_once(@adjustments, shared.spends, played.spends, @save.spends)
     and spending.are_unlocked_once(@adjustments, shared.unlocks, played.unlocks, @save.unlocks)
     and spending.are_unlocked_cheapest(@adjustments, played.unlocks)
-    and @save.coins == shared.coins + @adjustments.sum(line => line.coins())
+}
+
+spec fn Merged.is_settled(self, shared: Save) -> Bool {
+  @save.coins == shared.coins + @adjustments.sum(line => line.coins())
     and wallet.is_forgiveness_exact(@adjustments, @save.coins)
 }
 
-// **Swapping.** The save and the explanation are the same whichever device is first.
+// **Swapping.** The save and the explanation, or the refusal, are the same whichever device is
+// first.
 pub proof fn devices_can_be_swapped(shared: Save, phone: History, tablet: History, rules: Rules) {
   claim if merge(shared, phone, tablet, rules) returns merged {
     merge(shared, tablet, phone, rules) == merged
+  }
+
+  claim if merge(shared, phone, tablet, rules) fails error {
+    merge(shared, tablet, phone, rules) fails error
   }
 
   pool_is_symmetric(phone, tablet)
 }
 
 fn apply(shared: Save, played: History, rules: Rules) -> Merged {
-  claim if is_ambiguous(shared, played, rules) {
-    fails
-  } else {
-    succeeds or fails MergeError.too_many_coins
+  claim if succeeds {
+    result.is_faithful(shared, played, rules) and result.is_settled(shared)
   }
 
-  claim if succeeds { result.is_faithful(shared, played, rules) }
   claim if succeeds { result.save.is_tidy() }
+  claim if is_ambiguous(shared, played, rules) {
+    fails error and names_ambiguity(error, shared, played, rules)
+  } else if wallet.fits(shared.coins, reconcile(shared, played, rules).adjustments) {
+    succeeds
+  } else {
+    fails MergeError.too_many_coins
+  }
+
+  Merged { save, adjustments } = reconcile(shared, played, rules)
+  (coins, forgiveness) = wallet.settle(shared.coins, adjustments)
+  Merged { save: Save { ..save, coins }, adjustments: adjustments + forgiveness }
+}
+
+// Merges everything but the balance, which stays as it was until the lines are settled.
+fn reconcile(shared: Save, played: History, rules: Rules) -> Merged {
+  claim fails == is_ambiguous(shared, played, rules)
+  claim if fails error { names_ambiguity(error, shared, played, rules) }
+  claim if succeeds {
+    result.is_faithful(shared, played, rules) and result.save.is_tidy()
+  }
+
+  claim if succeeds {
+    every line in result.adjustments { line is not :overspending_forgiven(_) }
+  }
 
   (best, level_lines) = levels.merge(shared.levels, played.finishes)
   (bought, purchase_lines) = purchases.merge(shared.purchases, played.verified_purchases)
@@ -147,25 +193,21 @@ fn apply(shared: Save, played: History, rules: Rules) -> Merged {
     unlocks,
   )
 
-  lines = level_lines
+  adjustments = level_lines
     + purchase_lines
     + day_lines
     + streak_lines
     + reward_lines
     + spend_lines
     + unlock_lines
-  (coins, forgiveness) = wallet.settle(shared.coins, lines)
-  adjustments = lines + forgiveness
   prove purchases.are_credited_once(adjustments, shared.purchases, played.verified_purchases)
   prove streaks.are_paid_once(adjustments, shared.days, days)
   prove rewards.are_granted_once(adjustments, shared.rewards, granted)
   prove spending.are_charged_once(adjustments, shared.spends, played.spends, spends)
   prove spending.are_unlocked_once(adjustments, shared.unlocks, played.unlocks, unlocks)
-  prove coins == shared.coins + adjustments.sum(line => line.coins())
-  prove wallet.is_forgiveness_exact(adjustments, coins)
 
   save = Save {
-    coins,
+    coins: shared.coins,
     levels: best,
     purchases: bought,
     days,

@@ -46,9 +46,14 @@ pub fn sift<T: Owned + Copy + Key + Ordered>(saved: [T], reported: [T]) -> Sifte
 // Returns an id that's listed more than once, if there is one.
 pub fn find_repeat(ids: [Id]) -> Id? {
   claim (result is none) == ids.all_distinct(id => id)
+  claim if result is some(id) { ids.count_of(id) > 1 }
 
   var seen = Set<Id>()
-  for id in ids {
+  for at, id in ids {
+    invariant every other: Id { seen.has(other) == ids[..at].has(other) }
+    invariant ids[..at].all_distinct(other => other)
+
+    prove ids == ids[..at] + [id] + ids[at + 1..]
     if not seen.add(id) { return id }
   }
 

@@ -17,6 +17,14 @@ pub spec fn have_conflict(purchases: [Purchase]) -> Bool {
   }
 }
 
+pub spec fn conflict_over(transaction: Id, purchases: [Purchase]) -> Bool {
+  any a in purchases {
+    any b in purchases {
+      a.transaction == transaction and b.transaction == transaction and a != b
+    }
+  }
+}
+
 pub spec fn are_kept(kept: [Purchase], purchases: [Purchase]) -> Bool {
   kept.all_distinct(purchase => purchase.transaction)
     and every purchase: Purchase { kept.has(purchase) == purchases.has(purchase) }
@@ -36,6 +44,10 @@ pub spec fn are_credited_once(
 // Returns every purchase in order of transaction, and a line for each in `verified`.
 pub fn merge(saved: [Purchase], verified: [Purchase]) -> (List<Purchase>, List<Adjustment>) {
   claim fails == have_conflict(saved + verified)
+  claim if fails error {
+    error is :conflicting_purchase(id) and conflict_over(id, saved + verified)
+  }
+
   claim if succeeds { are_kept(result.0, saved + verified) }
   claim if succeeds {
     once.is_rising(result.0.map(purchase => purchase.transaction))
@@ -51,9 +63,28 @@ pub fn merge(saved: [Purchase], verified: [Purchase]) -> (List<Purchase>, List<A
   // Crediting both sides of a conflict would pay twice, and choosing one could lose what was
   // bought.
   transactions = sifted.all.map(purchase => purchase.transaction)
-  if once.find_repeat(transactions) is some(id) { fail MergeError.conflicting_purchase(id) }
+  if once.find_repeat(transactions) is some(id) {
+    proof repeat_is_conflict(id, sifted.all)
+    fail MergeError.conflicting_purchase(id)
+  }
 
   credited = sifted.fresh.map(purchase => Adjustment.purchase_credited(purchase))
   repeated = sifted.repeats.map(purchase => Adjustment.purchase_repeated(purchase))
   (sifted.all, credited + repeated)
+}
+
+proof fn repeat_is_conflict(transaction: Id, all: [Purchase]) {
+  require once.is_rising(all)
+  require all.map(purchase => purchase.transaction).count_of(transaction) > 1
+  claim conflict_over(transaction, all)
+
+  prove every j in 0..all.size {
+    every i in 0..j { all[i] < all[j] }
+  }
+
+  if all.find_where(purchase => purchase.transaction == transaction) is some(at) {
+    prove all == all[..at] + [all[at]] + all[at + 1..]
+    prove all[..at].count(purchase => purchase.transaction == transaction) == 0
+    prove all[at + 1..].any(purchase => purchase.transaction == transaction)
+  }
 }

@@ -95,6 +95,10 @@ pub fn merge(
 ) -> (List<Id>, List<Adjustment>) {
   proved require best.all_distinct(level => level.id)
   claim fails == not offered.all_distinct(reward => reward.id)
+  claim if fails error {
+    error is :repeated_reward(id) and offered.count(reward => reward.id == id) > 1
+  }
+
   claim if succeeds {
     are_earned(result.0, saved, claims, offered, best, longest_streak)
   }

@@ -11,16 +11,17 @@ pub spec fn is_forgiveness_exact(lines: [Adjustment], closing: Int) -> Bool {
   }
 }
 
+// Whether the balance after these lines, or the shortfall, fits in 64 bits.
+pub spec fn fits(opening: Coins, lines: [Adjustment]) -> Bool {
+  -Int.max_value() <= opening + lines.sum(line => line.coins()) <= Int.max_value()
+}
+
 // Returns the closing balance, and the line that forgives any shortfall. All the income counts
 // before any is forgiven, since two offline clocks can't say what came first.
 pub fn settle(opening: Coins, lines: [Adjustment]) -> (Coins, List<Adjustment>) {
   spec net = opening + lines.sum(line => line.coins())
 
-  claim if -Int.max_value() <= net <= Int.max_value() {
-    succeeds
-  } else {
-    fails MergeError.too_many_coins
-  }
+  claim if fits(opening, lines) { succeeds } else { fails MergeError.too_many_coins }
 
   claim if succeeds { result.0 == max(net, 0) }
   claim if succeeds {
