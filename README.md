@@ -87,6 +87,8 @@ These hold for every input to the library's `merge`:
   or a refusal moves no coins. Forgiveness has one line, and only brings the balance up to zero.
 - A merge is refused exactly when one of the three reasons above holds, and its error names a reason
   that does, with the transaction or reward at fault.
+- It's never refused for its coins if the balance plus all that's on offer fits in 64 bits, and so
+  do all the prices together.
 - A merge never panics on valid arguments, unless memory runs out.
 
 These are only tested, by examples and in part against a plain model on generated play:

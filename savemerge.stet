@@ -3,7 +3,7 @@
 // The C++ interface relies on this, to report any panic as a bad argument.
 must not panic
 
-import ./parts/adjustments { Adjustment }
+import ./parts/adjustments { Adjustment, total }
 import ./parts/errors { MergeError }
 import ./parts/histories { History, pool, pool_is_symmetric }
 import ./parts/levels { Level }
@@ -67,6 +67,9 @@ export fn merge(shared: Save, first: History, second: History, rules: Rules) -> 
     fails MergeError.too_many_coins
   }
 
+  // A real player's balance or amount of play never stops them from syncing.
+  claim if fails MergeError.too_many_coins { is_beyond_real_play(shared, played, rules) }
+
   apply(shared, pool(first, second), rules)
 }
 
@@ -82,6 +85,22 @@ spec fn names_ambiguity(error: MergeError, shared: Save, played: History, rules:
     :repeated_reward(id) => rules.rewards.count(reward => reward.id == id) > 1
     :too_many_coins => false
   }
+}
+
+// Whether all that the player could gain, or all that they could be charged, is over 64 bits.
+spec fn is_beyond_real_play(shared: Save, played: History, rules: Rules) -> Bool {
+  shared.coins + most_income(played, rules) > Int.max_value()
+    or most_charges(played) > Int.max_value()
+}
+
+spec fn most_income(played: History, rules: Rules) -> Int {
+  played.verified_purchases.sum(purchase => purchase.coins)
+    + played.check_ins.size * rules.daily_bonus
+    + rules.rewards.sum(reward => reward.coins)
+}
+
+spec fn most_charges(played: History) -> Int {
+  played.spends.sum(spend => spend.price) + played.unlocks.sum(unlock => unlock.price)
 }
 
 // What every merge promises of the progress and its lines, given the play of both devices.
@@ -105,7 +124,7 @@ spec fn Merged.is_faithful(self, shared: Save, played: History, rules: Rules) ->
 }
 
 spec fn Merged.is_settled(self, shared: Save) -> Bool {
-  @save.coins == shared.coins + @adjustments.sum(line => line.coins())
+  @save.coins == shared.coins + total(@adjustments)
     and wallet.is_forgiveness_exact(@adjustments, @save.coins)
 }
 
@@ -137,6 +156,8 @@ fn apply(shared: Save, played: History, rules: Rules) -> Merged {
     fails MergeError.too_many_coins
   }
 
+  claim if fails MergeError.too_many_coins { is_beyond_real_play(shared, played, rules) }
+
   Merged { save, adjustments } = reconcile(shared, played, rules)
   (coins, forgiveness) = wallet.settle(shared.coins, adjustments)
   Merged { save: Save { ..save, coins }, adjustments: adjustments + forgiveness }
@@ -152,6 +173,10 @@ fn reconcile(shared: Save, played: History, rules: Rules) -> Merged {
 
   claim if succeeds {
     every line in result.adjustments { line is not :overspending_forgiven(_) }
+  }
+
+  claim if succeeds {
+    -most_charges(played) <= total(result.adjustments) <= most_income(played, rules)
   }
 
   (best, level_lines) = levels.merge(shared.levels, played.finishes)

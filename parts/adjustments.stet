@@ -83,6 +83,9 @@ export fn Adjustment.coins(self) -> Int {
   }
 }
 
+// What these lines add to the balance.
+pub spec fn total(lines: [Adjustment]) -> Int { lines.sum(line => line.coins()) }
+
 // Returns the id or the date that this line is about. It's empty for a streak or for forgiveness.
 export fn Adjustment.subject(self) -> Text {
   match self {

@@ -26,6 +26,8 @@ pub fn sift<T: Owned + Copy + Key + Ordered>(saved: [T], reported: [T]) -> Sifte
     result.fresh.count_of(entry) == if reported.has(entry) and not saved.has(entry) { 1 } else { 0 }
   }
 
+  claim is_permutation(result.fresh + result.repeats, reported)
+
   var seen = Set.of(saved), fresh = List<T>(), repeats = List<T>()
   for at, entry in reported {
     invariant every other: T {
@@ -36,6 +38,8 @@ pub fn sift<T: Owned + Copy + Key + Ordered>(saved: [T], reported: [T]) -> Sifte
       fresh.count_of(other)
         == if reported[..at].has(other) and not saved.has(other) { 1 } else { 0 }
     }
+
+    invariant is_permutation(fresh + repeats, reported[..at])
 
     if seen.add(entry) { fresh.push(entry) } else { repeats.push(entry) }
   }

@@ -1,6 +1,6 @@
 // Keeps what the player paid real money for.
 
-import ./adjustments { Adjustment }
+import ./adjustments { Adjustment, total }
 import ./errors { MergeError }
 import ./once
 import ./values { Coins, Id }
@@ -54,6 +54,10 @@ pub fn merge(saved: [Purchase], verified: [Purchase]) -> (List<Purchase>, List<A
   }
 
   claim if succeeds { are_credited_once(result.1, saved, verified) }
+  claim if succeeds {
+    0 <= total(result.1) <= verified.sum(purchase => purchase.coins)
+  }
+
   claim if succeeds {
     every line in result.1 { line is :purchase_credited(_) | :purchase_repeated(_) }
   }

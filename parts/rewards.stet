@@ -1,6 +1,6 @@
 // Grants each one-time reward once, by what the merged progress has earned.
 
-import ./adjustments { Adjustment }
+import ./adjustments { Adjustment, total }
 import ./errors { MergeError }
 import ./levels { Level }
 import ./once
@@ -106,6 +106,7 @@ pub fn merge(
   claim if succeeds { once.is_rising(result.0) }
   claim if succeeds { are_granted_once(result.1, saved, result.0) }
   claim if succeeds { are_granted_as_offered(result.1, offered) }
+  claim if succeeds { 0 <= total(result.1) <= offered.sum(reward => reward.coins) }
   claim if succeeds {
     every line in result.1 {
       line is :reward_granted(_) | :reward_repeated(_) | :reward_unearned(_) | :reward_unknown(_)

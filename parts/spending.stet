@@ -1,6 +1,6 @@
 // Charges for what the player bought with coins.
 
-import ./adjustments { Adjustment }
+import ./adjustments { Adjustment, total }
 import ./once
 import ./values { Coins, Id }
 
@@ -60,11 +60,15 @@ spec fn is_cheapest(unlock: Unlock, reported: [Unlock]) -> Bool {
 pub fn merge_spends(saved: [Spend], reported: [Spend]) -> (List<Spend>, List<Adjustment>) {
   claim once.is_rising(result.0)
   claim are_charged_once(result.1, saved, reported, result.0)
+  claim 0 <= -total(result.1) <= reported.sum(spend => spend.price)
   claim every line in result.1 { line is :spend_charged(_) | :spend_repeated(_) }
 
   sifted = once.sift(saved, reported)
   charged = sifted.fresh.map(spend => Adjustment.spend_charged(spend))
   repeated = sifted.repeats.map(spend => Adjustment.spend_repeated(spend))
+  proof permutation_sum(sifted.fresh + sifted.repeats, reported, spend => spend.price)
+  prove total(charged) == -sifted.fresh.sum(spend => spend.price)
+  prove total(repeated) == 0
   (sifted.all, charged + repeated)
 }
 
@@ -73,6 +77,7 @@ pub fn merge_unlocks(saved: [Id], reported: [Unlock]) -> (List<Id>, List<Adjustm
   claim once.is_rising(result.0)
   claim are_unlocked_once(result.1, saved, reported, result.0)
   claim are_unlocked_cheapest(result.1, reported)
+  claim 0 <= -total(result.1) <= reported.sum(unlock => unlock.price)
   claim every line in result.1 { line is :unlock_charged(_) | :unlock_repeated(_) }
 
   var owned = Set.of(saved), lines = List<Adjustment>()
@@ -90,6 +95,7 @@ pub fn merge_unlocks(saved: [Id], reported: [Unlock]) -> (List<Id>, List<Adjustm
     }
 
     invariant are_unlocked_cheapest(lines, in_order)
+    invariant 0 <= -total(lines) <= in_order[..at].sum(done => done.price)
 
     lines.push(
       if owned.add(unlock.item) { :unlock_charged(unlock) } else { :unlock_repeated(unlock) }

@@ -1,6 +1,6 @@
 // Rebuilds the daily streak from the days that were played, and pays each day's bonus.
 
-import ./adjustments { Adjustment, DailyBonus, StreakChange }
+import ./adjustments { Adjustment, DailyBonus, StreakChange, total }
 import ./once
 import ./values { Coins, Day }
 
@@ -54,6 +54,7 @@ pub fn merge_days(
   claim are_kept(result.0, saved, check_ins, calendar)
   claim are_paid_once(result.1, saved, result.0)
   claim are_paid_in_full(result.1, bonus)
+  claim 0 <= total(result.1) <= check_ins.size * bonus
   claim every line in result.1 {
     line is :check_in_paid(_) | :check_in_repeated(_) | :check_in_refused(_)
   }
@@ -63,6 +64,11 @@ pub fn merge_days(
   repeated = sifted.repeats.map(day => Adjustment.check_in_repeated(day))
   refused =
     check_ins.filter(day => not calendar.allows(day)).map(day => Adjustment.check_in_refused(day))
+  prove are_paid_once(paid, saved, sifted.all)
+  proof others_pay_no_day([], paid, repeated + refused, saved, sifted.all)
+  prove paid.size <= check_ins.size
+  prove total(paid) == paid.size * bonus
+  prove total(repeated + refused) == 0
   (sifted.all, paid + repeated + refused)
 }
 

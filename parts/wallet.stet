@@ -1,6 +1,6 @@
 // Works out the balance from the lines of the explanation, so that no coin can move without one.
 
-import ./adjustments { Adjustment }
+import ./adjustments { Adjustment, total }
 import ./errors { MergeError }
 import ./values { Coins }
 
@@ -13,13 +13,13 @@ pub spec fn is_forgiveness_exact(lines: [Adjustment], closing: Int) -> Bool {
 
 // Whether the balance after these lines, or the shortfall, fits in 64 bits.
 pub spec fn fits(opening: Coins, lines: [Adjustment]) -> Bool {
-  -Int.max_value() <= opening + lines.sum(line => line.coins()) <= Int.max_value()
+  -Int.max_value() <= opening + total(lines) <= Int.max_value()
 }
 
 // Returns the closing balance, and the line that forgives any shortfall. All the income counts
 // before any is forgiven, since two offline clocks can't say what came first.
 pub fn settle(opening: Coins, lines: [Adjustment]) -> (Coins, List<Adjustment>) {
-  spec net = opening + lines.sum(line => line.coins())
+  spec net = opening + total(lines)
 
   claim if fits(opening, lines) { succeeds } else { fails MergeError.too_many_coins }
 
