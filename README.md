@@ -81,6 +81,8 @@ These hold for every input to the library's `merge`:
 - Each of those lines moves the right amount: the purchase's coins, the rules' bonus or reward, the
   spend's price, or the lowest price that either device gave for the item.
 - The current and longest streaks are exactly those of the saved days.
+- No later merge pays or charges again for a transaction, day, reward, spend or item, whatever the
+  devices send and however the rules have changed, so long as each save comes from the one before.
 - Each list in the save is sorted and has no repeats, even if the shared save's wasn't.
 - Swapping the devices gives the same save and the same explanation, or the same refusal.
 - Coins never go below zero, and the lines add up to the change in the balance. A line about a repeat
@@ -93,7 +95,7 @@ These hold for every input to the library's `merge`:
 
 These are only tested, by examples and in part against a plain model on generated play:
 - the lines that move no coins, and all the wording
-- that play which is sent again leaves the save as it is
+- that a retry leaves the save as it is
 - the C++ interface, including its use from several threads
 
 Ids, ranges and UTF-8 are checked on every call.

@@ -3,6 +3,8 @@
 // The C++ interface relies on this, to report any panic as a bad argument.
 must not panic
 
+part proofs/resending
+
 import ./parts/adjustments { Adjustment, total }
 import ./parts/errors { MergeError }
 import ./parts/histories { History, pool, pool_is_symmetric }
