@@ -83,6 +83,8 @@ These hold for every input to the library's `merge`:
 - The current and longest streaks are exactly those of the saved days.
 - No later merge pays or charges again for a transaction, day, reward, spend or item, whatever the
   devices send and however the rules have changed, so long as each save comes from the one before.
+- Merging the same play into its own result, under the same rules, succeeds, gives the same save and
+  moves no coins.
 - Each list in the save is sorted and has no repeats, even if the shared save's wasn't.
 - Swapping the devices gives the same save and the same explanation, or the same refusal.
 - Coins never go below zero, and the lines add up to the change in the balance. A line about a repeat
@@ -95,7 +97,6 @@ These hold for every input to the library's `merge`:
 
 These are only tested, by examples and in part against a plain model on generated play:
 - the lines that move no coins, and all the wording
-- that a retry leaves the save as it is
 - the C++ interface, including its use from several threads
 
 Ids, ranges and UTF-8 are checked on every call.

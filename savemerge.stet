@@ -160,6 +160,9 @@ fn apply(shared: Save, played: History, rules: Rules) -> Merged {
 
   claim if fails MergeError.too_many_coins { is_beyond_real_play(shared, played, rules) }
 
+  // The proof about retrying needs this, to talk about the lines of a merge that was refused.
+  claim if fails MergeError.too_many_coins { reconcile(shared, played, rules) returns _ }
+
   Merged { save, adjustments } = reconcile(shared, played, rules)
   (coins, forgiveness) = wallet.settle(shared.coins, adjustments)
   Merged { save: Save { ..save, coins }, adjustments: adjustments + forgiveness }

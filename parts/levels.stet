@@ -61,3 +61,23 @@ fn change(saved: Level?, after: Level) -> Adjustment? {
   before = saved else return :level_finished(after)
   if before == after { none } else { :level_improved(Improvement { before, after }) }
 }
+
+// Merging the same finishes into the best levels leaves them as they are.
+pub proof fn best_is_kept(best: [Level], again: [Level], saved: [Level], finishes: [Level]) {
+  require are_best(best, saved + finishes), once.is_rising(best.map(level => level.id))
+  require are_best(again, best + finishes), once.is_rising(again.map(level => level.id))
+  claim identical(again, best)
+
+  prove every finish in best + finishes {
+    any level in best { covers(level, finish) }
+  }
+
+  prove every level in again {
+    any other in best { covers(other, level) }
+  }
+
+  prove every level in best { again.has(level) }
+  prove every level in again { best.has(level) }
+
+  once.same_entries_are_equal(again, best)
+}

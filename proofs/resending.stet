@@ -100,3 +100,75 @@ spec fn counts_what_is_new(line: Adjustment, before: Save, after: Save) -> Bool 
     else => true
   }
 }
+
+// **Retrying.** Merging the same play into its own result, under the same rules, succeeds, gives
+// the same save and moves no coin.
+pub proof fn retrying_changes_nothing(sync: Sync) {
+  claim if sync.run() returns merged {
+    merge(merged.save, sync.first, sync.second, sync.rules) succeeds
+  }
+
+  claim if sync.run() returns merged {
+    if merge(merged.save, sync.first, sync.second, sync.rules) returns again {
+      again.save == merged.save and every line in again.adjustments { line.coins() == 0 }
+    }
+  }
+
+  if sync.run() returns merged {
+    spec played = pool(sync.first, sync.second)
+    replay_is_not_ambiguous(merged, sync.shared, played, sync.rules)
+    if reconcile(merged.save, played, sync.rules) returns unsettled {
+      replay_adds_nothing(merged, unsettled, sync.shared, played, sync.rules)
+      prove total(unsettled.adjustments) == 0
+      prove wallet.fits(merged.save.coins, unsettled.adjustments)
+      prove merge(merged.save, sync.first, sync.second, sync.rules) succeeds
+    }
+
+    if merge(merged.save, sync.first, sync.second, sync.rules) returns again {
+      replay_adds_nothing(merged, again, sync.shared, played, sync.rules)
+      nothing_is_forgiven(again.adjustments, merged.save.coins, again.save.coins)
+    }
+  }
+}
+
+proof fn nothing_is_forgiven(lines: [Adjustment], opening: Coins, closing: Coins) {
+  require every line in lines { line.coins() == 0 or line is :overspending_forgiven(_) }
+  require closing == opening + total(lines), wallet.is_forgiveness_exact(lines, closing)
+  claim closing == opening and every line in lines { line.coins() == 0 }
+
+  if lines.last() is some(last) {
+    prove total(lines[..lines.size - 1]) == 0
+    prove total(lines) == last.coins()
+  }
+}
+
+proof fn replay_is_not_ambiguous(merged: Merged, shared: Save, played: History, rules: Rules) {
+  require not is_ambiguous(shared, played, rules), merged.is_faithful(shared, played, rules)
+  claim not is_ambiguous(merged.save, played, rules)
+}
+
+proof fn replay_adds_nothing(
+  merged: Merged,
+  again: Merged,
+  shared: Save,
+  played: History,
+  rules: Rules,
+) {
+  require merged.is_faithful(shared, played, rules), merged.save.is_tidy()
+  require again.is_faithful(merged.save, played, rules), again.save.is_tidy()
+  claim identical(Save { ..again.save, coins: merged.save.coins }, merged.save)
+  claim every line in again.adjustments { line.coins() == 0 or line is :overspending_forgiven(_) }
+
+  spec a = merged.save
+  spec b = again.save
+  levels.best_is_kept(a.levels, b.levels, shared.levels, played.finishes)
+  prove every purchase: Purchase { a.purchases.has(purchase) == b.purchases.has(purchase) }
+  prove once.is_rising(a.purchases) and once.is_rising(b.purchases)
+  once.same_entries_are_equal(a.purchases, b.purchases)
+  once.same_entries_are_equal(a.days, b.days)
+  prove a.streak == b.streak
+  once.same_entries_are_equal(a.rewards, b.rewards)
+  once.same_entries_are_equal(a.spends, b.spends)
+  once.same_entries_are_equal(a.unlocks, b.unlocks)
+  only_what_is_new_counts(again, a, played, rules)
+}
