@@ -83,6 +83,8 @@ These hold for every input to the library's `merge`:
 - The current and longest streaks are exactly those of the saved days.
 - No later merge pays or charges again for a transaction, day, reward, spend or item, whatever the
   devices send and however the rules have changed, so long as each save comes from the one before.
+- Play that's sent again to any later save is never charged, and its purchases aren't credited. If
+  the rules have changed, it can bring a day's bonus or a reward that the player hasn't had.
 - Merging the same play into its own result, under the same rules, succeeds, gives the same save and
   moves no coins.
 - Each list in the save is sorted and has no repeats, even if the shared save's wasn't.

@@ -101,6 +101,45 @@ spec fn counts_what_is_new(line: Adjustment, before: Save, after: Save) -> Bool 
   }
 }
 
+// **Resending.** Play that's sent again, to any later save and under any rules, costs nothing. It
+// can only bring a day's bonus or a reward, and by `nothing_counts_twice`, only for the first time.
+pub proof fn resending_costs_nothing(sync: Sync, later: Save, later_rules: Rules) {
+  claim if sync.run() returns merged {
+    if merge(later, sync.first, sync.second, later_rules) returns again {
+      if remembers(later, merged.save) {
+        again.save.coins >= later.coins and every line in again.adjustments {
+          line.coins() == 0 or line is :check_in_paid(_) | :reward_granted(_)
+        }
+      }
+    }
+  }
+
+  if sync.run() returns merged {
+    if merge(later, sync.first, sync.second, later_rules) returns again {
+      if remembers(later, merged.save) {
+        spec played = pool(sync.first, sync.second)
+        only_what_is_new_counts(again, later, played, later_rules)
+        prove every line in again.adjustments {
+          line is not :purchase_credited(_) | :spend_charged(_) | :unlock_charged(_)
+        }
+
+        income_needs_no_forgiveness(again.adjustments, later.coins, again.save.coins)
+      }
+    }
+  }
+}
+
+proof fn income_needs_no_forgiveness(lines: [Adjustment], opening: Coins, closing: Coins) {
+  require every line in lines { line.coins() >= 0 }
+  require closing == opening + total(lines), wallet.is_forgiveness_exact(lines, closing)
+  claim closing >= opening and every line in lines { line is not :overspending_forgiven(_) }
+
+  if lines.last() is some(last) {
+    prove total(lines[..lines.size - 1]) >= 0
+    prove total(lines) >= last.coins()
+  }
+}
+
 // **Retrying.** Merging the same play into its own result, under the same rules, succeeds, gives
 // the same save and moves no coin.
 pub proof fn retrying_changes_nothing(sync: Sync) {
@@ -126,19 +165,9 @@ pub proof fn retrying_changes_nothing(sync: Sync) {
 
     if merge(merged.save, sync.first, sync.second, sync.rules) returns again {
       replay_adds_nothing(merged, again, sync.shared, played, sync.rules)
-      nothing_is_forgiven(again.adjustments, merged.save.coins, again.save.coins)
+      income_needs_no_forgiveness(again.adjustments, merged.save.coins, again.save.coins)
+      prove total(again.adjustments) == 0
     }
-  }
-}
-
-proof fn nothing_is_forgiven(lines: [Adjustment], opening: Coins, closing: Coins) {
-  require every line in lines { line.coins() == 0 or line is :overspending_forgiven(_) }
-  require closing == opening + total(lines), wallet.is_forgiveness_exact(lines, closing)
-  claim closing == opening and every line in lines { line.coins() == 0 }
-
-  if lines.last() is some(last) {
-    prove total(lines[..lines.size - 1]) == 0
-    prove total(lines) == last.coins()
   }
 }
 
