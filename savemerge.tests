@@ -52,6 +52,33 @@ test "a shortfall that doesn't fit is refused" {
   expect merge(Save {}, paying("p1", most), paying("t1", 1), rules) fails :too_many_coins
 }
 
+test "a player with a large balance and many spends can sync" {
+  spends = List.filled_by(500, i => Spend { id: "p{i}", item: "hint", price: 10 })
+  expect merge(Save { coins: 100_000 }, History { spends }, buying("t1", 5_000), rules).save.coins
+    == 100_000
+}
+
+test "amounts too large for 64 bits are merged if they cancel out" {
+  most = Int.max_value()
+  phone = History { ..buying("t1", most), spends: paying("p1", most).spends }
+  tablet = History { ..buying("t2", most), spends: paying("t1", most).spends }
+  expect merge(Save { coins: 7 }, phone, tablet, rules).save.coins == 7
+}
+
+test "a day and a reward that were refused are paid once, when later rules allow them" {
+  phone = History { check_ins: [10, 11], claims: ["gift"] }
+  later = Rules {
+    calendar: Calendar { earliest: 1, today: 11 },
+    daily_bonus: 500,
+    rewards: [Reward { id: "gift", goal: :gift, coins: 30 }],
+  }
+
+  first = merge(Save {}, phone, History {}, rules).save
+  second = merge(first, phone, History {}, later).save
+  expect (first.coins, second.coins) == (5, 535)
+  expect merge(second, phone, phone, Rules { ..later, daily_bonus: 900 }).save == second
+}
+
 test "days on different devices join into one streak" {
   shared = Save { days: [6, 7], streak: Streak { current: 2, longest: 2 } }
   save = merge(shared, History { check_ins: [8, 10] }, History { check_ins: [9, 10] }, rules).save

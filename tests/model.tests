@@ -2,10 +2,11 @@
 // are few names and days, so the save and the two devices often overlap.
 
 import ../savemerge { Merged, Rules, Save, merge }
+import ../parts/adjustments { Adjustment }
 import ../parts/histories { History }
 import ../parts/levels { Level }
 import ../parts/purchases { Purchase }
-import ../parts/rewards { LevelGoal, Reward }
+import ../parts/rewards { Goal, LevelGoal, Reward }
 import ../parts/spending { Spend, Unlock }
 import ../parts/streaks { Calendar, Streak }
 
@@ -23,7 +24,7 @@ type Action =
   | unlock(Name, Small)
 
 // Days 0 and 7 are outside the calendar, and the reward r5 isn't offered.
-const rules = Rules {
+const usual_rules = Rules {
   calendar: Calendar { earliest: 1, today: 6 },
   daily_bonus: 3,
   rewards: [
@@ -33,6 +34,30 @@ const rules = Rules {
     Reward { id: "r2", goal: :total_stars(4), coins: 17 },
     Reward { id: "r4", goal: :level(LevelGoal { id: "b", stars: 0 }), coins: 0 },
   ],
+}
+
+type Target = gift | level(Name, Small) | total_stars(Small, Small) | streak(Small)
+
+// Makes rules that the actions can meet, with any calendar and amounts.
+data Season { days: (Weekday, Weekday), bonus: u32, offers: [(Target, u16)?; 6] }
+
+fn Season.rules(self) -> Rules {
+  var rewards = List<Reward>()
+  for number, offer in reverse @offers {
+    (target, coins) = offer else continue
+    goal: Goal = match target {
+      :gift => :gift
+      :level(name, stars) => :level(LevelGoal { id: name.name, stars })
+      :total_stars(threes, ones) => :total_stars(3 * threes + ones)
+      :streak(days) => :streak(days)
+    }
+
+    rewards.push(Reward { id: "r{number}", goal, coins })
+  }
+
+  (one, other) = @days
+  calendar = Calendar { earliest: min(one, other), today: max(one, other) }
+  Rules { calendar, daily_bonus: @bonus, rewards }
 }
 
 fn pack(name: Name) -> Purchase {
@@ -60,7 +85,8 @@ fn history(actions: [Action]) -> History {
 }
 
 // Returns the next save, and how many coins were forgiven.
-fn model(shared: Save, actions: [Action]) -> (Save, Int) {
+fn model(shared: Save, actions: [Action], rules: Rules) -> (Save, Int) {
+  Calendar { earliest, today } = rules.calendar
   var save = shared, balance: Int = shared.coins
   for action in actions {
     match action {
@@ -75,9 +101,9 @@ fn model(shared: Save, actions: [Action]) -> (Save, Int) {
         save.purchases.push(pack(name))
         balance += pack(name).coins
       }
-      :check_in(day) => if 1 <= day <= 6 and not save.days.has(day) {
+      :check_in(day) => if earliest <= day <= today and not save.days.has(day) {
         save.days.push(day)
-        balance += 3
+        balance += rules.daily_bonus
       }
       :take_reward(_) => {}
       :spend(name, tens) => if not save.spends.has(hint(name, tens)) {
@@ -96,7 +122,7 @@ fn model(shared: Save, actions: [Action]) -> (Save, Int) {
   }
 
   save.streak = Streak {
-    current: run_ending(save.days, if save.days.has(6) { 6 } else { 5 }),
+    current: run_ending(save.days, if save.days.has(today) { today } else { today - 1 }),
     longest: save.days.map(day => run_ending(save.days, day)).max() else 0,
   }
 
@@ -132,20 +158,24 @@ fn in_order(take save: Save) -> Save {
   save
 }
 
-fn save_after(coins: u8, earlier: [Action]) -> Save { model(Save { coins }, earlier).0 }
+fn save_after(coins: u32, earlier: [Action]) -> Save {
+  model(Save { coins }, earlier, usual_rules).0
+}
 
 fn forgiven(merged: Merged) -> List<Int> {
   merged.adjustments.filter(line => line is :overspending_forgiven(_)).map(line => line.coins())
 }
 
 test "a merge agrees with the model" (
-  coins: u8,
+  coins: u32,
   earlier: List<Action>,
   phone: List<Action>,
   tablet: List<Action>,
+  season: Season,
 ) {
+  rules = each(usual_rules, season.rules())
   shared = save_after(coins, earlier)
-  (expected, shortfall) = model(shared, phone + tablet)
+  (expected, shortfall) = model(shared, phone + tablet, rules)
   merged = merge(shared, history(phone), history(tablet), rules)
   expect merged.save == expected
   expect forgiven(merged) == if shortfall > 0 { [shortfall] } else { [] }
@@ -156,7 +186,9 @@ test "neither the device nor the order of its play matters" (
   earlier: List<Action>,
   phone: List<Action>,
   tablet: List<Action>,
+  season: Season,
 ) {
+  rules = each(usual_rules, season.rules())
   shared = save_after(10, earlier)
   merged = merge(shared, history(phone), history(tablet), rules)
   expect merge(shared, history(tablet), history(phone), rules) == merged
@@ -167,7 +199,9 @@ test "play that's sent again changes nothing" (
   earlier: List<Action>,
   phone: List<Action>,
   tablet: List<Action>,
+  season: Season,
 ) {
+  rules = each(usual_rules, season.rules())
   save = merge(save_after(10, earlier), history(phone), history(tablet), rules).save
   again = merge(save, history(phone), history(tablet), rules)
   expect again.save == save
@@ -175,10 +209,44 @@ test "play that's sent again changes nothing" (
   expect merge(save, History {}, History {}, rules) == Merged { save, adjustments: [] }
 }
 
+// One merge of several. With `resends`, the phone also sends all the play that came before.
+data Round { phone: List<Action>, tablet: List<Action>, resends: Bool, season: Season }
+
+test "merges agree with the model as the rules change and old play is sent again" (
+  rounds: [Round; 4],
+) {
+  var save = Save {}, played = List<Action>(), paid = Set<Text>()
+  for round in rounds {
+    rules = round.season.rules()
+    phone = if round.resends { played + round.phone } else { copy round.phone }
+    merged = merge(save, history(phone), history(round.tablet), rules)
+    expect merged.save == model(save, phone + round.tablet, rules).0
+    for name in merged.adjustments.filter_map(line => what_it_counts(line)) {
+      expect paid.add(name)
+    }
+
+    save = merged.save
+    played += round.phone + round.tablet
+  }
+}
+
+fn what_it_counts(line: Adjustment) -> Text? {
+  match line {
+    :purchase_credited(purchase) => "purchase {purchase.transaction}"
+    :check_in_paid(bonus) => "day {bonus.day}"
+    :reward_granted(reward) => "reward {reward.id}"
+    :spend_charged(spend) => "spend {spend}"
+    :unlock_charged(unlock) => "unlock {unlock.item}"
+    else => none
+  }
+}
+
 test "devices that sync one after the other end with the same progress" (
   phone: List<Action>,
   tablet: List<Action>,
+  season: Season,
 ) {
+  rules = each(usual_rules, season.rules())
   together = merge(Save {}, history(phone), history(tablet), rules).save
   halfway = merge(Save {}, history(phone), History {}, rules).save
   in_turn = merge(halfway, History {}, history(tablet), rules).save
