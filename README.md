@@ -98,7 +98,8 @@ These hold for every input to the library's `merge`:
 - A merge never panics on valid arguments, unless memory runs out.
 
 These are only tested, by examples and in part against a plain model on generated play:
-- the lines that move no coins, and all the wording
+- that each new or better level, changed streak, repeat and refusal has its line
+- each line's subject and wording
 - the C++ interface, including its use from several threads
 
 Ids, ranges and UTF-8 are checked on every call.

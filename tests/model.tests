@@ -2,7 +2,7 @@
 // are few names and days, so the save and the two devices often overlap.
 
 import ../savemerge { Merged, Rules, Save, merge }
-import ../parts/adjustments { Adjustment }
+import ../parts/adjustments { Adjustment, Improvement, StreakChange }
 import ../parts/histories { History }
 import ../parts/levels { Level }
 import ../parts/purchases { Purchase }
@@ -180,6 +180,78 @@ test "a merge agrees with the model" (
   expect merged.save == expected
   expect forgiven(merged) == if shortfall > 0 { [shortfall] } else { [] }
   expect shared.coins + merged.adjustments.sum(line => line.coins()) == expected.coins
+}
+
+// Returns the lines that neither pay nor charge, in any order, from the saves before and after.
+fn notices(before: Save, after: Save, played: History, rules: Rules) -> List<Adjustment> {
+  var lines = List<Adjustment>()
+  for level in after.levels {
+    match before.levels.first_where(saved => saved.id == level.id) {
+      none => lines.push(:level_finished(level))
+      some(saved) => if saved != level {
+        lines.push(:level_improved(Improvement { before: saved, after: level }))
+      }
+    }
+  }
+
+  if before.streak != after.streak {
+    lines.push(:streak_rebuilt(StreakChange { before: before.streak, after: after.streak }))
+  }
+
+  for at, purchase in played.verified_purchases {
+    if (before.purchases + played.verified_purchases[..at]).has(purchase) {
+      lines.push(:purchase_repeated(purchase))
+    }
+  }
+
+  for at, day in played.check_ins {
+    if day < rules.calendar.earliest or day > rules.calendar.today {
+      lines.push(:check_in_refused(day))
+    } else if (before.days + played.check_ins[..at]).has(day) {
+      lines.push(:check_in_repeated(day))
+    }
+  }
+
+  for at, id in played.claims {
+    if after.rewards.has(id) {
+      if (before.rewards + played.claims[..at]).has(id) { lines.push(:reward_repeated(id)) }
+    } else if rules.rewards.any(reward => reward.id == id) {
+      lines.push(:reward_unearned(id))
+    } else {
+      lines.push(:reward_unknown(id))
+    }
+  }
+
+  for at, spend in played.spends {
+    if (before.spends + played.spends[..at]).has(spend) { lines.push(:spend_repeated(spend)) }
+  }
+
+  for at, unlock in played.unlocks {
+    is_undercut =
+      played.unlocks.any(other => other.item == unlock.item and other.price < unlock.price)
+    if before.unlocks.has(unlock.item) or is_undercut or played.unlocks[..at].has(unlock) {
+      lines.push(:unlock_repeated(unlock))
+    }
+  }
+
+  lines
+}
+
+test "each change, repeat and refusal has its line, and there are no others" (
+  earlier: List<Action>,
+  phone: List<Action>,
+  tablet: List<Action>,
+  season: Season,
+) {
+  rules = each(usual_rules, season.rules())
+  shared = save_after(10, earlier)
+  expected = notices(shared, model(shared, phone + tablet, rules).0, history(phone + tablet), rules)
+  lines = merge(shared, history(phone), history(tablet), rules).adjustments
+    .filter(line => what_it_counts(line) is none and line is not :overspending_forgiven(_))
+  expect lines.size == expected.size
+  for line in expected {
+    expect lines.count(other => other == line) == expected.count(other => other == line)
+  }
 }
 
 test "neither the device nor the order of its play matters" (
