@@ -100,6 +100,7 @@ These hold for every input to the library's `merge`:
 These are only tested, by examples and in part against a plain model on generated play:
 - that each new or better level, changed streak, repeat and refusal has its line
 - each line's subject and wording
-- the C++ interface, including its use from several threads
+- the C++ interface, with ids of up to 2 MB, the whole range of each amount and score, and several
+  threads
 
 Ids, ranges and UTF-8 are checked on every call.

@@ -72,6 +72,16 @@ std::optional<Error> thrown(const Save& save, const History& history, const Rule
   return std::nullopt;
 }
 
+using Lines = std::vector<std::tuple<Kind, std::string, std::int64_t>>;
+
+Lines lines_of(const Merged& merged) {
+  Lines lines;
+  for (const Adjustment& line : merged.adjustments) {
+    lines.emplace_back(line.kind, line.subject, line.coins);
+  }
+  return lines;
+}
+
 void every_field_of_the_save_comes_back() {
   CHECK(merge(shared, phone, tablet, rules).save ==
         Save{.coins = 0,
@@ -85,12 +95,7 @@ void every_field_of_the_save_comes_back() {
 }
 
 void every_kind_of_adjustment_comes_back() {
-  using Lines = std::vector<std::tuple<Kind, std::string, std::int64_t>>;
-  Lines lines;
-  for (const Adjustment& line : merge(shared, phone, tablet, rules).adjustments) {
-    lines.emplace_back(line.kind, line.subject, line.coins);
-  }
-
+  const Lines lines = lines_of(merge(shared, phone, tablet, rules));
   CHECK(lines == Lines{{Kind::level_improved, "a", 0},
                        {Kind::level_finished, "b", 0},
                        {Kind::purchase_credited, "t2", 30},
@@ -111,6 +116,130 @@ void every_kind_of_adjustment_comes_back() {
                        {Kind::unlock_charged, "夜", -45},
                        {Kind::unlock_repeated, "夜", 0},
                        {Kind::overspending_forgiven, "", 20}});
+}
+
+// Puts two ids, of which `a` sorts first, in every field that holds one.
+void check_ids_stay_apart(const Id& a, const Id& b) {
+  const Rules offers{.calendar = {1, 1},
+                     .rewards = {{a, Gift{}, 10}, {b, LevelGoal{b, 2}, 20}}};
+  const auto playing = [](const Id& id, std::uint8_t stars) {
+    return History{.finishes = {{id, stars, 0}},
+                   .verified_purchases = {{id, id, 100}},
+                   .claims = {id},
+                   .spends = {{id, id, 3}},
+                   .unlocks = {{id, 4}}};
+  };
+
+  const Merged merged = merge({}, playing(a, 1), playing(b, 2), offers);
+  CHECK(merged.save == Save{.coins = 216,
+                            .levels = {{a, 1, 0}, {b, 2, 0}},
+                            .purchases = {{a, a, 100}, {b, b, 100}},
+                            .rewards = {a, b},
+                            .spends = {{a, a, 3}, {b, b, 3}},
+                            .unlocks = {a, b}});
+  CHECK(lines_of(merged) == Lines{{Kind::level_finished, a, 0},
+                                  {Kind::level_finished, b, 0},
+                                  {Kind::purchase_credited, a, 100},
+                                  {Kind::purchase_credited, b, 100},
+                                  {Kind::reward_granted, a, 10},
+                                  {Kind::reward_granted, b, 20},
+                                  {Kind::spend_charged, a, -3},
+                                  {Kind::spend_charged, b, -3},
+                                  {Kind::unlock_charged, a, -4},
+                                  {Kind::unlock_charged, b, -4}});
+  CHECK(merged.adjustments[3].text == "Credited 100 coins for " + b + " (transaction " + b + ").");
+
+  const Merged again = merge(merged.save, playing(b, 2), {}, offers);
+  CHECK(again.save == merged.save);
+  CHECK(lines_of(again) == Lines{{Kind::purchase_repeated, b, 0},
+                                 {Kind::reward_repeated, b, 0},
+                                 {Kind::spend_repeated, b, 0},
+                                 {Kind::unlock_repeated, b, 0}});
+
+  const auto error = thrown<MergeError>(merged.save, {.verified_purchases = {{b, a, 100}}}, offers);
+  CHECK(error && error->kind == MergeError::Kind::conflicting_purchase);
+}
+
+// A store's transaction token can run to thousands of bytes, and differ from another anywhere.
+void ids_cross_whole() {
+  for (std::size_t size = 1; size <= 1 << 20; size *= 2) {
+    const Id padding(size, 'x');
+    check_ids_stay_apart(padding + "1", padding + "2");
+    check_ids_stay_apart("1" + padding, "2" + padding);
+    check_ids_stay_apart(padding + "1" + padding, padding + "2" + padding);
+  }
+
+  check_ids_stay_apart("GPA", "gpa");
+  check_ids_stay_apart(" t", "t");
+  check_ids_stay_apart("t", "t\n");
+  check_ids_stay_apart("07", "7");
+  check_ids_stay_apart("e\u0301", "\u00e9");
+  check_ids_stay_apart("t", Id("t\0", 2));
+  check_ids_stay_apart(Id("t\0a", 3), Id("t\0b", 3));
+}
+
+void check_amount_crosses(const Coins n) {
+  const Rules none{.calendar = {1, 1}};
+  const Save rich{.coins = n,
+                  .levels = {{"high", 255, n}, {"low", 128, -n - 1}},
+                  .purchases = {{"t", "pack", n}},
+                  .spends = {{"s", "hint", n}}};
+  CHECK(merge(rich, {}, {}, none) == Merged{rich, {}});
+
+  const Merged played = merge({}, {.finishes = rich.levels, .verified_purchases = rich.purchases},
+                              {.spends = rich.spends, .unlocks = {{"sea", n}}}, none);
+  CHECK(played.save == Save{.levels = rich.levels,
+                            .purchases = rich.purchases,
+                            .spends = rich.spends,
+                            .unlocks = {"sea"}});
+  CHECK(lines_of(played) == Lines{{Kind::level_finished, "high", 0},
+                                  {Kind::level_finished, "low", 0},
+                                  {Kind::purchase_credited, "t", n},
+                                  {Kind::spend_charged, "s", -n},
+                                  {Kind::unlock_charged, "sea", -n},
+                                  {Kind::overspending_forgiven, "", n}});
+
+  const History claiming{.check_ins = {1}, .claims = {"r"}};
+  const Rules bonus{.calendar = {1, 1}, .daily_bonus = n};
+  const Rules gift{.calendar = {1, 1}, .rewards = {{"r", Gift{}, n}}};
+  CHECK(merge({}, claiming, {}, bonus).save.coins == n);
+  CHECK(merge({}, claiming, {}, gift).save.coins == n);
+}
+
+// The numbers on each side of a power of two don't survive a narrower integer or a double.
+void amounts_and_scores_cross_whole() {
+  for (int bits = 1; bits < 63; bits++) {
+    check_amount_crosses((Coins{1} << bits) - 1);
+    check_amount_crosses((Coins{1} << bits) + 1);
+  }
+  check_amount_crosses(std::numeric_limits<Coins>::max());
+}
+
+void goals_and_streaks_cross_whole() {
+  const History played{.finishes = {{"a", 200, 0}}, .check_ins = {1}};
+  const auto is_met = [&](const Goal& goal) {
+    return !merge({}, played, {}, {.calendar = {1, 1}, .rewards = {{"r", goal, 0}}})
+                .save.rewards.empty();
+  };
+
+  CHECK(is_met(LevelGoal{"a", 200}) && !is_met(LevelGoal{"a", 201}));
+  CHECK(is_met(TotalStarsGoal{200}) && is_met(StreakGoal{1}));
+  for (int bits = 8; bits < 56; bits++) {
+    const std::int64_t n = (std::int64_t{1} << bits) + 1;
+    CHECK(!is_met(TotalStarsGoal{n}) && !is_met(StreakGoal{n}));
+  }
+
+  const Save boastful{.streak = {.current = 5'000'000'000, .longest = 6'000'000'000}};
+  CHECK(merge(boastful, {}, {}, rules).adjustments.at(0).text ==
+        "Rebuilt the streak from 5,000,000,000 days (longest 6000000000) to 0 days (longest 0).");
+}
+
+void days_cross_whole() {
+  const Day min = std::numeric_limits<Day>::min(), max = std::numeric_limits<Day>::max();
+  const Save save = merge({.days = {min, max - 1}}, {.check_ins = {min + 1, -1}},
+                          {.check_ins = {max}}, {.calendar = {min, max}})
+                        .save;
+  CHECK(save == Save{.days = {min, min + 1, -1, max - 1, max}, .streak = {2, 2}});
 }
 
 void swapping_or_resending_changes_nothing() {
@@ -146,6 +275,9 @@ void a_bad_value_throws_and_later_merges_work() {
   CHECK(thrown<Invalid>({}, {.unlocks = {{"sea", -10}}}, rules));
   CHECK(thrown<Invalid>({}, {.verified_purchases = {{"", "pack", 30}}}, rules));
   CHECK(thrown<Invalid>({}, {.claims = {"not UTF-8: \xff"}}, rules));
+  CHECK(thrown<Invalid>({}, {.verified_purchases = {{"t1", "pack", -30}}}, rules));
+  CHECK(thrown<Invalid>({}, {}, {.calendar = {1, 2}, .daily_bonus = -1}));
+  CHECK(thrown<Invalid>({}, {}, {.calendar = {1, 2}, .rewards = {{"r", Gift{}, -1}}}));
   CHECK(thrown<Invalid>({}, {}, {.calendar = {.earliest = 2, .today = 1}}));
   CHECK(thrown<Invalid>({}, {}, {.calendar = {1, 2}, .rewards = {{"r", StreakGoal{-1}, 1}}}));
   CHECK(merge(shared, phone, tablet, rules) == before);
@@ -169,6 +301,10 @@ void threads_can_merge_and_fail_at_once() {
 int main() {
   every_field_of_the_save_comes_back();
   every_kind_of_adjustment_comes_back();
+  ids_cross_whole();
+  amounts_and_scores_cross_whole();
+  goals_and_streaks_cross_whole();
+  days_cross_whole();
   swapping_or_resending_changes_nothing();
   a_new_player_has_nothing();
   a_refused_merge_says_why();
