@@ -11,7 +11,7 @@ make -f hosts/cpp/Makefile
 dist/cpp/example
 ```
 That runs [example.cpp](hosts/cpp/example.cpp), which prints [this explanation](hosts/cpp/example.txt).
-Its tests are `dist/cpp/tests`.
+Its tests are `dist/cpp/tests` and `dist/cpp/memory`.
 
 ## Call it
 ```cpp
@@ -102,5 +102,6 @@ These are only tested, by examples and in part against a plain model on generate
 - each line's subject and wording
 - the C++ interface, with ids of up to 2 MB, the whole range of each amount and score, and several
   threads
+- that a merge frees its memory however it ends, and throws `std::bad_alloc` if there isn't enough
 
 Ids, ranges and UTF-8 are checked on every call.

@@ -9,4 +9,5 @@ dist/test/cpp/example > dist/test/example.txt
 diff hosts/cpp/example.txt dist/test/example.txt
 
 dist/test/cpp/tests
+dist/test/cpp/memory
 dist/test/cpp/scale 100000

@@ -7,12 +7,12 @@ CXXFLAGS ?= -O2 -Wall -Wextra
 
 objects = $(OUT)/savemerge.o $(OUT)/savemerge_rt.o $(OUT)/savemerge_try.o
 
-all: $(OUT)/example $(OUT)/tests $(OUT)/scale
+all: $(OUT)/example $(OUT)/tests $(OUT)/memory $(OUT)/scale
 
 $(OUT)/%: $(OUT)/%.o $(objects) $(LIB)/libsavemerge.a
 	$(CXX) $(LDFLAGS) $^ -pthread -o $@
 
-$(OUT)/%.o: hosts/cpp/%.cpp hosts/cpp/savemerge.hpp $(LIB)/savemerge.h | $(OUT)
+$(OUT)/%.o: hosts/cpp/%.cpp $(wildcard hosts/cpp/*.hpp) $(LIB)/savemerge.h | $(OUT)
 	$(CXX) -std=c++20 $(CXXFLAGS) -isystem $(LIB) -c $< -o $@
 
 $(OUT)/%.o: $(LIB)/%.c $(LIB)/savemerge.h | $(OUT)

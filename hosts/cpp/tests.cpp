@@ -1,23 +1,14 @@
 // Tests what crosses between C++ and the library. The rules themselves are tested in Stet.
-#include <cstdio>
-#include <cstdlib>
 #include <limits>
 #include <optional>
 #include <thread>
 #include <tuple>
 
+#include "check.hpp"
 #include "savemerge.hpp"
 
 using namespace savemerge;
 using Kind = Adjustment::Kind;
-
-#define CHECK(...)                                                                   \
-  do {                                                                               \
-    if (!(__VA_ARGS__)) {                                                            \
-      std::fprintf(stderr, "%s:%d: failed: %s\n", __FILE__, __LINE__, #__VA_ARGS__); \
-      std::exit(1);                                                                  \
-    }                                                                                \
-  } while (false)
 
 namespace {
 

@@ -1,0 +1,110 @@
+// Tests that a merge frees all its memory however it ends, even if memory runs out. It replaces the
+// allocators of both C++ and the library, so it's a program of its own.
+#include <new>
+
+#include "check.hpp"
+#include "savemerge.hpp"
+
+using namespace savemerge;
+
+namespace {
+
+long live_blocks = 0;
+long allowed = -1;  // How many more requests succeed. If it's negative, they all do.
+
+bool grant() {
+  if (allowed == 0) return false;
+  if (allowed > 0) allowed--;
+  return true;
+}
+
+void* counted(void* block) {
+  if (block) live_blocks++;
+  return block;
+}
+
+void* allocate(std::size_t size) { return grant() ? counted(std::malloc(size)) : nullptr; }
+void* allocate_zeros(std::size_t size) { return grant() ? counted(std::calloc(size, 1)) : nullptr; }
+
+void* resize(void* block, std::size_t size) {
+  if (!block) return allocate(size);
+  return grant() ? std::realloc(block, size) : nullptr;
+}
+
+void release(void* block) {
+  if (block) live_blocks--;
+  std::free(block);
+}
+
+const savemerge_Allocator allocator{allocate, allocate_zeros, resize, release};
+
+const Rules rules{.calendar = {.earliest = 0, .today = 99}, .daily_bonus = 5};
+
+// The ids are long, so that the library needs new blocks in each part of the merge.
+History play(int count) {
+  History history;
+  for (int i = 0; i < count; i++) {
+    const Id id = Id(2000, 'x') + std::to_string(i);
+    history.finishes.push_back({id, 3, i});
+    history.verified_purchases.push_back({id, "pack", 10});
+    history.check_ins.push_back(i);
+    history.claims.push_back(id);
+    history.spends.push_back({id, "hint", 20});
+    history.unlocks.push_back({id, 4});
+  }
+  return history;
+}
+
+// Lets memory run out at each request in turn, until there's enough for `ends_as_expected`.
+template <class Function>
+void starve(Function ends_as_expected) {
+  const long before = live_blocks;
+  for (long limit = 0;; limit++) {
+    bool ran_out = false;
+    allowed = limit;
+    try {
+      CHECK(ends_as_expected());
+    } catch (const std::bad_alloc&) {
+      ran_out = true;
+    }
+
+    allowed = -1;
+    CHECK(live_blocks == before);
+    if (!ran_out) return;
+  }
+}
+
+template <class Error>
+bool throws(const History& first, const History& second) {
+  try {
+    merge({}, first, second, rules);
+  } catch (const Error&) {
+    return true;
+  }
+  return false;
+}
+
+}  // namespace
+
+void* operator new(std::size_t size) {
+  if (void* block = allocate(size)) return block;
+  throw std::bad_alloc();
+}
+
+void operator delete(void* block) noexcept { release(block); }
+void operator delete(void* block, std::size_t) noexcept { release(block); }
+
+int main() {
+  savemerge_use_allocator(&allocator);
+  const History phone = play(20), tablet = play(10);
+  const Merged expected = merge({}, phone, tablet, rules);
+  starve([&] { return merge({}, phone, tablet, rules) == expected; });
+
+  History conflicting = tablet;
+  conflicting.verified_purchases.back().coins++;
+  starve([&] { return throws<MergeError>(phone, conflicting); });
+
+  History invalid = tablet;
+  invalid.spends.back().price = -1;
+  starve([&] { return throws<std::invalid_argument>(phone, invalid); });
+}
