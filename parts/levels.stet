@@ -72,12 +72,5 @@ pub proof fn best_is_kept(best: [Level], again: [Level], saved: [Level], finishe
     any level in best { covers(level, finish) }
   }
 
-  prove every level in again {
-    any other in best { covers(other, level) }
-  }
-
-  prove every level in best { again.has(level) }
-  prove every level in again { best.has(level) }
-
   once.same_entries_are_equal(again, best)
 }

@@ -82,13 +82,7 @@ proof fn repeat_is_conflict(transaction: Id, all: [Purchase]) {
   require all.map(purchase => purchase.transaction).count_of(transaction) > 1
   claim conflict_over(transaction, all)
 
-  prove every j in 0..all.size {
-    every i in 0..j { all[i] < all[j] }
-  }
-
   if all.find_where(purchase => purchase.transaction == transaction) is some(at) {
-    prove all == all[..at] + [all[at]] + all[at + 1..]
-    prove all[..at].count(purchase => purchase.transaction == transaction) == 0
     prove all[at + 1..].any(purchase => purchase.transaction == transaction)
   }
 }

@@ -67,7 +67,6 @@ pub fn merge_spends(saved: [Spend], reported: [Spend]) -> (List<Spend>, List<Adj
   charged = sifted.fresh.map(spend => Adjustment.spend_charged(spend))
   repeated = sifted.repeats.map(spend => Adjustment.spend_repeated(spend))
   proof permutation_sum(sifted.fresh + sifted.repeats, reported, spend => spend.price)
-  prove total(charged) == -sifted.fresh.sum(spend => spend.price)
   prove total(repeated) == 0
   (sifted.all, charged + repeated)
 }

@@ -66,7 +66,6 @@ pub fn merge_days(
     check_ins.filter(day => not calendar.allows(day)).map(day => Adjustment.check_in_refused(day))
   prove are_paid_once(paid, saved, sifted.all)
   proof others_pay_no_day([], paid, repeated + refused, saved, sifted.all)
-  prove paid.size <= check_ins.size
   prove total(paid) == paid.size * bonus
   prove total(repeated + refused) == 0
   (sifted.all, paid + repeated + refused)

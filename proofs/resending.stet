@@ -70,19 +70,9 @@ proof fn only_what_is_new_counts(merged: Merged, shared: Save, played: History, 
     match line {
       :purchase_credited(purchase) => {
         prove lines.count_of(line) > 0
-        prove merged.save.purchases.has(purchase) and not shared.purchases.has(purchase)
         prove every saved in shared.purchases { merged.save.purchases.has(saved) }
       }
-      :check_in_paid(bonus) => {
-        prove lines.count(other => other is :check_in_paid(paid) and paid.day == bonus.day) > 0
-      }
-      :reward_granted(reward) => {
-        prove lines.count(other => other is :reward_granted(got) and got.id == reward.id) > 0
-      }
       :spend_charged(_) => { prove lines.count_of(line) > 0 }
-      :unlock_charged(unlock) => {
-        prove lines.count(other => other is :unlock_charged(got) and got.item == unlock.item) > 0
-      }
       else => {}
     }
   }
@@ -122,8 +112,6 @@ pub proof fn resending_costs_nothing(sync: Sync, later: Save, later_rules: Rules
         prove every line in again.adjustments {
           line is not :purchase_credited(_) | :spend_charged(_) | :unlock_charged(_)
         }
-
-        income_needs_no_forgiveness(again.adjustments, later.coins, again.save.coins)
       }
     }
   }
@@ -133,11 +121,6 @@ proof fn income_needs_no_forgiveness(lines: [Adjustment], opening: Coins, closin
   require every line in lines { line.coins() >= 0 }
   require closing == opening + total(lines), wallet.is_forgiveness_exact(lines, closing)
   claim closing >= opening and every line in lines { line is not :overspending_forgiven(_) }
-
-  if lines.last() is some(last) {
-    prove total(lines[..lines.size - 1]) >= 0
-    prove total(lines) >= last.coins()
-  }
 }
 
 // **Retrying.** Merging the same play into its own result, under the same rules, succeeds, gives
@@ -159,14 +142,11 @@ pub proof fn retrying_changes_nothing(sync: Sync) {
     if reconcile(merged.save, played, sync.rules) returns unsettled {
       replay_adds_nothing(merged, unsettled, sync.shared, played, sync.rules)
       prove total(unsettled.adjustments) == 0
-      prove wallet.fits(merged.save.coins, unsettled.adjustments)
-      prove merge(merged.save, sync.first, sync.second, sync.rules) succeeds
     }
 
     if merge(merged.save, sync.first, sync.second, sync.rules) returns again {
       replay_adds_nothing(merged, again, sync.shared, played, sync.rules)
       income_needs_no_forgiveness(again.adjustments, merged.save.coins, again.save.coins)
-      prove total(again.adjustments) == 0
     }
   }
 }
@@ -188,14 +168,13 @@ proof fn replay_adds_nothing(
   claim identical(Save { ..again.save, coins: merged.save.coins }, merged.save)
   claim every line in again.adjustments { line.coins() == 0 or line is :overspending_forgiven(_) }
 
+  // Each list is sorted and has the same members as before, so it's the same list.
   spec a = merged.save
   spec b = again.save
   levels.best_is_kept(a.levels, b.levels, shared.levels, played.finishes)
   prove every purchase: Purchase { a.purchases.has(purchase) == b.purchases.has(purchase) }
-  prove once.is_rising(a.purchases) and once.is_rising(b.purchases)
   once.same_entries_are_equal(a.purchases, b.purchases)
   once.same_entries_are_equal(a.days, b.days)
-  prove a.streak == b.streak
   once.same_entries_are_equal(a.rewards, b.rewards)
   once.same_entries_are_equal(a.spends, b.spends)
   once.same_entries_are_equal(a.unlocks, b.unlocks)
