@@ -1,5 +1,6 @@
 // Tests that a merge frees all its memory however it ends, even if memory runs out. It replaces the
 // allocators of both C++ and the library, so it's a program of its own.
+#include <climits>
 #include <new>
 
 #include "check.hpp"
@@ -10,12 +11,17 @@ using namespace savemerge;
 namespace {
 
 long live_blocks = 0;
-long allowed = -1;  // How many more requests succeed. If it's negative, they all do.
+
+// The requests for memory are numbered from 0, and `count` of them are refused, from `first` on.
+struct Shortage {
+  long first = 0;
+  long count = 0;
+  long requests = 0;
+} shortage;
 
 bool grant() {
-  if (allowed == 0) return false;
-  if (allowed > 0) allowed--;
-  return true;
+  const long since = shortage.requests++ - shortage.first;
+  return since < 0 || since >= shortage.count;
 }
 
 void* counted(void* block) {
@@ -55,22 +61,25 @@ History play(int count) {
   return history;
 }
 
-// Lets memory run out at each request in turn, until there's enough for `ends_as_expected`.
+// Lets memory run out at each request in turn, both for good and for just that request. Only the
+// second shows a wrong exception, since making one needs memory too.
 template <class Function>
 void starve(Function ends_as_expected) {
   const long before = live_blocks;
-  for (long limit = 0;; limit++) {
-    bool ran_out = false;
-    allowed = limit;
-    try {
-      CHECK(ends_as_expected());
-    } catch (const std::bad_alloc&) {
-      ran_out = true;
-    }
+  for (const long count : {LONG_MAX, 1L}) {
+    bool ran_out = true;
+    for (long first = 0; ran_out; first++) {
+      shortage = {.first = first, .count = count};
+      try {
+        CHECK(ends_as_expected());
+      } catch (const std::bad_alloc&) {
+        CHECK(shortage.requests > first);
+      }
 
-    allowed = -1;
-    CHECK(live_blocks == before);
-    if (!ran_out) return;
+      ran_out = shortage.requests > first;
+      shortage = {};
+      CHECK(live_blocks == before);
+    }
   }
 }
 
