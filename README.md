@@ -71,7 +71,8 @@ Time and memory grow about in step with the input. A merge takes roughly a micro
 that it returns, and `dist/cpp/scale 1000` times one on your machine.
 
 ## What's proved
-These hold for every input to the library's `merge`:
+These hold for every input to the library's `merge`. The claims are in savemerge.stet and parts/, and
+those about one merge after another are in [proofs/resending.stet](proofs/resending.stet).
 - No finished level is lost, and each has exactly the best stars and score that were reached.
 - No verified purchase is lost. Each new one has one line that credits it, and a saved one has none.
 - The save has just the rewards that it had and those that are earned. Each new one has one line that
@@ -83,8 +84,8 @@ These hold for every input to the library's `merge`:
 - The current and longest streaks are exactly those of the saved days.
 - No later merge pays or charges again for a transaction, day, reward, spend or item, whatever the
   devices send and however the rules have changed, so long as each save comes from the one before.
-- Play that's sent again to any later save is never charged, and its purchases aren't credited. If
-  the rules have changed, it can bring a day's bonus or a reward that the player hasn't had.
+- Play that's sent again to any later save is never charged, and its purchases aren't credited. It
+  can only bring a day's bonus or a reward that the player hasn't had, as when the rules have changed.
 - Merging the same play into its own result, under the same rules, succeeds, gives the same save and
   moves no coins.
 - Each list in the save is sorted and has no repeats, even if the shared save's wasn't.
@@ -93,15 +94,20 @@ These hold for every input to the library's `merge`:
   or a refusal moves no coins. Forgiveness has one line, and only brings the balance up to zero.
 - A merge is refused exactly when one of the three reasons above holds, and its error names a reason
   that does, with the transaction or reward at fault.
-- It's never refused for its coins if the balance plus all that's on offer fits in 64 bits, and so
-  do all the prices together.
+- It's never refused for its coins if the balance plus all the purchases, bonuses and rewards that it
+  could bring fits in 64 bits, and so do all the prices together.
 - A merge never panics on valid arguments, unless memory runs out.
 
-These are only tested, by examples and in part against a plain model on generated play:
+The proofs stop at the library's C interface. They can't show that the server verifies purchases,
+gives each spend its own id or stores the whole save. A spend that's sent again with another item or
+price is a new spend to them.
+
+These are only tested, by examples and in part against a plain model on generated play and rules:
 - that each new or better level, changed streak, repeat and refusal has its line
-- each line's subject and wording
-- the C++ interface, with ids of up to 2 MB, the whole range of each amount and score, and several
-  threads
+- each line's subject and wording, each error's wording, and the order of the lines, apart from
+  forgiveness being last
+- the C++ interface, with ids of up to 2 MB, amounts and scores of every width up to 64 bits, and
+  several threads
 - that a merge frees its memory however it ends, and throws `std::bad_alloc` if there isn't enough
 
 Ids, ranges and UTF-8 are checked on every call.
