@@ -36,6 +36,17 @@ test "the same coins spent on both devices are forgiven in a line of their own" 
   expect merged.adjustments[2].explain() == "Forgave 50 coins of overspending."
 }
 
+test "a spend that comes back at another price isn't charged again" {
+  save = merge(Save { coins: 100 }, paying("p1", 30), History {}, rules).save
+  expect save.coins == 70
+  expect merge(save, paying("p1", each(25, 35)), History {}, rules).save == save
+}
+
+test "a spend that both devices report at different prices costs the lower one" {
+  save = merge(Save { coins: 100 }, paying("p1", 30), paying("p1", 25), rules).save
+  expect save == Save { coins: 75, spends: paying("p1", 25).spends }
+}
+
 test "spending exactly the balance needs no forgiveness" {
   merged = merge(Save { coins: 100 }, paying("p1", 30), paying("t1", 70), rules)
   expect merged.save.coins == 0
