@@ -55,7 +55,7 @@ spec fn count_the_same(line: Adjustment, other: Adjustment) -> Bool {
     (:purchase_credited(a), :purchase_credited(b)) => a.transaction == b.transaction
     (:check_in_paid(a), :check_in_paid(b)) => a.day == b.day
     (:reward_granted(a), :reward_granted(b)) => a.id == b.id
-    (:spend_charged(a), :spend_charged(b)) => a == b
+    (:spend_charged(a), :spend_charged(b)) => a.id == b.id and a.item == b.item
     (:unlock_charged(a), :unlock_charged(b)) => a.item == b.item
     else => false
   }

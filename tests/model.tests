@@ -307,7 +307,7 @@ fn what_it_counts(line: Adjustment) -> Text? {
     :purchase_credited(purchase) => "purchase {purchase.transaction}"
     :check_in_paid(bonus) => "day {bonus.day}"
     :reward_granted(reward) => "reward {reward.id}"
-    :spend_charged(spend) => "spend {spend}"
+    :spend_charged(spend) => "spend {spend.id} on {spend.item}"
     :unlock_charged(unlock) => "unlock {unlock.item}"
     else => none
   }
