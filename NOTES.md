@@ -19,7 +19,8 @@
 ## Other rules
 - All of a merge's income, from either device, pays for its spending before any is forgiven. What's
   forgiven is never taken back from later income.
-- Spends that share an id but differ in item or price are different spends, and each is charged.
+- Spends that share an id but differ in item are different spends, and each is charged.
+- Once a spend or an unlock has been charged, a lower price in a later merge brings no refund.
 - Only a check-in makes a day count, so a finish alone doesn't. A check-in that arrives late still
   fills its gap in a streak, and one that was refused counts if it's sent again once it's allowed.
 - The streak comes from the save's days alone. A saved streak that they don't bear out is replaced.

@@ -63,7 +63,7 @@ The server has to:
 | Check-ins | Each day earns the daily bonus once. One outside the rules' calendar is refused, since a device's clock may be wrong. |
 | Streak | It's rebuilt from all the days. The current one ends today or yesterday. |
 | One-time rewards | Each is granted once, as soon as the merged progress meets its goal: a level, a total of stars or a streak. A gift is granted when a device claims it. |
-| Spends | Each is kept, and charged once. |
+| Spends | Each is kept, and charged once, at the lowest price in the two histories. The same id and item mean the same spend. |
 | Unlocks | An item that's owned for good is charged once, at the lowest price in the two histories. |
 | Coins | The shared balance changes by the sum of the lines. A shortfall is forgiven in the last line, and the player keeps what was bought. |
 
@@ -79,8 +79,8 @@ those about one merge after another are in [proofs/resending.stet](proofs/resend
   grants it, and a saved one has none.
 - Likewise, each new day in the calendar, spend and unlocked item is kept, and has one line that pays
   or charges for it.
-- Each of those lines moves the right amount: the purchase's coins, the rules' bonus or reward, the
-  spend's price, or the lowest price that either device gave for the item.
+- Each of those lines moves the right amount: the purchase's coins, the rules' bonus or reward, or
+  the lowest price that either device gave for the spend or the unlocked item.
 - The current and longest streaks are exactly those of the saved days.
 - No later merge pays or charges again for a transaction, day, reward, spend or item, whatever the
   devices send and however the rules have changed, so long as each save comes from the one before.
@@ -99,8 +99,8 @@ those about one merge after another are in [proofs/resending.stet](proofs/resend
 - A merge never panics on valid arguments, unless memory runs out.
 
 The proofs stop at the library's C interface. They can't show that the server verifies purchases,
-gives each spend its own id or stores the whole save. A spend that's sent again with another item or
-price is a new spend to them.
+gives each spend its own id or stores the whole save. A spend that's sent again with another id or
+item is a new spend to them.
 
 These are only tested, by examples and in part against a plain model on generated play and rules:
 - that each new or better level, changed streak, repeat and refusal has its line

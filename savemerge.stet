@@ -121,6 +121,7 @@ spec fn Merged.is_faithful(self, shared: Save, played: History, rules: Rules) ->
     and rewards.are_granted_once(@adjustments, shared.rewards, @save.rewards)
     and rewards.are_granted_as_offered(@adjustments, rules.rewards)
     and spending.are_charged_once(@adjustments, shared.spends, played.spends, @save.spends)
+    and spending.are_charged_cheapest(@adjustments, played.spends)
     and spending.are_unlocked_once(@adjustments, shared.unlocks, played.unlocks, @save.unlocks)
     and spending.are_unlocked_cheapest(@adjustments, played.unlocks)
 }

@@ -5,7 +5,8 @@ import ./once
 import ./values { Coins, Id }
 
 // Coins spent on something that can be bought again, such as a hint. The id tells it from the
-// player's other spends on any device, so use a UUID, or the device's id and a counter.
+// player's other spends on any device, so use a UUID, or the device's id and a counter. One that
+// comes again with the same id and item is a repeat, whatever its price.
 pub data Spend { id: Id, item: Id, price: Coins }
 
 // Coins spent on something that's owned for good, such as a theme.
@@ -14,17 +15,38 @@ pub data Unlock { item: Id, price: Coins }
 Spend is Ordered
 Unlock is Ordered
 
-// Every spend is kept, and has one charging line unless it was saved.
+pub spec fn has_spend(spends: [Spend], id: Id, item: Id) -> Bool {
+  spends.any(spend => spend.id == id and spend.item == item)
+}
+
+// Every spend has one charging line unless it was saved, and is kept as it was saved or charged.
 pub spec fn are_charged_once(
   lines: [Adjustment],
   saved: [Spend],
   reported: [Spend],
   kept: [Spend],
 ) -> Bool {
-  every spend: Spend {
-    kept.has(spend) == (saved.has(spend) or reported.has(spend))
-      and lines.count_of(:spend_charged(spend))
-        == if reported.has(spend) and not saved.has(spend) { 1 } else { 0 }
+  (every spend: Spend {
+    kept.has(spend) == (saved.has(spend) or lines.has(:spend_charged(spend)))
+  })
+    and every id: Id {
+      every item: Id {
+        lines.count(line => line is :spend_charged(spend) and spend.id == id and spend.item == item)
+          == if has_spend(reported, id, item) and not has_spend(saved, id, item) { 1 } else { 0 }
+      }
+    }
+}
+
+// A spend is charged at a price that a device reported, and no device reported a lower one.
+pub spec fn are_charged_cheapest(lines: [Adjustment], reported: [Spend]) -> Bool {
+  every line in lines {
+    if line is :spend_charged(spend) { is_cheapest_spend(spend, reported) }
+  }
+}
+
+spec fn is_cheapest_spend(spend: Spend, reported: [Spend]) -> Bool {
+  reported.has(spend) and every other in reported {
+    if other.id == spend.id and other.item == spend.item { spend.price <= other.price }
   }
 }
 
@@ -56,19 +78,63 @@ spec fn is_cheapest(unlock: Unlock, reported: [Unlock]) -> Bool {
 }
 
 // Returns every spend in order of id, and a line for each in `reported`. Spends that share an id
-// but differ in item or price aren't copies of each other, so each is charged.
+// but differ in item aren't copies of each other, so each is charged.
 pub fn merge_spends(saved: [Spend], reported: [Spend]) -> (List<Spend>, List<Adjustment>) {
   claim once.is_rising(result.0)
   claim are_charged_once(result.1, saved, reported, result.0)
+  claim are_charged_cheapest(result.1, reported)
   claim 0 <= -total(result.1) <= reported.sum(spend => spend.price)
   claim every line in result.1 { line is :spend_charged(_) | :spend_repeated(_) }
 
-  sifted = once.sift(saved, reported)
-  charged = sifted.fresh.map(spend => Adjustment.spend_charged(spend))
-  repeated = sifted.repeats.map(spend => Adjustment.spend_repeated(spend))
-  proof permutation_sum(sifted.fresh + sifted.repeats, reported, spend => spend.price)
+  (fresh, repeats) = sift_spends(saved, reported)
+  charged = fresh.map(spend => Adjustment.spend_charged(spend))
+  repeated = repeats.map(spend => Adjustment.spend_repeated(spend))
   prove total(repeated) == 0
-  (sifted.all, charged + repeated)
+  prove every spend: Spend {
+    (charged + repeated).has(:spend_charged(spend)) == fresh.has(spend)
+  }
+
+  (Set.of(saved + fresh).keys().sorted(), charged + repeated)
+}
+
+// Returns the spends to charge for, and the repeats.
+fn sift_spends(saved: [Spend], reported: [Spend]) -> (List<Spend>, List<Spend>) {
+  claim every id: Id {
+    every item: Id {
+      result.0.count(spend => spend.id == id and spend.item == item)
+        == if has_spend(reported, id, item) and not has_spend(saved, id, item) { 1 } else { 0 }
+    }
+  }
+
+  claim every spend in result.0 { is_cheapest_spend(spend, reported) }
+  claim 0 <= result.0.sum(spend => spend.price) <= reported.sum(spend => spend.price)
+
+  var seen = Set.of(saved.map(spend => (spend.id, spend.item)))
+  var fresh = List<Spend>(), repeats = List<Spend>()
+
+  // A spend's lowest price sorts first, and so is the one that's charged.
+  in_order = reported.sorted()
+  for at, spend in in_order {
+    invariant every id: Id {
+      every item: Id {
+        seen.has((id, item)) == (has_spend(saved, id, item) or has_spend(in_order[..at], id, item))
+      }
+    }
+
+    invariant every id: Id {
+      every item: Id {
+        fresh.count(done => done.id == id and done.item == item)
+          == if seen.has((id, item)) and not has_spend(saved, id, item) { 1 } else { 0 }
+      }
+    }
+
+    invariant every done in fresh { is_cheapest_spend(done, in_order) }
+    invariant 0 <= fresh.sum(done => done.price) <= in_order[..at].sum(done => done.price)
+
+    if seen.add((spend.id, spend.item)) { fresh.push(spend) } else { repeats.push(spend) }
+  }
+
+  (fresh, repeats)
 }
 
 // Returns the items that the player owns, sorted, and a line for each in `reported`.
@@ -102,6 +168,40 @@ pub fn merge_unlocks(saved: [Id], reported: [Unlock]) -> (List<Id>, List<Adjustm
   }
 
   (owned.keys().sorted(), lines)
+}
+
+pub proof fn merged_spends_are_known(
+  lines: [Adjustment],
+  saved: [Spend],
+  reported: [Spend],
+  kept: [Spend],
+) {
+  require are_charged_once(lines, saved, reported, kept)
+  claim every spend in reported { has_spend(kept, spend.id, spend.item) }
+
+  prove every spend in reported { has_spend(kept, spend.id, spend.item) } by {
+    if not has_spend(saved, spend.id, spend.item) {
+      prove lines.count(
+        line => line is :spend_charged(done) and done.id == spend.id and done.item == spend.item
+      ) == 1
+      if lines.find_where(
+        line => line is :spend_charged(done) and done.id == spend.id and done.item == spend.item
+      ) is some(at) {
+        if lines[at] is :spend_charged(done) { prove kept.has(done) }
+      }
+    }
+  }
+}
+
+pub proof fn known_spends_are_free(
+  lines: [Adjustment],
+  saved: [Spend],
+  reported: [Spend],
+  kept: [Spend],
+) {
+  require are_charged_once(lines, saved, reported, kept)
+  require every spend in reported { has_spend(saved, spend.id, spend.item) }
+  claim every line in lines { line is not :spend_charged(_) }
 }
 
 pub proof fn others_charge_no_spend(

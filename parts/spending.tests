@@ -17,13 +17,20 @@ test "a saved spend isn't charged again" {
   expect merge_spends([hint], [hint]) == ([hint], [:spend_repeated(hint)])
 }
 
-test "a spend that differs in any way is charged" {
-  other = each(
-    Spend { ..hint, id: "tablet-1" },
-    Spend { ..hint, item: "undo" },
-    Spend { ..hint, price: 11 },
-  )
+test "a spend with another id or item is charged" {
+  other = each(Spend { ..hint, id: "tablet-1" }, Spend { ..hint, item: "undo" })
   expect merge_spends([hint], [other]) == ([hint, other], [:spend_charged(other)])
+}
+
+test "a saved spend keeps the price that was charged" {
+  other = Spend { ..hint, price: 11 }
+  expect merge_spends([hint], [other]) == ([hint], [:spend_repeated(other)])
+}
+
+test "a save that has a spend at two prices keeps both, and isn't charged a third" {
+  saved = [hint, Spend { ..hint, price: 11 }]
+  other = Spend { ..hint, price: 9 }
+  expect merge_spends(saved, [other]) == (saved, [:spend_repeated(other)])
 }
 
 test "an item that's unlocked twice costs the lower price" {

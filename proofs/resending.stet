@@ -84,7 +84,8 @@ spec fn counts_what_is_new(line: Adjustment, before: Save, after: Save) -> Bool 
       and every saved in before.purchases { saved.transaction != purchase.transaction }
     :check_in_paid(bonus) => after.days.has(bonus.day) and not before.days.has(bonus.day)
     :reward_granted(reward) => after.rewards.has(reward.id) and not before.rewards.has(reward.id)
-    :spend_charged(spend) => after.spends.has(spend) and not before.spends.has(spend)
+    :spend_charged(spend) =>
+      after.spends.has(spend) and not spending.has_spend(before.spends, spend.id, spend.item)
     :unlock_charged(unlock) =>
       after.unlocks.has(unlock.item) and not before.unlocks.has(unlock.item)
     else => true
@@ -109,6 +110,12 @@ pub proof fn resending_costs_nothing(sync: Sync, later: Save, later_rules: Rules
       if remembers(later, merged.save) {
         spec played = pool(sync.first, sync.second)
         only_what_is_new_counts(again, later, played, later_rules)
+        spending.merged_spends_are_known(
+          merged.adjustments, sync.shared.spends, played.spends, merged.save.spends,
+        )
+        spending.known_spends_are_free(
+          again.adjustments, later.spends, played.spends, again.save.spends,
+        )
         prove every line in again.adjustments {
           line is not :purchase_credited(_) | :spend_charged(_) | :unlock_charged(_)
         }
@@ -176,6 +183,8 @@ proof fn replay_adds_nothing(
   once.same_entries_are_equal(a.purchases, b.purchases)
   once.same_entries_are_equal(a.days, b.days)
   once.same_entries_are_equal(a.rewards, b.rewards)
+  spending.merged_spends_are_known(merged.adjustments, shared.spends, played.spends, a.spends)
+  spending.known_spends_are_free(again.adjustments, a.spends, played.spends, b.spends)
   once.same_entries_are_equal(a.spends, b.spends)
   once.same_entries_are_equal(a.unlocks, b.unlocks)
   only_what_is_new_counts(again, a, played, rules)

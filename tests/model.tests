@@ -11,6 +11,7 @@ import ../parts/spending { Spend, Unlock }
 import ../parts/streaks { Calendar, Streak }
 
 type Name = a | b | c
+type Item = hint | undo
 type Small = u8 where it <= 3
 type Weekday = i32 where 0 <= it <= 7
 type Offer = Int where 0 <= it <= 5
@@ -20,7 +21,7 @@ type Action =
   | buy(Name)
   | check_in(Weekday)
   | take_reward(Offer)
-  | spend(Name, Small)
+  | spend(Name, Item, Small)
   | unlock(Name, Small)
 
 // Days 0 and 7 are outside the calendar, and the reward r5 isn't offered.
@@ -64,8 +65,14 @@ fn pack(name: Name) -> Purchase {
   Purchase { transaction: name.name, product: "pack", coins: 20 * Int(name) }
 }
 
-fn hint(name: Name, tens: Small) -> Spend {
-  Spend { id: name.name, item: "hint", price: 10 * Int(tens) }
+fn spent(name: Name, item: Item, tens: Small) -> Spend {
+  Spend { id: name.name, item: item.name, price: 10 * Int(tens) }
+}
+
+fn prices_of(spend: Spend, spends: [Spend]) -> List<Int> {
+  spends
+    .filter(other => other.id == spend.id and other.item == spend.item)
+    .map(other => Int(other.price))
 }
 
 fn history(actions: [Action]) -> History {
@@ -76,7 +83,7 @@ fn history(actions: [Action]) -> History {
       :buy(name) => played.verified_purchases.push(pack(name))
       :check_in(day) => played.check_ins.push(day)
       :take_reward(offer) => played.claims.push("r{offer}")
-      :spend(name, tens) => played.spends.push(hint(name, tens))
+      :spend(name, item, tens) => played.spends.push(spent(name, item, tens))
       :unlock(name, tens) => played.unlocks.push(Unlock { item: name.name, price: 10 * Int(tens) })
     }
   }
@@ -87,6 +94,7 @@ fn history(actions: [Action]) -> History {
 // Returns the next save, and how many coins were forgiven.
 fn model(shared: Save, actions: [Action], rules: Rules) -> (Save, Int) {
   Calendar { earliest, today } = rules.calendar
+  spends = history(actions).spends
   var save = shared, balance: Int = shared.coins
   for action in actions {
     match action {
@@ -106,9 +114,13 @@ fn model(shared: Save, actions: [Action], rules: Rules) -> (Save, Int) {
         balance += rules.daily_bonus
       }
       :take_reward(_) => {}
-      :spend(name, tens) => if not save.spends.has(hint(name, tens)) {
-        save.spends.push(hint(name, tens))
-        balance -= 10 * Int(tens)
+      :spend(name, item, tens) => {
+        spend = spent(name, item, tens)
+        is_cheapest = prices_of(spend, spends).min() == spend.price
+        if is_cheapest and prices_of(spend, save.spends).is_empty() {
+          save.spends.push(spend)
+          balance -= spend.price
+        }
       }
       :unlock(name, tens) => {
         is_cheapest =
@@ -223,7 +235,11 @@ fn notices(before: Save, after: Save, played: History, rules: Rules) -> List<Adj
   }
 
   for at, spend in played.spends {
-    if (before.spends + played.spends[..at]).has(spend) { lines.push(:spend_repeated(spend)) }
+    is_saved = not prices_of(spend, before.spends).is_empty()
+    is_undercut = prices_of(spend, played.spends).any(price => price < spend.price)
+    if is_saved or is_undercut or played.spends[..at].has(spend) {
+      lines.push(:spend_repeated(spend))
+    }
   }
 
   for at, unlock in played.unlocks {
@@ -324,7 +340,14 @@ test "devices that sync one after the other end with the same progress" (
   in_turn = merge(halfway, History {}, history(tablet), rules).save
 
   // The coins can differ, as the first merge can't know of the tablet's income or its lower prices.
-  expect Save { ..in_turn, coins: together.coins } == together
+  expect Save { ..in_turn, coins: together.coins, spends: together.spends } == together
+  expect in_turn.spends.map(spend => (spend.id, spend.item))
+    == together.spends.map(spend => (spend.id, spend.item))
+  for spend in in_turn.spends {
+    expect spend.price
+      == (prices_of(spend, history(phone).spends).min()
+        else prices_of(spend, history(tablet).spends).min())
+  }
 }
 
 // Returns the merge, or the reason that it's refused, for any values that a caller can pass.

@@ -31,6 +31,7 @@ struct Purchase {
 };
 
 // For something that can be bought again. The id has to be unique over all the player's devices.
+// One that comes again with the same id and item is a repeat, whatever its price.
 struct Spend {
   Id id;
   Id item;
