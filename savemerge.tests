@@ -90,6 +90,17 @@ test "a day and a reward that were refused are paid once, when later rules allow
   expect merge(second, phone, phone, Rules { ..later, daily_bonus: 900 }).save == second
 }
 
+test "a day that was paid is a repeat, even after the calendar has moved off it" {
+  phone = History { check_ins: [1, 10] }
+  save = merge(Save {}, phone, History {}, rules).save
+  after_midnight = Calendar { earliest: 2, today: 11 }
+  after_flying_west = Calendar { earliest: 0, today: 9 }
+  later = Rules { ..rules, calendar: each(after_midnight, after_flying_west) }
+  lines = merge(save, phone, History {}, later).adjustments
+  expect lines.filter(line => line is not :streak_rebuilt(_))
+    == [:check_in_repeated(1), :check_in_repeated(10)]
+}
+
 test "days on different devices join into one streak" {
   shared = Save { days: [6, 7], streak: Streak { current: 2, longest: 2 } }
   save = merge(shared, History { check_ins: [8, 10] }, History { check_ins: [9, 10] }, rules).save
