@@ -124,6 +124,8 @@ spec fn Merged.is_faithful(self, shared: Save, played: History, rules: Rules) ->
     and spending.are_charged_cheapest(@adjustments, played.spends)
     and spending.are_unlocked_once(@adjustments, shared.unlocks, played.unlocks, @save.unlocks)
     and spending.are_unlocked_cheapest(@adjustments, played.unlocks)
+    and streaks.are_refusals_true(@adjustments, @save.days)
+    and rewards.are_refusals_true(@adjustments, @save.rewards)
 }
 
 spec fn Merged.is_settled(self, shared: Save) -> Bool {

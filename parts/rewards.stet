@@ -84,6 +84,13 @@ pub spec fn are_granted_as_offered(lines: [Adjustment], offered: [Reward]) -> Bo
   }
 }
 
+// A player is never told that a reward was refused when their save has it.
+pub spec fn are_refusals_true(lines: [Adjustment], kept: [Id]) -> Bool {
+  every line in lines {
+    if line is :reward_unearned(id) | :reward_unknown(id) { not kept.has(id) }
+  }
+}
+
 // Returns the sorted ids of all the rewards that the player has had. There's a line for each one
 // that's granted now, and for each claim that gets nothing.
 pub fn merge(
@@ -106,6 +113,7 @@ pub fn merge(
   claim if succeeds { once.is_rising(result.0) }
   claim if succeeds { are_granted_once(result.1, saved, result.0) }
   claim if succeeds { are_granted_as_offered(result.1, offered) }
+  claim if succeeds { are_refusals_true(result.1, result.0) }
   claim if succeeds { 0 <= total(result.1) <= offered.sum(reward => reward.coins) }
   claim if succeeds {
     every line in result.1 {
@@ -158,6 +166,10 @@ proof fn distinct_rewards_have_one_line(earned: [Reward]) {
 fn decline(claims: [Id], had: Set<Id>, granted: Set<Id>, offered: Set<Id>) -> List<Adjustment> {
   claim every line in result {
     line is :reward_repeated(_) | :reward_unearned(_) | :reward_unknown(_)
+  }
+
+  claim every line in result {
+    if line is :reward_unearned(id) | :reward_unknown(id) { not granted.has(id) }
   }
 
   var answered = copy had, lines = List<Adjustment>()

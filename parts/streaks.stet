@@ -43,6 +43,13 @@ pub spec fn are_paid_in_full(lines: [Adjustment], bonus: Coins) -> Bool {
   }
 }
 
+// A player is never told that a day was refused when their save has it.
+pub spec fn are_refusals_true(lines: [Adjustment], kept: [Day]) -> Bool {
+  every line in lines {
+    if line is :check_in_refused(day) { not kept.has(day) }
+  }
+}
+
 // Returns the days that were played, sorted, and a line for each of `check_ins`.
 pub fn merge_days(
   saved: [Day],
@@ -54,6 +61,7 @@ pub fn merge_days(
   claim are_kept(result.0, saved, check_ins, calendar)
   claim are_paid_once(result.1, saved, result.0)
   claim are_paid_in_full(result.1, bonus)
+  claim are_refusals_true(result.1, result.0)
   claim 0 <= total(result.1) <= check_ins.size * bonus
   claim every line in result.1 {
     line is :check_in_paid(_) | :check_in_repeated(_) | :check_in_refused(_)
