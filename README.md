@@ -60,7 +60,7 @@ The server has to:
 |-|-|
 | Levels | Each keeps its most stars and its highest score, even from different finishes. |
 | Purchases | Each transaction is kept, and credited once. |
-| Check-ins | Each day earns the daily bonus once. One outside the rules' calendar is refused, since a device's clock may be wrong. |
+| Check-ins | Each day earns the daily bonus once. A new one outside the rules' calendar is refused, since a device's clock may be wrong. |
 | Streak | It's rebuilt from all the days. The current one ends today or yesterday. |
 | One-time rewards | Each is granted once, as soon as the merged progress meets its goal: a level, a total of stars or a streak. A gift is granted when a device claims it. |
 | Spends | Each is kept, and charged once, at the lowest price in the two histories. The same id and item mean the same spend. |
@@ -81,6 +81,7 @@ those about one merge after another are in [proofs/resending.stet](proofs/resend
   or charges for it.
 - Each of those lines moves the right amount: the purchase's coins, the rules' bonus or reward, or
   the lowest price that either device gave for the spend or the unlocked item.
+- No line says that a day or a reward was refused when the save has it.
 - The current and longest streaks are exactly those of the saved days.
 - No later merge pays or charges again for a transaction, day, reward, spend or item, whatever the
   devices send and however the rules have changed, so long as each save comes from the one before.

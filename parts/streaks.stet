@@ -67,11 +67,15 @@ pub fn merge_days(
     line is :check_in_paid(_) | :check_in_repeated(_) | :check_in_refused(_)
   }
 
-  sifted = once.sift(saved, check_ins.filter(day => calendar.allows(day)))
+  // The calendar may have moved off a day since it was paid, and it's still a repeat.
+  had = Set.of(saved)
+  believed = check_ins.filter(day => had.has(day) or calendar.allows(day))
+  doubted = check_ins.filter(day => not had.has(day) and not calendar.allows(day))
+
+  sifted = once.sift(saved, believed)
   paid = sifted.fresh.map(day => Adjustment.check_in_paid(DailyBonus { day, coins: bonus }))
   repeated = sifted.repeats.map(day => Adjustment.check_in_repeated(day))
-  refused =
-    check_ins.filter(day => not calendar.allows(day)).map(day => Adjustment.check_in_refused(day))
+  refused = doubted.map(day => Adjustment.check_in_refused(day))
   prove are_paid_once(paid, saved, sifted.all)
   proof others_pay_no_day([], paid, repeated + refused, saved, sifted.all)
   prove total(paid) == paid.size * bonus

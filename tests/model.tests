@@ -217,7 +217,7 @@ fn notices(before: Save, after: Save, played: History, rules: Rules) -> List<Adj
   }
 
   for at, day in played.check_ins {
-    if day < rules.calendar.earliest or day > rules.calendar.today {
+    if not after.days.has(day) {
       lines.push(:check_in_refused(day))
     } else if (before.days + played.check_ins[..at]).has(day) {
       lines.push(:check_in_repeated(day))
