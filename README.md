@@ -50,7 +50,10 @@ its `coins`. `merge` keeps no state, so threads can call it at once. It throws
 reward twice, or if the balance or the shortfall doesn't fit in 64 bits.
 
 The server has to:
-- pass only the purchases that it has verified
+- pass only the purchases that it has verified. While one is waiting to be verified, it mustn't store
+  a merge that forgives overspending, since the player may have spent those coins and would get them
+  again. It should merge again once the store has answered.
+- give a transaction the same product and coins every time, even if the pack has since changed
 - give each spend an id that's unique over all the player's devices
 - store the whole merged save, and only if the stored one is still the one that it passed in.
   Otherwise it should merge again with the newer one, which is safe even if that has the same play.

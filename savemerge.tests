@@ -57,6 +57,25 @@ test "one device's income pays for the other's spending before any is forgiven" 
   expect merge(Save { coins: 10 }, paying("p1", 50), buying("t1", 100), rules).save.coins == 60
 }
 
+// This is why the server mustn't store a merge that forgives while a purchase is unverified.
+test "a late purchase changes the balance only if spending was forgiven without it" (
+  coins: u8,
+  price: u8,
+  pack: u8,
+) {
+  shared = Save { coins }
+  on_time = merge(shared, paying("p1", price), buying("t1", pack), rules).save
+  without = merge(shared, paying("p1", price), History {}, rules)
+  late = merge(without.save, buying("t1", pack), History {}, rules).save
+  forgiven = if without.adjustments.last() is some(:overspending_forgiven(amount)) {
+    Int(amount)
+  } else {
+    0
+  }
+
+  expect late.coins == on_time.coins + min(forgiven, Int(pack))
+}
+
 test "a shortfall that doesn't fit is refused" {
   most = Int.max_value()
   expect merge(Save { coins: most }, paying("p1", most), paying("t1", most), rules).save.coins == 0

@@ -8,7 +8,8 @@ import ./values { Day, Id }
 // What one device did since it last got a save. The order of each list doesn't matter.
 pub data History {
   finishes: List<Level> = [],
-  // Leave out a purchase until it's verified, and pass it to a later merge.
+  // Leave out a purchase until it's verified, and pass it to a later merge. Meanwhile don't store a
+  // merge that forgives overspending, or the player could spend that purchase's coins twice.
   verified_purchases: List<Purchase> = [],
   // The days that the device counted toward the streak, and paid the daily bonus for.
   check_ins: List<Day> = [],
