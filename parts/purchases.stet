@@ -81,8 +81,4 @@ proof fn repeat_is_conflict(transaction: Id, all: [Purchase]) {
   require once.is_rising(all)
   require all.map(purchase => purchase.transaction).count_of(transaction) > 1
   claim conflict_over(transaction, all)
-
-  if all.find_where(purchase => purchase.transaction == transaction) is some(at) {
-    prove all[at + 1..].any(purchase => purchase.transaction == transaction)
-  }
 }
