@@ -1,25 +1,6 @@
 # Notes
 
 ## Open questions
-- **Should forgiven coins be taken back from income that arrives later?** They aren't. A player who
-  spends a pack of 1,000 coins before it's verified can be forgiven 1,000 and then credited 1,000.
-  README.md tells the server how to avoid that, but nothing enforces it. The balance can likewise
-  depend on which device syncs first, if they're merged one at a time. The save could carry a debt.
-- **How far should a device be believed?** All overspending is forgiven, as the spec gives no limit,
-  and the rules list no levels or prices. So a tampered device can get things for nothing, or earn a
-  reward with 255 stars on a made-up level. For now the server has to check histories, and can refuse
-  a merge by its line of forgiveness. The rules could carry a limit, and the levels and prices.
-- **Should one bad entry refuse the whole merge?** It does. If a saved transaction comes again with
-  other coins, or an id is empty, the player's new levels and purchases wait until the server mends
-  or drops that entry. The merge could skip it, with a line that says so.
-- **Should offline play be judged by the rules of its day?** It's judged by those given to the merge.
-  A gift that was withdrawn before the tablet synced is refused, what it bought is still charged, and
-  every late check-in gets today's bonus. Rewards and bonuses could have dates.
-- **Will any saves come from before this library?** One with a streak of 200 but no list of days loses
-  that streak at its first merge. The server has to fill in the days, or the merge could trust it.
-- **Is a spend's id enough to tell it by?** The same id with another item is charged as a new spend,
-  in case a device reused the id. So a spend that's sent again after its item was renamed is charged
-  twice. Going by the id alone would instead make the second item free.
 - **Can coins be earned again and again,** as by replaying a level or watching an advert? The spec
   names no such source, so coins come only from purchases, one-time rewards and the daily bonus.
 
@@ -31,16 +12,32 @@
 5. My coins never go below zero, and overspending that's forgiven has a line of its own.
 6. The explanation accounts for every coin that I gained or lost.
 7. If my devices send the same play again, nothing is paid or charged a second time.
+8. My stock never goes below zero, and each booster's lines add up to the change in its count.
+9. I get the boosters that I paid for or earned once, and no use is counted or charged twice, however
+   often my play is sent.
 
 ## Other rules
-- All of a merge's income, from either device, pays for its spending before any is forgiven. What's
-  forgiven is never taken back from later income.
-- Spends that share an id but differ in item are different spends, and each is charged.
+- All of a merge's income, from either device, pays for its spending before any is forgiven.
+- Forgiveness, of coins or of uses, has no limit and is never taken back from what arrives later. So
+  the balance and the stock can depend on which device syncs first, if they're merged one at a time.
+- A device is believed about its levels, prices and boosters. The server checks for tampering.
+- One bad entry refuses the whole merge. That includes a list that names a booster twice, even with a
+  count of 0, or on something that's saved, repeated or not earned.
+- Spends that share an id but differ in item are different spends, and each is charged. Likewise,
+  uses that share an id but differ in booster are each counted.
 - Once a spend or an unlock has been charged, a lower price in a later merge brings no refund.
+- A spend's lowest price and its most boosters may come from different copies.
+- The save keeps a purchase or a spend with the boosters that it brought. A copy with more in a later
+  merge adds none.
+- A booster's price of 0 is still a price, so its overuse is charged 0 coins and not forgiven.
+- Overuse that was charged isn't refunded when boosters arrive in a later merge.
+- A line's text writes a count of boosters with commas, as it does coins.
 - Only a check-in makes a day count, so a finish alone doesn't. A check-in that arrives late still
   fills its gap in a streak, and one that was refused counts if it's sent again once it's allowed.
-- A day's bonus is the one in the rules of the merge that pays it, whenever the check-in was made.
-- The streak comes from the save's days alone. A saved streak that they don't bear out is replaced.
+- Play is judged by the rules given to the merge, whenever it was played. That goes for a day's
+  bonus, a reward's coins and boosters, and the price of overuse.
+- The streak comes from the save's days alone. A saved streak that they don't bear out is replaced,
+  so the server fills in the days of an older save.
 - A reward that's added to the rules goes to a player who met its goal earlier, at their next merge.
 - A reward that has left the rules stays in the saves that have it, but a new claim for it is
   refused, even if the device made that claim while the reward was on offer.
