@@ -6,6 +6,7 @@ must not panic
 part proofs/resending
 
 import ./parts/adjustments { Adjustment, total }
+import ./parts/boosters { BoosterCount }
 import ./parts/errors { MergeError }
 import ./parts/histories { History, pool, pool_is_symmetric }
 import ./parts/levels { Level }
@@ -13,6 +14,7 @@ import ./parts/once
 import ./parts/purchases { Purchase }
 import ./parts/rewards { Reward }
 import ./parts/spending { Spend }
+import ./parts/stock { BoosterUse }
 import ./parts/streaks { Calendar, Streak }
 import ./parts/values { Coins, Day, Id }
 import ./parts/wallet
@@ -33,6 +35,10 @@ pub data Save {
   spends: List<Spend> = [],
   // The items that were unlocked with coins.
   unlocks: List<Id> = [],
+  // The boosters that the player holds. A merge leaves out those whose count is 0.
+  stock: List<BoosterCount> = [],
+  // The uses that have been counted, so that a history that's sent again isn't counted again.
+  uses: List<BoosterUse> = [],
 }
 
 // Each list is in rising order, so nothing is in it twice.
@@ -85,7 +91,7 @@ spec fn names_ambiguity(error: MergeError, shared: Save, played: History, rules:
     :conflicting_purchase(id) =>
       purchases.conflict_over(id, shared.purchases + played.verified_purchases)
     :repeated_reward(id) => rules.rewards.count(reward => reward.id == id) > 1
-    :too_many_coins => false
+    :too_many_coins | :repeated_booster(_) | :too_many_boosters(_) => false
   }
 }
 
@@ -166,12 +172,20 @@ fn apply(shared: Save, played: History, rules: Rules) -> Merged {
   // The proof about retrying needs this, to talk about the lines of a merge that was refused.
   claim if fails MergeError.too_many_coins { reconcile(shared, played, rules) returns _ }
 
-  Merged { save, adjustments } = reconcile(shared, played, rules)
+  Merged { save, adjustments } = restock(reconcile(shared, played, rules), shared, played)
   (coins, forgiveness) = wallet.settle(shared.coins, adjustments)
   Merged { save: Save { ..save, coins }, adjustments: adjustments + forgiveness }
 }
 
-// Merges everything but the balance, which stays as it was until the lines are settled.
+// Adds the boosters and their lines to the progress that `reconcile` has merged.
+fn restock(take progress: Merged, shared: Save, played: History) -> Merged {
+  Merged { save, adjustments } = take progress
+  (uses, use_lines) = stock.merge_uses(shared.uses, played.uses)
+  (held, booster_lines) = stock.settle(shared.stock, use_lines)
+  Merged { save: Save { ..save, stock: held, uses }, adjustments: adjustments + booster_lines }
+}
+
+// Merges everything but the boosters and the balance, which are worked out from its lines.
 fn reconcile(shared: Save, played: History, rules: Rules) -> Merged {
   claim fails == is_ambiguous(shared, played, rules)
   claim if fails error { names_ambiguity(error, shared, played, rules) }
@@ -196,6 +210,7 @@ fn reconcile(shared: Save, played: History, rules: Rules) -> Merged {
     rewards.merge(shared.rewards, played.claims, rules.rewards, best, streak.longest)
   (spends, spend_lines) = spending.merge_spends(shared.spends, played.spends)
   (unlocks, unlock_lines) = spending.merge_unlocks(shared.unlocks, played.unlocks)
+  if boosters.find_repeat(shared.stock) is some(id) { fail MergeError.repeated_booster(id) }
 
   // Each part has lines of its own kinds, so joining them leaves what it counted unchanged.
   spec before_rewards = level_lines + purchase_lines + day_lines + streak_lines

@@ -1,10 +1,12 @@
 // The lines of a merge's explanation.
 
 import time
+import ./boosters { BoosterCount }
 import ./levels { Level }
 import ./purchases { Purchase }
 import ./rewards { Reward }
 import ./spending { Spend, Unlock }
+import ./stock { BoosterUse }
 import ./streaks { Streak }
 import ./values { Coins, Day, Id }
 
@@ -44,6 +46,12 @@ pub type Adjustment =
   | unlock_repeated(Unlock)
   // The player spent this many more coins than they had, and keeps what they bought.
   | overspending_forgiven(Coins)
+  // The use was added to the save, and one of its booster taken from the stock.
+  | use_counted(BoosterUse)
+  // The use has been counted already, in the shared save or by another line.
+  | use_repeated(BoosterUse)
+  // The player used this many more of a booster than they had, and the rules give it no price.
+  | overuse_forgiven(BoosterCount)
 
 pub data Improvement { before: Level, after: Level }
 pub data DailyBonus { day: Day, coins: Coins }
@@ -80,13 +88,32 @@ export fn Adjustment.coins(self) -> Int {
     :check_in_repeated(_) | :check_in_refused(_) => 0
     :reward_repeated(_) | :reward_unearned(_) | :reward_unknown(_) => 0
     :purchase_repeated(_) | :spend_repeated(_) | :unlock_repeated(_) => 0
+    :use_counted(_) | :use_repeated(_) | :overuse_forgiven(_) => 0
   }
 }
 
 // What these lines add to the balance.
 pub spec fn total(lines: [Adjustment]) -> Int { lines.sum(line => line.coins()) }
 
-// Returns the id or the date that this line is about. It's empty for a streak or for forgiveness.
+// Returns the booster that this line is about, or an empty text if there's none.
+export fn Adjustment.booster(self) -> Text {
+  match self {
+    :use_counted(use) | :use_repeated(use) => use.booster
+    :overuse_forgiven(overuse) => overuse.booster
+    else => ""
+  }
+}
+
+// Returns what this line added to the stock of its booster, which is negative for a use.
+export fn Adjustment.count(self) -> Int {
+  match self {
+    :use_counted(_) => -1
+    :overuse_forgiven(overuse) => overuse.count
+    else => 0
+  }
+}
+
+// Returns the id or the date that this line is about. It's empty for a streak or forgiven coins.
 export fn Adjustment.subject(self) -> Text {
   match self {
     :level_finished(level) => level.id
@@ -99,6 +126,8 @@ export fn Adjustment.subject(self) -> Text {
     :spend_charged(spend) | :spend_repeated(spend) => spend.id
     :unlock_charged(unlock) | :unlock_repeated(unlock) => unlock.item
     :streak_rebuilt(_) | :overspending_forgiven(_) => ""
+    :use_counted(use) | :use_repeated(use) => use.id
+    :overuse_forgiven(overuse) => overuse.booster
   }
 }
 
@@ -126,6 +155,10 @@ export fn Adjustment.explain(self) -> Text {
     :unlock_repeated(unlock) =>
       "Didn't charge {amount(unlock.price)} to unlock {unlock.item} again."
     :overspending_forgiven(coins) => "Forgave {amount(coins)} of overspending."
+    :use_counted(use) => "Used {use.booster} (use {use.id})."
+    :use_repeated(use) => "Didn't count {use.booster} (use {use.id}) again."
+    :overuse_forgiven(overuse) =>
+      "Forgave overusing {overuse.booster} by {overuse.count.with_commas()}."
   }
 }
 

@@ -8,6 +8,10 @@ pub type MergeError =
   | repeated_reward(Id)
   // The balance, or the amount to forgive, doesn't fit in 64 bits.
   | too_many_coins
+  // One list of counts or prices names this booster twice.
+  | repeated_booster(Id)
+  // The final stock of this booster doesn't fit in 64 bits.
+  | too_many_boosters(Id)
 
 // Says what's wrong, in English.
 export fn MergeError.explain(self) -> Text {
@@ -15,5 +19,7 @@ export fn MergeError.explain(self) -> Text {
     :conflicting_purchase(id) => "transaction {id} is given with different products or coins"
     :repeated_reward(id) => "the rules list the reward {id} more than once"
     :too_many_coins => "the balance doesn't fit in 64 bits"
+    :repeated_booster(id) => "a list names the booster {id} more than once"
+    :too_many_boosters(id) => "the stock of {id} doesn't fit in 64 bits"
   }
 }

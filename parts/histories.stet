@@ -3,6 +3,7 @@
 import ./levels { Level }
 import ./purchases { Purchase }
 import ./spending { Spend, Unlock }
+import ./stock { BoosterUse }
 import ./values { Day, Id }
 
 // What one device did since it last got a save. The order of each list doesn't matter.
@@ -17,6 +18,7 @@ pub data History {
   claims: List<Id> = [],
   spends: List<Spend> = [],
   unlocks: List<Unlock> = [],
+  uses: List<BoosterUse> = [],
 }
 
 // Makes one history of two. Sorting leaves no trace of which device an entry came from, so nothing
@@ -31,6 +33,7 @@ pub fn pool(first: History, second: History) -> History {
   claim is_permutation(result.claims, first.claims + second.claims)
   claim is_permutation(result.spends, first.spends + second.spends)
   claim is_permutation(result.unlocks, first.unlocks + second.unlocks)
+  claim is_permutation(result.uses, first.uses + second.uses)
 
   History {
     finishes: combine(first.finishes, second.finishes),
@@ -39,6 +42,7 @@ pub fn pool(first: History, second: History) -> History {
     claims: combine(first.claims, second.claims),
     spends: combine(first.spends, second.spends),
     unlocks: combine(first.unlocks, second.unlocks),
+    uses: combine(first.uses, second.uses),
   }
 }
 
@@ -55,6 +59,7 @@ pub proof fn pool_is_symmetric(a: History, b: History) {
   sorting_hides_the_order(a.claims, b.claims)
   sorting_hides_the_order(a.spends, b.spends)
   sorting_hides_the_order(a.unlocks, b.unlocks)
+  sorting_hides_the_order(a.uses, b.uses)
 }
 
 proof fn sorting_hides_the_order<T: Copy + Ordered>(a: [T], b: [T]) {

@@ -19,7 +19,9 @@ class Lender {
             .streak = {.current = save.streak.current, .longest = save.streak.longest},
             .rewards = list<savemerge_TextList>(save.rewards),
             .spends = list<savemerge_SpendList>(save.spends),
-            .unlocks = list<savemerge_TextList>(save.unlocks)};
+            .unlocks = list<savemerge_TextList>(save.unlocks),
+            .stock = list<savemerge_BoosterCountList>(save.stock),
+            .uses = list<savemerge_BoosterUseList>(save.uses)};
   }
 
   savemerge_History lend(const History& history) {
@@ -28,7 +30,8 @@ class Lender {
             .check_ins = list<savemerge_I32List>(history.check_ins),
             .claims = list<savemerge_TextList>(history.claims),
             .spends = list<savemerge_SpendList>(history.spends),
-            .unlocks = list<savemerge_UnlockList>(history.unlocks)};
+            .unlocks = list<savemerge_UnlockList>(history.unlocks),
+            .uses = list<savemerge_BoosterUseList>(history.uses)};
   }
 
   savemerge_Rules lend(const Rules& rules) {
@@ -40,6 +43,14 @@ class Lender {
  private:
   static Day lend(Day day) { return day; }
   static savemerge_Text lend(const Id& id) { return {id.data(), id.size(), 0}; }
+
+  static savemerge_BoosterCount lend(const BoosterCount& entry) {
+    return {.booster = lend(entry.booster), .count = entry.count};
+  }
+
+  static savemerge_BoosterUse lend(const BoosterUse& use) {
+    return {.id = lend(use.id), .booster = lend(use.booster)};
+  }
 
   static savemerge_Level lend(const Level& level) {
     return {.id = lend(level.id), .stars = level.stars, .score = level.score};
@@ -121,6 +132,8 @@ class Heap {
 Day own(Day day) { return day; }
 std::string own(const savemerge_Text& text) { return {text.data, text.data + text.size}; }
 Level own(const savemerge_Level& level) { return {own(level.id), level.stars, level.score}; }
+BoosterCount own(const savemerge_BoosterCount& entry) { return {own(entry.booster), entry.count}; }
+BoosterUse own(const savemerge_BoosterUse& use) { return {own(use.id), own(use.booster)}; }
 Spend own(const savemerge_Spend& spend) { return {own(spend.id), own(spend.item), spend.price}; }
 
 Purchase own(const savemerge_Purchase& purchase) {
@@ -143,14 +156,18 @@ Save own(const savemerge_Save& save) {
           .streak = {.current = save.streak.current, .longest = save.streak.longest},
           .rewards = own_all(save.rewards),
           .spends = own_all(save.spends),
-          .unlocks = own_all(save.unlocks)};
+          .unlocks = own_all(save.unlocks),
+          .stock = own_all(save.stock),
+          .uses = own_all(save.uses)};
 }
 
 Adjustment describe(Heap& heap, const savemerge_Adjustment& line) {
   return {.kind = Adjustment::Kind(line.kind),
           .subject = own(heap.call<savemerge_Text>(savemerge_try_Adjustment_subject, line)),
           .coins = heap.call<std::int64_t>(savemerge_try_Adjustment_coins, line),
-          .text = own(heap.call<savemerge_Text>(savemerge_try_Adjustment_explain, line))};
+          .text = own(heap.call<savemerge_Text>(savemerge_try_Adjustment_explain, line)),
+          .booster = own(heap.call<savemerge_Text>(savemerge_try_Adjustment_booster, line)),
+          .count = heap.call<std::int64_t>(savemerge_try_Adjustment_count, line)};
 }
 
 }  // namespace

@@ -14,7 +14,23 @@ namespace savemerge {
 
 using Id = std::string;      // UTF-8, and not empty.
 using Coins = std::int64_t;  // Not negative.
+using Count = std::int64_t;  // Not negative.
 using Day = std::int32_t;    // The player's local date, in days from 1970-01-01.
+
+// A list of these mustn't name a booster twice.
+struct BoosterCount {
+  Id booster;
+  Count count;
+  bool operator==(const BoosterCount&) const = default;
+};
+
+// Takes one booster from stock. The id has to be unique over all the player's devices, though a
+// spend may share it. One that comes again with the same id and booster is a repeat.
+struct BoosterUse {
+  Id id;
+  Id booster;
+  bool operator==(const BoosterUse&) const = default;
+};
 
 struct Level {
   Id id;
@@ -51,7 +67,7 @@ struct Streak {
   bool operator==(const Streak&) const = default;
 };
 
-// Store all of it. Its lists are how a later merge knows what has been paid or charged.
+// Store all of it. Its lists are how a later merge knows what has been paid, charged or used.
 struct Save {
   Coins coins = 0;
   std::vector<Level> levels{};
@@ -61,6 +77,8 @@ struct Save {
   std::vector<Id> rewards{};
   std::vector<Spend> spends{};
   std::vector<Id> unlocks{};
+  std::vector<BoosterCount> stock{};
+  std::vector<BoosterUse> uses{};
   bool operator==(const Save&) const = default;
 };
 
@@ -71,6 +89,7 @@ struct History {
   std::vector<Id> claims{};
   std::vector<Spend> spends{};
   std::vector<Unlock> unlocks{};
+  std::vector<BoosterUse> uses{};
 };
 
 struct Gift {};
@@ -116,12 +135,17 @@ struct Adjustment {
     unlock_charged = savemerge_Adjustment_unlock_charged,
     unlock_repeated = savemerge_Adjustment_unlock_repeated,
     overspending_forgiven = savemerge_Adjustment_overspending_forgiven,
+    use_counted = savemerge_Adjustment_use_counted,
+    use_repeated = savemerge_Adjustment_use_repeated,
+    overuse_forgiven = savemerge_Adjustment_overuse_forgiven,
   };
 
   Kind kind;
-  std::string subject;  // The id or date that it's about. A streak or forgiveness has none.
-  std::int64_t coins;   // What it added to the balance, which is negative for a charge.
-  std::string text;     // An English sentence. It quotes ids as given, so escape it for display.
+  std::string subject;     // The id or date that it's about. A streak or forgiven coins have none.
+  std::int64_t coins;      // What it added to the balance, which is negative for a charge.
+  std::string text;        // An English sentence. It quotes ids as given, so escape it for display.
+  std::string booster{};   // The booster that it's about, if any.
+  std::int64_t count = 0;  // What it added to that booster's stock, which is negative for a use.
   bool operator==(const Adjustment&) const = default;
 };
 
@@ -136,6 +160,8 @@ struct MergeError : std::runtime_error {
     conflicting_purchase = savemerge_MergeError_conflicting_purchase,
     repeated_reward = savemerge_MergeError_repeated_reward,
     too_many_coins = savemerge_MergeError_too_many_coins,
+    repeated_booster = savemerge_MergeError_repeated_booster,
+    too_many_boosters = savemerge_MergeError_too_many_boosters,
   };
 
   MergeError(Kind kind, const std::string& message) : std::runtime_error(message), kind(kind) {}
