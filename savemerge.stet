@@ -14,7 +14,7 @@ import ./parts/once
 import ./parts/purchases { Purchase }
 import ./parts/rewards { Reward }
 import ./parts/spending { Spend }
-import ./parts/stock { BoosterUse }
+import ./parts/stock { BoosterPrice, BoosterUse }
 import ./parts/streaks { Calendar, Streak }
 import ./parts/values { Coins, Day, Id }
 import ./parts/wallet
@@ -51,7 +51,13 @@ spec fn Save.is_tidy(self) -> Bool {
     and once.is_rising(@unlocks)
 }
 
-pub data Rules { calendar: Calendar, daily_bonus: Coins = 0, rewards: List<Reward> = [] }
+pub data Rules {
+  calendar: Calendar,
+  daily_bonus: Coins = 0,
+  rewards: List<Reward> = [],
+  // Overuse of a booster that isn't listed is forgiven.
+  booster_prices: List<BoosterPrice> = [],
+}
 
 pub data Merged { save: Save, adjustments: List<Adjustment> }
 
@@ -91,7 +97,7 @@ spec fn names_ambiguity(error: MergeError, shared: Save, played: History, rules:
     :conflicting_purchase(id) =>
       purchases.conflict_over(id, shared.purchases + played.verified_purchases)
     :repeated_reward(id) => rules.rewards.count(reward => reward.id == id) > 1
-    :too_many_coins | :repeated_booster(_) | :too_many_boosters(_) => false
+    :too_many_coins | :repeated_booster(_) | :too_many_boosters(_) | :overuse_too_costly(_) => false
   }
 }
 
@@ -172,16 +178,16 @@ fn apply(shared: Save, played: History, rules: Rules) -> Merged {
   // The proof about retrying needs this, to talk about the lines of a merge that was refused.
   claim if fails MergeError.too_many_coins { reconcile(shared, played, rules) returns _ }
 
-  Merged { save, adjustments } = restock(reconcile(shared, played, rules), shared, played)
+  Merged { save, adjustments } = restock(reconcile(shared, played, rules), shared, played, rules)
   (coins, forgiveness) = wallet.settle(shared.coins, adjustments)
   Merged { save: Save { ..save, coins }, adjustments: adjustments + forgiveness }
 }
 
 // Adds the boosters and their lines to the progress that `reconcile` has merged.
-fn restock(take progress: Merged, shared: Save, played: History) -> Merged {
+fn restock(take progress: Merged, shared: Save, played: History, rules: Rules) -> Merged {
   Merged { save, adjustments } = take progress
   (uses, use_lines) = stock.merge_uses(shared.uses, played.uses)
-  (held, booster_lines) = stock.settle(shared.stock, use_lines)
+  (held, booster_lines) = stock.settle(shared.stock, use_lines, rules.booster_prices)
   Merged { save: Save { ..save, stock: held, uses }, adjustments: adjustments + booster_lines }
 }
 
@@ -210,7 +216,7 @@ fn reconcile(shared: Save, played: History, rules: Rules) -> Merged {
     rewards.merge(shared.rewards, played.claims, rules.rewards, best, streak.longest)
   (spends, spend_lines) = spending.merge_spends(shared.spends, played.spends)
   (unlocks, unlock_lines) = spending.merge_unlocks(shared.unlocks, played.unlocks)
-  if boosters.find_repeat(shared.stock) is some(id) { fail MergeError.repeated_booster(id) }
+  if find_repeated_booster(shared, rules) is some(id) { fail MergeError.repeated_booster(id) }
 
   // Each part has lines of its own kinds, so joining them leaves what it counted unchanged.
   spec before_rewards = level_lines + purchase_lines + day_lines + streak_lines
@@ -266,4 +272,10 @@ fn reconcile(shared: Save, played: History, rules: Rules) -> Merged {
   }
 
   Merged { save, adjustments }
+}
+
+// Returns a booster that one list of counts or prices names twice, if there is one.
+fn find_repeated_booster(shared: Save, rules: Rules) -> Id? {
+  boosters.find_repeat(shared.stock)
+    else once.find_repeat(rules.booster_prices.map(entry => entry.booster))
 }

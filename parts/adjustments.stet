@@ -8,7 +8,7 @@ import ./rewards { Reward }
 import ./spending { Spend, Unlock }
 import ./stock { BoosterUse }
 import ./streaks { Streak }
-import ./values { Coins, Day, Id }
+import ./values { Coins, Count, Day, Id }
 
 // One thing that a merge changed, or declined to change.
 pub type Adjustment =
@@ -50,12 +50,16 @@ pub type Adjustment =
   | use_counted(BoosterUse)
   // The use has been counted already, in the shared save or by another line.
   | use_repeated(BoosterUse)
+  // The player used more of a booster than they had, and its price for each is taken from the
+  // balance.
+  | overuse_charged(OveruseCharge)
   // The player used this many more of a booster than they had, and the rules give it no price.
   | overuse_forgiven(BoosterCount)
 
 pub data Improvement { before: Level, after: Level }
 pub data DailyBonus { day: Day, coins: Coins }
 pub data StreakChange { before: Streak, after: Streak }
+pub data OveruseCharge { booster: Id, count: Count, coins: Coins }
 
 // Returns what this line added to the balance, which is negative for a charge.
 export fn Adjustment.coins(self) -> Int {
@@ -67,7 +71,9 @@ export fn Adjustment.coins(self) -> Int {
       | :overspending_forgiven(_)
   }
 
-  claim if result < 0 { self is :spend_charged(_) | :unlock_charged(_) }
+  claim if result < 0 {
+    self is :spend_charged(_) | :unlock_charged(_) | :overuse_charged(_)
+  }
 
   // Every other line moves the whole amount that it names.
   claim if self is :purchase_credited(purchase) { result == purchase.coins }
@@ -76,6 +82,7 @@ export fn Adjustment.coins(self) -> Int {
   claim if self is :spend_charged(spend) { result == -spend.price }
   claim if self is :unlock_charged(unlock) { result == -unlock.price }
   claim if self is :overspending_forgiven(coins) { result == coins }
+  claim if self is :overuse_charged(overuse) { result == -overuse.coins }
 
   match self {
     :purchase_credited(purchase) => purchase.coins
@@ -84,6 +91,7 @@ export fn Adjustment.coins(self) -> Int {
     :spend_charged(spend) => -spend.price
     :unlock_charged(unlock) => -unlock.price
     :overspending_forgiven(coins) => coins
+    :overuse_charged(overuse) => -overuse.coins
     :level_finished(_) | :level_improved(_) | :streak_rebuilt(_) => 0
     :check_in_repeated(_) | :check_in_refused(_) => 0
     :reward_repeated(_) | :reward_unearned(_) | :reward_unknown(_) => 0
@@ -99,6 +107,7 @@ pub spec fn total(lines: [Adjustment]) -> Int { lines.sum(line => line.coins()) 
 export fn Adjustment.booster(self) -> Text {
   match self {
     :use_counted(use) | :use_repeated(use) => use.booster
+    :overuse_charged(overuse) => overuse.booster
     :overuse_forgiven(overuse) => overuse.booster
     else => ""
   }
@@ -108,6 +117,7 @@ export fn Adjustment.booster(self) -> Text {
 export fn Adjustment.count(self) -> Int {
   match self {
     :use_counted(_) => -1
+    :overuse_charged(overuse) => overuse.count
     :overuse_forgiven(overuse) => overuse.count
     else => 0
   }
@@ -127,6 +137,7 @@ export fn Adjustment.subject(self) -> Text {
     :unlock_charged(unlock) | :unlock_repeated(unlock) => unlock.item
     :streak_rebuilt(_) | :overspending_forgiven(_) => ""
     :use_counted(use) | :use_repeated(use) => use.id
+    :overuse_charged(overuse) => overuse.booster
     :overuse_forgiven(overuse) => overuse.booster
   }
 }
@@ -157,6 +168,8 @@ export fn Adjustment.explain(self) -> Text {
     :overspending_forgiven(coins) => "Forgave {amount(coins)} of overspending."
     :use_counted(use) => "Used {use.booster} (use {use.id})."
     :use_repeated(use) => "Didn't count {use.booster} (use {use.id}) again."
+    :overuse_charged(OveruseCharge { booster, count, coins }) =>
+      "Charged {amount(coins)} for overusing {booster} by {count.with_commas()}."
     :overuse_forgiven(overuse) =>
       "Forgave overusing {overuse.booster} by {overuse.count.with_commas()}."
   }

@@ -12,6 +12,8 @@ pub type MergeError =
   | repeated_booster(Id)
   // The final stock of this booster doesn't fit in 64 bits.
   | too_many_boosters(Id)
+  // The charge for overusing this booster doesn't fit in 64 bits.
+  | overuse_too_costly(Id)
 
 // Says what's wrong, in English.
 export fn MergeError.explain(self) -> Text {
@@ -21,5 +23,6 @@ export fn MergeError.explain(self) -> Text {
     :too_many_coins => "the balance doesn't fit in 64 bits"
     :repeated_booster(id) => "a list names the booster {id} more than once"
     :too_many_boosters(id) => "the stock of {id} doesn't fit in 64 bits"
+    :overuse_too_costly(id) => "the charge for overusing {id} doesn't fit in 64 bits"
   }
 }

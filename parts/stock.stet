@@ -1,16 +1,19 @@
 // Works out the stock of boosters from the lines of the explanation, as the wallet does for coins.
 
-import ./adjustments { Adjustment }
+import ./adjustments { Adjustment, OveruseCharge }
 import ./boosters { BoosterCount }
 import ./errors { MergeError }
 import ./once
-import ./values { Count, Id }
+import ./values { Coins, Count, Id }
 
 // One booster that was taken from stock. The id tells it from the player's other uses on any
 // device. One that comes again with the same id and booster is a repeat.
 pub data BoosterUse { id: Id, booster: Id }
 
 BoosterUse is Ordered
+
+// What each use of a booster costs when the stock doesn't cover it.
+pub data BoosterPrice { booster: Id, price: Coins }
 
 // Returns every use in order of id, and a line for each in `reported`.
 pub fn merge_uses(
@@ -28,8 +31,10 @@ pub fn merge_uses(
 pub fn settle(
   opening: [BoosterCount],
   moves: [Adjustment],
+  prices: [BoosterPrice],
 ) -> (List<BoosterCount>, List<Adjustment>) {
   saved = Map.of(opening, entry => (entry.booster, entry.count))
+  priced = Map.of(prices, entry => (entry.booster, entry.price))
   groups = moves.group_by(line => line.booster())
 
   var closing = List<BoosterCount>(), lines = List<Adjustment>()
@@ -41,10 +46,14 @@ pub fn settle(
 
     lines.extend(own)
     if balance > 0 { closing.push(BoosterCount { booster, count }) }
-    if balance < 0 {
-      lines.push(:overuse_forgiven(BoosterCount { booster, count }))
-    }
+    if balance < 0 { lines.push(overuse(booster, count, priced.get(booster))) }
   }
 
   (closing, lines)
+}
+
+fn overuse(booster: Id, count: Count, price: Coins?) -> Adjustment {
+  each_costs = price else return :overuse_forgiven(BoosterCount { booster, count })
+  coins = each_costs.checked_mul(count) else fail MergeError.overuse_too_costly(booster)
+  :overuse_charged(OveruseCharge { booster, count, coins })
 }

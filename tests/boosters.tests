@@ -3,9 +3,9 @@
 import ../savemerge { Merged, Rules, Save, merge }
 import ../parts/boosters { BoosterCount }
 import ../parts/histories { History }
-import ../parts/stock { BoosterUse }
+import ../parts/stock { BoosterPrice, BoosterUse }
 import ../parts/streaks { Calendar }
-import ../parts/values { Count, Id }
+import ../parts/values { Coins, Count, Id }
 
 const today = 20_825  // 2027-01-07
 const rules = Rules { calendar: Calendar { earliest: today - 30, today } }
@@ -70,4 +70,60 @@ test "using exactly the stock isn't overuse" {
 test "a stock that names a booster twice is refused" {
   shared = Save { stock: [hints(1), undos(1), hints(each(0, 1, 2))] }
   expect merge(shared, History {}, History {}, rules) fails :repeated_booster("hint")
+}
+
+fn pricing_hints(price: Coins) -> Rules {
+  Rules { ..rules, booster_prices: [BoosterPrice { booster: "hint", price }] }
+}
+
+test "overuse of a booster with a price is charged in one line" {
+  merged = merge(three_hints, three_uses, two_uses, pricing_hints(30))
+  [_, _, _, _, _, last] = merged.adjustments else panic("five uses and a charge")
+  expect last.explain() == "Charged 60 coins for overusing hint by 2."
+  expect (last.subject(), last.coins(), last.booster(), last.count()) == ("hint", -60, "hint", 2)
+  expect (merged.save.coins, merged.save.stock) == (40, [])
+}
+
+test "a charge for overuse can lead to forgiven coins" {
+  merged = merge(three_hints, three_uses, two_uses, pricing_hints(70))
+  expect texts(merged)[5..]
+    == ["Charged 140 coins for overusing hint by 2.", "Forgave 40 coins of overspending."]
+  expect merged.save.coins == 0
+}
+
+test "a price of 0 is charged, and another booster's price isn't" {
+  merged = merge(Save {}, using("undo", ["u1"]), using("hint", ["u2"]), pricing_hints(0))
+  expect texts(merged) == [
+    "Used hint (use u2).",
+    "Charged 0 coins for overusing hint by 1.",
+    "Used undo (use u1).",
+    "Forgave overusing undo by 1.",
+  ]
+}
+
+test "overuse that was forgiven or charged costs nothing when it's sent again" {
+  save = merge(three_hints, three_uses, two_uses, each(rules, pricing_hints(30))).save
+  again = merge(save, three_uses, two_uses, pricing_hints(30))
+  expect again.save == save
+  expect again.adjustments.all(line => line is :use_repeated(_))
+}
+
+test "a charge that doesn't fit is refused, even if the balance could have paid some of it" {
+  most = Int.max_value()
+  rich = Save { coins: most }
+  expect merge(rich, using("hint", ["u1"]), History {}, pricing_hints(most)).save.coins == 0
+  expect merge(rich, two_uses, History {}, pricing_hints(most / 2)).save.coins == 1
+  expect merge(rich, two_uses, History {}, pricing_hints(most / 2 + 1)) fails :overuse_too_costly(
+    "hint"
+  )
+}
+
+test "rules that price a booster twice are refused" {
+  booster_prices = pricing_hints(30).booster_prices + pricing_hints(each(30, 40)).booster_prices
+  expect merge(
+    Save {},
+    History {},
+    History {},
+    Rules { ..rules, booster_prices },
+  ) fails :repeated_booster("hint")
 }

@@ -37,7 +37,8 @@ class Lender {
   savemerge_Rules lend(const Rules& rules) {
     return {.calendar = {.earliest = rules.calendar.earliest, .today = rules.calendar.today},
             .daily_bonus = rules.daily_bonus,
-            .rewards = list<savemerge_RewardList>(rules.rewards)};
+            .rewards = list<savemerge_RewardList>(rules.rewards),
+            .booster_prices = list<savemerge_BoosterPriceList>(rules.booster_prices)};
   }
 
  private:
@@ -50,6 +51,10 @@ class Lender {
 
   static savemerge_BoosterUse lend(const BoosterUse& use) {
     return {.id = lend(use.id), .booster = lend(use.booster)};
+  }
+
+  static savemerge_BoosterPrice lend(const BoosterPrice& entry) {
+    return {.booster = lend(entry.booster), .price = entry.price};
   }
 
   static savemerge_Level lend(const Level& level) {

@@ -32,6 +32,12 @@ struct BoosterUse {
   bool operator==(const BoosterUse&) const = default;
 };
 
+// What each use of a booster costs when the stock doesn't cover it.
+struct BoosterPrice {
+  Id booster;
+  Coins price;
+};
+
 struct Level {
   Id id;
   std::uint8_t stars;
@@ -114,6 +120,7 @@ struct Rules {
   Calendar calendar;
   Coins daily_bonus = 0;
   std::vector<Reward> rewards{};
+  std::vector<BoosterPrice> booster_prices{};  // Overuse of one that isn't listed is forgiven.
 };
 
 struct Adjustment {
@@ -137,6 +144,7 @@ struct Adjustment {
     overspending_forgiven = savemerge_Adjustment_overspending_forgiven,
     use_counted = savemerge_Adjustment_use_counted,
     use_repeated = savemerge_Adjustment_use_repeated,
+    overuse_charged = savemerge_Adjustment_overuse_charged,
     overuse_forgiven = savemerge_Adjustment_overuse_forgiven,
   };
 
@@ -162,6 +170,7 @@ struct MergeError : std::runtime_error {
     too_many_coins = savemerge_MergeError_too_many_coins,
     repeated_booster = savemerge_MergeError_repeated_booster,
     too_many_boosters = savemerge_MergeError_too_many_boosters,
+    overuse_too_costly = savemerge_MergeError_overuse_too_costly,
   };
 
   MergeError(Kind kind, const std::string& message) : std::runtime_error(message), kind(kind) {}
