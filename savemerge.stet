@@ -8,6 +8,7 @@ part proofs/resending
 import ./parts/adjustments { Adjustment, total }
 import ./parts/boosters { BoosterCount }
 import ./parts/errors { MergeError }
+import ./parts/gains
 import ./parts/histories { History, pool, pool_is_symmetric }
 import ./parts/levels { Level }
 import ./parts/once
@@ -55,6 +56,8 @@ pub data Rules {
   calendar: Calendar,
   daily_bonus: Coins = 0,
   rewards: List<Reward> = [],
+  // The boosters that come with each day's bonus.
+  daily_boosters: List<BoosterCount> = [],
   // Overuse of a booster that isn't listed is forgiven.
   booster_prices: List<BoosterPrice> = [],
 }
@@ -186,8 +189,9 @@ fn apply(shared: Save, played: History, rules: Rules) -> Merged {
 // Adds the boosters and their lines to the progress that `reconcile` has merged.
 fn restock(take progress: Merged, shared: Save, played: History, rules: Rules) -> Merged {
   Merged { save, adjustments } = take progress
+  gain_lines = gains.collect(adjustments, rules.daily_boosters)
   (uses, use_lines) = stock.merge_uses(shared.uses, played.uses)
-  (held, booster_lines) = stock.settle(shared.stock, use_lines, rules.booster_prices)
+  (held, booster_lines) = stock.settle(shared.stock, gain_lines + use_lines, rules.booster_prices)
   Merged { save: Save { ..save, stock: held, uses }, adjustments: adjustments + booster_lines }
 }
 
@@ -277,5 +281,7 @@ fn reconcile(shared: Save, played: History, rules: Rules) -> Merged {
 // Returns a booster that one list of counts or prices names twice, if there is one.
 fn find_repeated_booster(shared: Save, rules: Rules) -> Id? {
   boosters.find_repeat(shared.stock)
+    else rules.rewards.filter_map(reward => boosters.find_repeat(reward.boosters)).min()
+    else boosters.find_repeat(rules.daily_boosters)
     else once.find_repeat(rules.booster_prices.map(entry => entry.booster))
 }

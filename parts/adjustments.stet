@@ -2,6 +2,7 @@
 
 import time
 import ./boosters { BoosterCount }
+import ./gains { Gain, Source }
 import ./levels { Level }
 import ./purchases { Purchase }
 import ./rewards { Reward }
@@ -46,6 +47,8 @@ pub type Adjustment =
   | unlock_repeated(Unlock)
   // The player spent this many more coins than they had, and keeps what they bought.
   | overspending_forgiven(Coins)
+  // These boosters were added to the stock, for something that an earlier line paid or charged.
+  | booster_added(Gain)
   // The use was added to the save, and one of its booster taken from the stock.
   | use_counted(BoosterUse)
   // The use has been counted already, in the shared save or by another line.
@@ -96,7 +99,7 @@ export fn Adjustment.coins(self) -> Int {
     :check_in_repeated(_) | :check_in_refused(_) => 0
     :reward_repeated(_) | :reward_unearned(_) | :reward_unknown(_) => 0
     :purchase_repeated(_) | :spend_repeated(_) | :unlock_repeated(_) => 0
-    :use_counted(_) | :use_repeated(_) | :overuse_forgiven(_) => 0
+    :booster_added(_) | :use_counted(_) | :use_repeated(_) | :overuse_forgiven(_) => 0
   }
 }
 
@@ -106,6 +109,7 @@ pub spec fn total(lines: [Adjustment]) -> Int { lines.sum(line => line.coins()) 
 // Returns the booster that this line is about, or an empty text if there's none.
 export fn Adjustment.booster(self) -> Text {
   match self {
+    :booster_added(gain) => gain.booster
     :use_counted(use) | :use_repeated(use) => use.booster
     :overuse_charged(overuse) => overuse.booster
     :overuse_forgiven(overuse) => overuse.booster
@@ -116,6 +120,7 @@ export fn Adjustment.booster(self) -> Text {
 // Returns what this line added to the stock of its booster, which is negative for a use.
 export fn Adjustment.count(self) -> Int {
   match self {
+    :booster_added(gain) => gain.count
     :use_counted(_) => -1
     :overuse_charged(overuse) => overuse.count
     :overuse_forgiven(overuse) => overuse.count
@@ -136,6 +141,7 @@ export fn Adjustment.subject(self) -> Text {
     :spend_charged(spend) | :spend_repeated(spend) => spend.id
     :unlock_charged(unlock) | :unlock_repeated(unlock) => unlock.item
     :streak_rebuilt(_) | :overspending_forgiven(_) => ""
+    :booster_added(gain) => origin(gain.source).1
     :use_counted(use) | :use_repeated(use) => use.id
     :overuse_charged(overuse) => overuse.booster
     :overuse_forgiven(overuse) => overuse.booster
@@ -166,6 +172,10 @@ export fn Adjustment.explain(self) -> Text {
     :unlock_repeated(unlock) =>
       "Didn't charge {amount(unlock.price)} to unlock {unlock.item} again."
     :overspending_forgiven(coins) => "Forgave {amount(coins)} of overspending."
+    :booster_added(gain) => {
+      (noun, subject) = origin(gain.source)
+      "Added {gain.count.with_commas()} x {gain.booster} ({noun} {subject})."
+    }
     :use_counted(use) => "Used {use.booster} (use {use.id})."
     :use_repeated(use) => "Didn't count {use.booster} (use {use.id}) again."
     :overuse_charged(OveruseCharge { booster, count, coins }) =>
@@ -182,6 +192,14 @@ fn outcome(level: Level) -> Text {
 fn amount(coins: Int) -> Text { coins.with_noun("coin") }
 
 fn receipt(purchase: Purchase) -> Text { "{purchase.product} (transaction {purchase.transaction})" }
+
+// Returns the word for a gain's source, and its id or date.
+fn origin(source: Source) -> (Text, Text) {
+  match source {
+    :reward(id) => ("reward", id)
+    :check_in(day) => ("check-in", date(day))
+  }
+}
 
 fn lengths(streak: Streak) -> Text {
   "{streak.current.with_noun("day")} (longest {streak.longest})"

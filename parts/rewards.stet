@@ -1,13 +1,14 @@
 // Grants each one-time reward once, by what the merged progress has earned.
 
 import ./adjustments { Adjustment, total }
+import ./boosters { BoosterCount }
 import ./errors { MergeError }
 import ./levels { Level }
 import ./once
 import ./values { Coins, Id }
 
 // A reward that a player can get only once. One that isn't coins, such as a badge, has 0 coins.
-pub data Reward { id: Id, goal: Goal, coins: Coins }
+pub data Reward { id: Id, goal: Goal, coins: Coins, boosters: List<BoosterCount> = [] }
 
 // What earns a reward.
 pub type Goal =

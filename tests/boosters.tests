@@ -3,6 +3,7 @@
 import ../savemerge { Merged, Rules, Save, merge }
 import ../parts/boosters { BoosterCount }
 import ../parts/histories { History }
+import ../parts/rewards { Reward }
 import ../parts/stock { BoosterPrice, BoosterUse }
 import ../parts/streaks { Calendar }
 import ../parts/values { Coins, Count, Id }
@@ -126,4 +127,45 @@ test "rules that price a booster twice are refused" {
     History {},
     Rules { ..rules, booster_prices },
   ) fails :repeated_booster("hint")
+}
+
+const welcome = Reward { id: "welcome", goal: :gift, coins: 50, boosters: [hints(2)] }
+const generous = Rules { ..rules, daily_bonus: 5, daily_boosters: [undos(1)], rewards: [welcome] }
+const greeting = History { check_ins: [today], claims: ["welcome"] }
+
+fn booster_lines(merged: Merged) -> List<(Text, Text, Text, Int)> {
+  merged.adjustments
+    .filter(line => line.booster() != "")
+    .map(line => (line.explain(), line.subject(), line.booster(), line.count()))
+}
+
+test "a reward and a day's bonus bring their boosters once" {
+  merged = merge(Save {}, greeting, greeting, generous)
+  expect booster_lines(merged) == [
+    ("Added 2 x hint (reward welcome).", "welcome", "hint", 2),
+    ("Added 1 x undo (check-in 2027-01-07).", "2027-01-07", "undo", 1),
+  ]
+  expect (merged.save.coins, merged.save.stock) == (55, [hints(2), undos(1)])
+  expect booster_lines(merge(merged.save, greeting, greeting, generous)) == []
+}
+
+test "a gain of 0 has no line" {
+  offers = Rules { ..rules, daily_boosters: [undos(0), hints(1_000)] }
+  expect booster_lines(merge(Save {}, greeting, History {}, offers))
+    == [("Added 1,000 x hint (check-in 2027-01-07).", "2027-01-07", "hint", 1_000)]
+}
+
+test "one device's gains cover the other's uses" {
+  merged = merge(Save {}, two_uses, greeting, Rules { ..pricing_hints(30), rewards: [welcome] })
+  expect booster_lines(merged).map(line => line.3) == [2, -1, -1]
+  expect (merged.save.coins, merged.save.stock) == (50, [])
+}
+
+test "a bonus or a reward that names a booster twice is refused, even if nobody earns it" {
+  twice = [hints(1), undos(1), hints(1)]
+  offers = each(
+    Rules { ..rules, daily_boosters: twice },
+    Rules { ..rules, rewards: [Reward { ..welcome, boosters: twice }] },
+  )
+  expect merge(Save {}, History {}, History {}, offers) fails :repeated_booster("hint")
 }

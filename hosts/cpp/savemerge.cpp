@@ -38,6 +38,7 @@ class Lender {
     return {.calendar = {.earliest = rules.calendar.earliest, .today = rules.calendar.today},
             .daily_bonus = rules.daily_bonus,
             .rewards = list<savemerge_RewardList>(rules.rewards),
+            .daily_boosters = list<savemerge_BoosterCountList>(rules.daily_boosters),
             .booster_prices = list<savemerge_BoosterPriceList>(rules.booster_prices)};
   }
 
@@ -91,14 +92,16 @@ class Lender {
     return {.kind = savemerge_Goal_streak, .streak = goal.days};
   }
 
-  static savemerge_Reward lend(const Reward& reward) {
+  savemerge_Reward lend(const Reward& reward) {
     return {.id = lend(reward.id),
             .goal = std::visit([](const auto& goal) { return lend(goal); }, reward.goal),
-            .coins = reward.coins};
+            .coins = reward.coins,
+            .boosters = list<savemerge_BoosterCountList>(reward.boosters)};
   }
 
   template <class List, class Item>
   List list(const std::vector<Item>& items) {
+    if (items.empty()) return {};  // Most entries carry no boosters, and that needs no memory.
     auto views = std::make_shared<std::vector<decltype(lend(items[0]))>>();
     views->reserve(items.size());
     for (const Item& item : items) views->push_back(lend(item));

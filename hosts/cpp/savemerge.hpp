@@ -108,6 +108,7 @@ struct Reward {
   Id id;
   Goal goal;
   Coins coins;
+  std::vector<BoosterCount> boosters{};
 };
 
 // A check-in counts only if it's from `earliest` to `today`, inclusive.
@@ -120,6 +121,7 @@ struct Rules {
   Calendar calendar;
   Coins daily_bonus = 0;
   std::vector<Reward> rewards{};
+  std::vector<BoosterCount> daily_boosters{};  // These come with each day's bonus.
   std::vector<BoosterPrice> booster_prices{};  // Overuse of one that isn't listed is forgiven.
 };
 
@@ -142,6 +144,7 @@ struct Adjustment {
     unlock_charged = savemerge_Adjustment_unlock_charged,
     unlock_repeated = savemerge_Adjustment_unlock_repeated,
     overspending_forgiven = savemerge_Adjustment_overspending_forgiven,
+    booster_added = savemerge_Adjustment_booster_added,
     use_counted = savemerge_Adjustment_use_counted,
     use_repeated = savemerge_Adjustment_use_repeated,
     overuse_charged = savemerge_Adjustment_overuse_charged,
