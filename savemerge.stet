@@ -220,7 +220,9 @@ fn reconcile(shared: Save, played: History, rules: Rules) -> Merged {
     rewards.merge(shared.rewards, played.claims, rules.rewards, best, streak.longest)
   (spends, spend_lines) = spending.merge_spends(shared.spends, played.spends)
   (unlocks, unlock_lines) = spending.merge_unlocks(shared.unlocks, played.unlocks)
-  if find_repeated_booster(shared, rules) is some(id) { fail MergeError.repeated_booster(id) }
+  if find_repeated_booster(shared, played, rules) is some(id) {
+    fail MergeError.repeated_booster(id)
+  }
 
   // Each part has lines of its own kinds, so joining them leaves what it counted unchanged.
   spec before_rewards = level_lines + purchase_lines + day_lines + streak_lines
@@ -279,9 +281,13 @@ fn reconcile(shared: Save, played: History, rules: Rules) -> Merged {
 }
 
 // Returns a booster that one list of counts or prices names twice, if there is one.
-fn find_repeated_booster(shared: Save, rules: Rules) -> Id? {
+fn find_repeated_booster(shared: Save, played: History, rules: Rules) -> Id? {
   boosters.find_repeat(shared.stock)
-    else rules.rewards.filter_map(reward => boosters.find_repeat(reward.boosters)).min()
+    else boosters.find_repeat_in(shared.purchases, purchase => purchase.boosters)
+    else boosters.find_repeat_in(shared.spends, spend => spend.boosters)
+    else boosters.find_repeat_in(played.verified_purchases, purchase => purchase.boosters)
+    else boosters.find_repeat_in(played.spends, spend => spend.boosters)
+    else boosters.find_repeat_in(rules.rewards, reward => reward.boosters)
     else boosters.find_repeat(rules.daily_boosters)
     else once.find_repeat(rules.booster_prices.map(entry => entry.booster))
 }

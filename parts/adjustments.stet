@@ -196,6 +196,8 @@ fn receipt(purchase: Purchase) -> Text { "{purchase.product} (transaction {purch
 // Returns the word for a gain's source, and its id or date.
 fn origin(source: Source) -> (Text, Text) {
   match source {
+    :purchase(transaction) => ("transaction", transaction)
+    :spend(id) => ("spend", id)
     :reward(id) => ("reward", id)
     :check_in(day) => ("check-in", date(day))
   }

@@ -8,7 +8,7 @@ import ./values { Count, Day, Id }
 pub data Gain { booster: Id, count: Count, source: Source }
 
 // What brought a gain.
-pub type Source = reward(Id) | check_in(Day)
+pub type Source = purchase(Id) | spend(Id) | reward(Id) | check_in(Day)
 
 // Returns a line for each booster that one of `lines` brings. Each paid day brings `daily`.
 pub fn collect(lines: [Adjustment], daily: [BoosterCount]) -> List<Adjustment> {
@@ -17,6 +17,8 @@ pub fn collect(lines: [Adjustment], daily: [BoosterCount]) -> List<Adjustment> {
 
 fn brought_by(line: Adjustment, daily: [BoosterCount]) -> List<Adjustment> {
   match line {
+    :purchase_credited(purchase) => added(purchase.boosters, :purchase(purchase.transaction))
+    :spend_charged(spend) => added(spend.boosters, :spend(spend.id))
     :reward_granted(reward) => added(reward.boosters, :reward(reward.id))
     :check_in_paid(bonus) => added(daily, :check_in(bonus.day))
     else => []

@@ -1,13 +1,15 @@
 // Keeps what the player paid real money for.
 
 import ./adjustments { Adjustment, total }
+import ./boosters { BoosterCount }
 import ./errors { MergeError }
 import ./once
 import ./values { Coins, Id }
 
 // A purchase that the server has verified with the store. One that isn't a pack of coins, such as
-// an end to adverts, has 0 coins.
-pub data Purchase { transaction: Id, product: Id, coins: Coins }
+// an end to adverts, has 0 coins. Its copies have to agree on the product and the coins, but may
+// differ in boosters.
+pub data Purchase { transaction: Id, product: Id, coins: Coins, boosters: List<BoosterCount> = [] }
 
 Purchase is Ordered
 
@@ -41,7 +43,8 @@ pub spec fn are_credited_once(
   }
 }
 
-// Returns every purchase in order of transaction, and a line for each in `verified`.
+// Returns every purchase in order of transaction, and a line for each in `verified`. A new one is
+// credited and kept with the most boosters of any copy.
 pub fn merge(saved: [Purchase], verified: [Purchase]) -> (List<Purchase>, List<Adjustment>) {
   claim fails == have_conflict(saved + verified)
   claim if fails error {
@@ -62,23 +65,37 @@ pub fn merge(saved: [Purchase], verified: [Purchase]) -> (List<Purchase>, List<A
     every line in result.1 { line is :purchase_credited(_) | :purchase_repeated(_) }
   }
 
-  sifted = once.sift(saved, verified)
-
   // Crediting both sides of a conflict would pay twice, and choosing one could lose what was
   // bought.
-  transactions = sifted.all.map(purchase => purchase.transaction)
-  if once.find_repeat(transactions) is some(id) {
-    proof repeat_is_conflict(id, sifted.all)
-    fail MergeError.conflicting_purchase(id)
+  if find_conflict(saved + verified) is some(id) { fail MergeError.conflicting_purchase(id) }
+
+  carriers = verified
+    .filter(purchase => not purchase.boosters.is_empty())
+    .group_by(purchase => purchase.transaction)
+  var kept = Map.of(saved, purchase => (purchase.transaction, purchase))
+  var credited = List<Adjustment>(), repeated = List<Adjustment>()
+  for purchase in verified {
+    if kept.has(purchase.transaction) {
+      repeated.push(:purchase_repeated(purchase))
+    } else {
+      fullest = with_most_boosters(purchase, carriers.get(purchase.transaction) else [])
+      kept[purchase.transaction] = fullest
+      credited.push(:purchase_credited(fullest))
+    }
   }
 
-  credited = sifted.fresh.map(purchase => Adjustment.purchase_credited(purchase))
-  repeated = sifted.repeats.map(purchase => Adjustment.purchase_repeated(purchase))
-  (sifted.all, credited + repeated)
+  (kept.values().sorted(), credited + repeated)
 }
 
-proof fn repeat_is_conflict(transaction: Id, all: [Purchase]) {
-  require once.is_rising(all)
-  require all.map(purchase => purchase.transaction).count_of(transaction) > 1
-  claim conflict_over(transaction, all)
+// Returns the lowest transaction id that's given with different products or coins, if there is one.
+fn find_conflict(purchases: [Purchase]) -> Id? {
+  terms = Map.of(purchases, purchase => (purchase.transaction, (purchase.product, purchase.coins)))
+  purchases
+    .filter(purchase => terms[purchase.transaction] != (purchase.product, purchase.coins))
+    .map(purchase => purchase.transaction)
+    .min()
+}
+
+fn with_most_boosters(purchase: Purchase, copies: [Purchase]) -> Purchase {
+  Purchase { ..purchase, boosters: boosters.most_of_each(copies.flat_map(other => other.boosters)) }
 }

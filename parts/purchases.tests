@@ -24,3 +24,8 @@ test "one transaction with two meanings is refused" {
   expect merge([pack], [other]) fails :conflicting_purchase("t1")
   expect merge([], [pack, no_ads, other]) fails :conflicting_purchase("t1")
 }
+
+test "of several conflicts, the one with the lowest transaction id is named" {
+  others = [Purchase { ..no_ads, coins: 1 }, Purchase { ..pack, coins: 1 }]
+  expect merge([no_ads, pack], others) fails :conflicting_purchase("t1")
+}

@@ -1,13 +1,14 @@
 // Charges for what the player bought with coins.
 
 import ./adjustments { Adjustment, total }
+import ./boosters { BoosterCount }
 import ./once
 import ./values { Coins, Id }
 
 // Coins spent on something that can be bought again, such as a hint. The id tells it from the
 // player's other spends on any device, so use a UUID, or the device's id and a counter. One that
-// comes again with the same id and item is a repeat, whatever its price.
-pub data Spend { id: Id, item: Id, price: Coins }
+// comes again with the same id and item is a repeat, whatever its price and boosters.
+pub data Spend { id: Id, item: Id, price: Coins, boosters: List<BoosterCount> = [] }
 
 // Coins spent on something that's owned for good, such as a theme.
 pub data Unlock { item: Id, price: Coins }
@@ -97,7 +98,7 @@ pub fn merge_spends(saved: [Spend], reported: [Spend]) -> (List<Spend>, List<Adj
   (Set.of(saved + fresh).keys().sorted(), charged + repeated)
 }
 
-// Returns the spends to charge for, and the repeats.
+// Returns the spends to charge for, each with the most boosters of any copy, and the repeats.
 fn sift_spends(saved: [Spend], reported: [Spend]) -> (List<Spend>, List<Spend>) {
   claim every id: Id {
     every item: Id {
@@ -109,6 +110,9 @@ fn sift_spends(saved: [Spend], reported: [Spend]) -> (List<Spend>, List<Spend>) 
   claim every spend in result.0 { is_cheapest_spend(spend, reported) }
   claim 0 <= result.0.sum(spend => spend.price) <= reported.sum(spend => spend.price)
 
+  carriers = reported
+    .filter(spend => not spend.boosters.is_empty())
+    .group_by(spend => (spend.id, spend.item))
   var seen = Set.of(saved.map(spend => (spend.id, spend.item)))
   var fresh = List<Spend>(), repeats = List<Spend>()
 
@@ -131,10 +135,19 @@ fn sift_spends(saved: [Spend], reported: [Spend]) -> (List<Spend>, List<Spend>) 
     invariant every done in fresh { is_cheapest_spend(done, in_order) }
     invariant 0 <= fresh.sum(done => done.price) <= in_order[..at].sum(done => done.price)
 
-    if seen.add((spend.id, spend.item)) { fresh.push(spend) } else { repeats.push(spend) }
+    key = (spend.id, spend.item)
+    if seen.add(key) {
+      fresh.push(with_most_boosters(spend, carriers.get(key) else []))
+    } else {
+      repeats.push(spend)
+    }
   }
 
   (fresh, repeats)
+}
+
+fn with_most_boosters(spend: Spend, copies: [Spend]) -> Spend {
+  Spend { ..spend, boosters: boosters.most_of_each(copies.flat_map(other => other.boosters)) }
 }
 
 // Returns the items that the player owns, sorted, and a line for each in `reported`.

@@ -3,7 +3,9 @@
 import ../savemerge { Merged, Rules, Save, merge }
 import ../parts/boosters { BoosterCount }
 import ../parts/histories { History }
+import ../parts/purchases { Purchase }
 import ../parts/rewards { Reward }
+import ../parts/spending { Spend }
 import ../parts/stock { BoosterPrice, BoosterUse }
 import ../parts/streaks { Calendar }
 import ../parts/values { Coins, Count, Id }
@@ -168,4 +170,114 @@ test "a bonus or a reward that names a booster twice is refused, even if nobody 
     Rules { ..rules, rewards: [Reward { ..welcome, boosters: twice }] },
   )
   expect merge(Save {}, History {}, History {}, offers) fails :repeated_booster("hint")
+}
+
+fn starter(transaction: Id, boosters: [BoosterCount]) -> Purchase {
+  Purchase { transaction, product: "starter", coins: 500, boosters }
+}
+
+fn buying(purchase: Purchase) -> History { History { verified_purchases: [purchase] } }
+
+const ten_hints = Spend { id: "s1", item: "ten-hints", price: 280, boosters: [hints(10)] }
+const busy_phone = History { ..greeting, verified_purchases: [starter("t1", [hints(5), undos(3)])] }
+const busy_tablet = History { ..greeting, spends: [ten_hints], uses: using("hint", ["u1"]).uses }
+
+test "the boosters' lines come after the others, booster by booster" {
+  merged = merge(Save {}, busy_phone, busy_tablet, generous)
+  expect (merged.save.coins, merged.save.stock) == (275, [hints(16), undos(4)])
+  expect booster_lines(merged) == [
+    ("Added 5 x hint (transaction t1).", "t1", "hint", 5),
+    ("Added 2 x hint (reward welcome).", "welcome", "hint", 2),
+    ("Added 10 x hint (spend s1).", "s1", "hint", 10),
+    ("Used hint (use u1).", "u1", "hint", -1),
+    ("Added 3 x undo (transaction t1).", "t1", "undo", 3),
+    ("Added 1 x undo (check-in 2027-01-07).", "2027-01-07", "undo", 1),
+  ]
+  expect texts(merged).last_items(6) == booster_lines(merged).map(line => line.0)
+}
+
+test "play that's sent again moves no coin and no booster" {
+  save = merge(Save {}, busy_phone, busy_tablet, generous).save
+  again = merge(save, busy_tablet, busy_phone, generous)
+  expect again.save == save
+  expect again.adjustments.all(line => line.coins() == 0 and line.count() == 0)
+  expect booster_lines(again) == [("Didn't count hint (use u1) again.", "u1", "hint", 0)]
+}
+
+test "a spend's boosters arrive even if its price is forgiven" {
+  tablet = History { ..two_uses, spends: [ten_hints] }
+  merged = merge(three_hints, three_uses, tablet, pricing_hints(30))
+  expect booster_lines(merged).map(line => line.3) == [10, -1, -1, -1, -1, -1]
+  expect texts(merged).last() == "Forgave 180 coins of overspending."
+  expect (merged.save.coins, merged.save.stock) == (0, [hints(8)])
+}
+
+test "copies of a new purchase bring the most of each booster, and of a saved one, none" {
+  phone = buying(starter("t2", [hints(5)]))
+  tablet = buying(starter("t2", [hints(4), undos(3)]))
+  most = [hints(5), undos(3)]
+  expect merge(Save {}, phone, tablet, rules).save
+    == Save { coins: 500, purchases: [starter("t2", most)], stock: most }
+
+  shared = Save { purchases: [starter("t2", [])] }
+  expect merge(shared, phone, tablet, rules).save == shared
+}
+
+test "copies of a new spend cost the lowest price, and bring the most of each booster" {
+  cheaper = Spend { ..ten_hints, price: 250, boosters: [undos(1), hints(8)] }
+  other_item = Spend { ..ten_hints, item: "one-hint", price: 30, boosters: [hints(1)] }
+  phone = History { spends: [ten_hints, other_item] }
+  save = merge(Save { coins: 300 }, phone, History { spends: [cheaper] }, rules).save
+  expect (save.coins, save.stock) == (20, [hints(11), undos(1)])
+  expect save.spends == [other_item, Spend { ..cheaper, boosters: [hints(10), undos(1)] }]
+
+  later = History { spends: [Spend { ..ten_hints, boosters: [hints(99)] }] }
+  expect merge(save, later, History {}, rules).save == save
+}
+
+test "a save that has a purchase twice, with different boosters, keeps it once" {
+  shared = Save { purchases: [starter("t2", [hints(4)]), starter("t2", [hints(5)])] }
+  save = merge(shared, History {}, History {}, rules).save
+  expect (save.purchases.size, save.stock) == (1, [])
+}
+
+test "a refusal brings no boosters, and a use may share its id with a spend" {
+  offers = Rules {
+    ..rules,
+    daily_boosters: [undos(1)],
+    rewards: [Reward { id: "stars", goal: :total_stars(30), coins: 0, boosters: [hints(9)] }],
+  }
+
+  phone = History { ..using("hint", ["u1"]), check_ins: [today + 1], claims: ["stars"] }
+  tablet = History {
+    uses: using("hint", ["u1"]).uses + using("undo", ["u1"]).uses,
+    spends: [Spend { id: "u1", item: "extra-moves", price: 4 }],
+  }
+
+  merged = merge(Save { coins: 10, stock: [hints(2), undos(1)] }, phone, tablet, offers)
+  expect merged.adjustments[..2] == [:check_in_refused(today + 1), :reward_unearned("stars")]
+  expect (merged.save.coins, merged.save.stock) == (6, [hints(1)])
+}
+
+test "only the final stock has to fit" {
+  full = Save { stock: [hints(Int.max_value())] }
+  phone = buying(starter("t1", [hints(1)]))
+  expect merge(full, phone, History {}, rules) fails :too_many_boosters("hint")
+  expect merge(full, phone, using("hint", ["u1"]), rules).save.stock == full.stock
+}
+
+test "a purchase or a spend that names a booster twice is refused, even if it's saved or a repeat" {
+  twice = [hints(1), undos(1), hints(2)]
+  purchases = [starter("t1", twice)]
+  spends = [Spend { ..ten_hints, boosters: twice }]
+  known = Save { purchases: [starter("t1", [])], spends: [ten_hints] }
+  (shared, phone) = each(
+    (Save { purchases }, History {}),
+    (Save { spends }, History {}),
+    (Save {}, History { verified_purchases: purchases }),
+    (Save {}, History { spends }),
+    (known, History { verified_purchases: purchases }),
+    (known, History { spends }),
+  )
+  expect merge(shared, phone, History {}, rules) fails :repeated_booster("hint")
 }

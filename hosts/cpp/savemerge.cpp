@@ -62,14 +62,18 @@ class Lender {
     return {.id = lend(level.id), .stars = level.stars, .score = level.score};
   }
 
-  static savemerge_Purchase lend(const Purchase& purchase) {
+  savemerge_Purchase lend(const Purchase& purchase) {
     return {.transaction = lend(purchase.transaction),
             .product = lend(purchase.product),
-            .coins = purchase.coins};
+            .coins = purchase.coins,
+            .boosters = list<savemerge_BoosterCountList>(purchase.boosters)};
   }
 
-  static savemerge_Spend lend(const Spend& spend) {
-    return {.id = lend(spend.id), .item = lend(spend.item), .price = spend.price};
+  savemerge_Spend lend(const Spend& spend) {
+    return {.id = lend(spend.id),
+            .item = lend(spend.item),
+            .price = spend.price,
+            .boosters = list<savemerge_BoosterCountList>(spend.boosters)};
   }
 
   static savemerge_Unlock lend(const Unlock& unlock) {
@@ -142,11 +146,8 @@ std::string own(const savemerge_Text& text) { return {text.data, text.data + tex
 Level own(const savemerge_Level& level) { return {own(level.id), level.stars, level.score}; }
 BoosterCount own(const savemerge_BoosterCount& entry) { return {own(entry.booster), entry.count}; }
 BoosterUse own(const savemerge_BoosterUse& use) { return {own(use.id), own(use.booster)}; }
-Spend own(const savemerge_Spend& spend) { return {own(spend.id), own(spend.item), spend.price}; }
-
-Purchase own(const savemerge_Purchase& purchase) {
-  return {own(purchase.transaction), own(purchase.product), purchase.coins};
-}
+Spend own(const savemerge_Spend& spend);
+Purchase own(const savemerge_Purchase& purchase);
 
 template <class List>
 auto own_all(const List& list) {
@@ -154,6 +155,15 @@ auto own_all(const List& list) {
   items.reserve(list.size);
   for (std::size_t i = 0; i < list.size; i++) items.push_back(own(list.data[i]));
   return items;
+}
+
+Spend own(const savemerge_Spend& spend) {
+  return {own(spend.id), own(spend.item), spend.price, own_all(spend.boosters)};
+}
+
+Purchase own(const savemerge_Purchase& purchase) {
+  return {own(purchase.transaction), own(purchase.product), purchase.coins,
+          own_all(purchase.boosters)};
 }
 
 Save own(const savemerge_Save& save) {

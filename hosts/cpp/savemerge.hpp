@@ -45,19 +45,22 @@ struct Level {
   bool operator==(const Level&) const = default;
 };
 
+// If copies of a new purchase or spend differ in boosters, it brings the most of each.
 struct Purchase {
   Id transaction;
   Id product;
   Coins coins;
+  std::vector<BoosterCount> boosters{};
   bool operator==(const Purchase&) const = default;
 };
 
 // For something that can be bought again. The id has to be unique over all the player's devices.
-// One that comes again with the same id and item is a repeat, whatever its price.
+// One that comes again with the same id and item is a repeat, whatever its price and boosters.
 struct Spend {
   Id id;
   Id item;
   Coins price;
+  std::vector<BoosterCount> boosters{};
   bool operator==(const Spend&) const = default;
 };
 
