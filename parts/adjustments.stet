@@ -185,6 +185,19 @@ export fn Adjustment.explain(self) -> Text {
   }
 }
 
+pub data Summary { subject: Text, coins: Int, text: Text, booster: Text, count: Int }
+
+// Returns all of the above. Each call from C tests the whole line, so this is quicker than five.
+export fn Adjustment.summary(self) -> Summary {
+  Summary {
+    subject: @subject(),
+    coins: @coins(),
+    text: @explain(),
+    booster: @booster(),
+    count: @count(),
+  }
+}
+
 fn outcome(level: Level) -> Text {
   "{Int(level.stars).with_noun("star")} and {level.score.with_noun("point")}"
 }

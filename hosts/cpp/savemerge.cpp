@@ -180,12 +180,13 @@ Save own(const savemerge_Save& save) {
 }
 
 Adjustment describe(Heap& heap, const savemerge_Adjustment& line) {
+  const auto summary = heap.call<savemerge_Summary>(savemerge_try_Adjustment_summary, line);
   return {.kind = Adjustment::Kind(line.kind),
-          .subject = own(heap.call<savemerge_Text>(savemerge_try_Adjustment_subject, line)),
-          .coins = heap.call<std::int64_t>(savemerge_try_Adjustment_coins, line),
-          .text = own(heap.call<savemerge_Text>(savemerge_try_Adjustment_explain, line)),
-          .booster = own(heap.call<savemerge_Text>(savemerge_try_Adjustment_booster, line)),
-          .count = heap.call<std::int64_t>(savemerge_try_Adjustment_count, line)};
+          .subject = own(summary.subject),
+          .coins = summary.coins,
+          .text = own(summary.text),
+          .booster = own(summary.booster),
+          .count = summary.count};
 }
 
 }  // namespace
