@@ -3,11 +3,13 @@
 
 import ../savemerge { Merged, Rules, Save, merge }
 import ../parts/adjustments { Adjustment, Improvement, StreakChange }
+import ../parts/boosters { BoosterCount }
 import ../parts/histories { History }
 import ../parts/levels { Level }
 import ../parts/purchases { Purchase }
 import ../parts/rewards { Goal, LevelGoal, Reward }
 import ../parts/spending { Spend, Unlock }
+import ../parts/stock { BoosterPrice, BoosterUse }
 import ../parts/streaks { Calendar, Streak }
 
 type Name = a | b | c
@@ -16,13 +18,24 @@ type Small = u8 where it <= 3
 type Weekday = i32 where 0 <= it <= 7
 type Offer = Int where 0 <= it <= 5
 
+// The boosters that something carries.
+data Bundle { hints: Small?, undos: Small? }
+
+fn Bundle.counts(self) -> List<BoosterCount> {
+  [("undo", @undos), ("hint", @hints)].filter_map(((booster, count)) => BoosterCount {
+    booster,
+    count: try count,
+  })
+}
+
 type Action =
   | finish(Name, Small, Small)
-  | buy(Name)
+  | buy(Name, Bundle)
   | check_in(Weekday)
   | take_reward(Offer)
-  | spend(Name, Item, Small)
+  | spend(Name, Item, Small, Bundle)
   | unlock(Name, Small)
+  | use(Name, Item)
 
 // Days 0 and 7 are outside the calendar, and the reward r5 isn't offered.
 const usual_rules = Rules {
@@ -30,22 +43,35 @@ const usual_rules = Rules {
   daily_bonus: 3,
   rewards: [
     Reward { id: "r3", goal: :streak(2), coins: 13 },
-    Reward { id: "r0", goal: :gift, coins: 7 },
+    Reward {
+      id: "r0",
+      goal: :gift,
+      coins: 7,
+      boosters: [BoosterCount { booster: "hint", count: 1 }],
+    },
     Reward { id: "r1", goal: :level(LevelGoal { id: "a", stars: 2 }), coins: 11 },
     Reward { id: "r2", goal: :total_stars(4), coins: 17 },
     Reward { id: "r4", goal: :level(LevelGoal { id: "b", stars: 0 }), coins: 0 },
   ],
+  booster_prices: [BoosterPrice { booster: "hint", price: 9 }],
 }
 
 type Target = gift | level(Name, Small) | total_stars(Small, Small) | streak(Small)
 
 // Makes rules that the actions can meet, with any calendar and amounts.
-data Season { days: (Weekday, Weekday), bonus: u32, offers: [(Target, u16)?; 6] }
+data Season {
+  days: (Weekday, Weekday),
+  bonus: u32,
+  offers: [(Target, u16, Bundle)?; 6],
+  daily: Bundle,
+  hint_price: u16?,
+  undo_price: u16?,
+}
 
 fn Season.rules(self) -> Rules {
   var rewards = List<Reward>()
   for number, offer in reverse @offers {
-    (target, coins) = offer else continue
+    (target, coins, bundle) = offer else continue
     goal: Goal = match target {
       :gift => :gift
       :level(name, stars) => :level(LevelGoal { id: name.name, stars })
@@ -53,20 +79,29 @@ fn Season.rules(self) -> Rules {
       :streak(days) => :streak(days)
     }
 
-    rewards.push(Reward { id: "r{number}", goal, coins })
+    rewards.push(Reward { id: "r{number}", goal, coins, boosters: bundle.counts() })
   }
 
   (one, other) = @days
   calendar = Calendar { earliest: min(one, other), today: max(one, other) }
-  Rules { calendar, daily_bonus: @bonus, rewards }
+  booster_prices = [("undo", @undo_price), ("hint", @hint_price)].filter_map(
+    ((booster, price)) => BoosterPrice { booster, price: try price }
+  )
+  Rules { calendar, daily_bonus: @bonus, rewards, daily_boosters: @daily.counts(), booster_prices }
 }
 
-fn pack(name: Name) -> Purchase {
-  Purchase { transaction: name.name, product: "pack", coins: 20 * Int(name) }
+fn pack(name: Name, boosters: [BoosterCount]) -> Purchase {
+  Purchase { transaction: name.name, product: "pack", coins: 20 * Int(name), boosters }
 }
 
-fn spent(name: Name, item: Item, tens: Small) -> Spend {
-  Spend { id: name.name, item: item.name, price: 10 * Int(tens) }
+fn spent(name: Name, item: Item, tens: Small, boosters: [BoosterCount]) -> Spend {
+  Spend { id: name.name, item: item.name, price: 10 * Int(tens), boosters }
+}
+
+fn most_of(bundles: [Bundle]) -> List<BoosterCount> {
+  hints = bundles.filter_map(bundle => bundle.hints).max()
+  undos = bundles.filter_map(bundle => bundle.undos).max()
+  Bundle { hints, undos }.counts().reversed()
 }
 
 fn prices_of(spend: Spend, spends: [Spend]) -> List<Int> {
@@ -80,22 +115,38 @@ fn history(actions: [Action]) -> History {
   for action in actions {
     match action {
       :finish(name, stars, score) => played.finishes.push(Level { id: name.name, stars, score })
-      :buy(name) => played.verified_purchases.push(pack(name))
+      :buy(name, bundle) => played.verified_purchases.push(pack(name, bundle.counts()))
       :check_in(day) => played.check_ins.push(day)
       :take_reward(offer) => played.claims.push("r{offer}")
-      :spend(name, item, tens) => played.spends.push(spent(name, item, tens))
+      :spend(name, item, tens, bundle) =>
+        played.spends.push(spent(name, item, tens, bundle.counts()))
       :unlock(name, tens) => played.unlocks.push(Unlock { item: name.name, price: 10 * Int(tens) })
+      :use(name, item) => played.uses.push(BoosterUse { id: name.name, booster: item.name })
     }
   }
 
   played
 }
 
-// Returns the next save, and how many coins were forgiven.
-fn model(shared: Save, actions: [Action], rules: Rules) -> (Save, Int) {
+// What a line says of a booster: its text and subject, its booster and count, and its coins.
+data Move { text: Text, subject: Text, booster: Text, count: Int, coins: Int = 0 }
+
+Move is Ordered
+
+fn gained(counts: [BoosterCount], noun: Str, subject: Str) -> List<Move> {
+  counts.filter(entry => entry.count != 0).map(BoosterCount { booster, count } => Move {
+    text: "Added {count} x {booster} ({noun} {subject}).",
+    subject,
+    booster,
+    count,
+  })
+}
+
+// Returns the next save, how many coins were forgiven, and the boosters' lines in any order.
+fn model(shared: Save, actions: [Action], rules: Rules) -> (Save, Int, List<Move>) {
   Calendar { earliest, today } = rules.calendar
   spends = history(actions).spends
-  var save = shared, balance: Int = shared.coins
+  var save = shared, balance: Int = shared.coins, moves = List<Move>()
   for action in actions {
     match action {
       :finish(name, stars, score) => if save.levels.find_where(level => level.id == name.name)
@@ -105,21 +156,38 @@ fn model(shared: Save, actions: [Action], rules: Rules) -> (Save, Int) {
       } else {
         save.levels.push(Level { id: name.name, stars, score })
       }
-      :buy(name) => if not save.purchases.has(pack(name)) {
-        save.purchases.push(pack(name))
-        balance += pack(name).coins
+      :buy(name, _) => if not save.purchases.any(saved => saved.transaction == name.name) {
+        copies = actions.filter_map(other => if other is :buy(id, bundle) and id == name {
+          bundle
+        } else {
+          none
+        })
+
+        purchase = pack(name, most_of(copies))
+        save.purchases.push(purchase)
+        balance += purchase.coins
+        moves += gained(purchase.boosters, "transaction", name.name)
       }
       :check_in(day) => if earliest <= day <= today and not save.days.has(day) {
         save.days.push(day)
         balance += rules.daily_bonus
+        moves += gained(rules.daily_boosters, "check-in", "1970-01-0{day + 1}")
       }
       :take_reward(_) => {}
-      :spend(name, item, tens) => {
-        spend = spent(name, item, tens)
+      :spend(name, item, tens, _) => {
+        copies = actions.filter_map(
+          other => if other is :spend(id, bought, _, bundle) and (id, bought) == (name, item) {
+            bundle
+          } else {
+            none
+          }
+        )
+        spend = spent(name, item, tens, most_of(copies))
         is_cheapest = prices_of(spend, spends).min() == spend.price
         if is_cheapest and prices_of(spend, save.spends).is_empty() {
           save.spends.push(spend)
           balance -= spend.price
+          moves += gained(spend.boosters, "spend", name.name)
         }
       }
       :unlock(name, tens) => {
@@ -129,6 +197,17 @@ fn model(shared: Save, actions: [Action], rules: Rules) -> (Save, Int) {
           save.unlocks.push(name.name)
           balance -= 10 * Int(tens)
         }
+      }
+      :use(name, item) => {
+        (id, booster) = (name.name, item.name)
+        (text, count) = if save.uses.has(BoosterUse { id, booster }) {
+          ("Didn't count {booster} (use {id}) again.", 0)
+        } else {
+          save.uses.push(BoosterUse { id, booster })
+          ("Used {booster} (use {id}).", -1)
+        }
+
+        moves.push(Move { text, subject: id, booster, count })
       }
     }
   }
@@ -149,11 +228,31 @@ fn model(shared: Save, actions: [Action], rules: Rules) -> (Save, Int) {
     if is_earned and not save.rewards.has(reward.id) {
       save.rewards.push(reward.id)
       balance += reward.coins
+      moves += gained(reward.boosters, "reward", reward.id)
     }
   }
 
+  save.stock = []
+  for booster in ["hint", "undo"] {
+    left = count_in(shared.stock, booster)
+      + moves.filter(move => move.booster == booster).sum(move => move.count)
+    if left > 0 { save.stock.push(BoosterCount { booster, count: left }) }
+    if left >= 0 { continue }
+
+    price = rules.booster_prices.first_where(entry => entry.booster == booster)?.price
+    cost = -left * (price else 0)
+    verb = if price is none { "Forgave" } else { "Charged {cost.with_noun("coin")} for" }
+    text = "{verb} overusing {booster} by {-left}."
+    moves.push(Move { text, subject: booster, booster, count: -left, coins: -cost })
+    balance -= cost
+  }
+
   save.coins = max(balance, 0)
-  (in_order(save), max(-balance, 0))
+  (in_order(save), max(-balance, 0), moves)
+}
+
+fn count_in(stock: [BoosterCount], booster: Str) -> Int {
+  stock.first_where(entry => entry.booster == booster)?.count else 0
 }
 
 fn run_ending(days: [i32], last: i32) -> Size {
@@ -167,6 +266,7 @@ fn in_order(take save: Save) -> Save {
   save.rewards.sort()
   save.spends.sort()
   save.unlocks.sort()
+  save.uses.sort()
   save
 }
 
@@ -187,11 +287,46 @@ test "a merge agrees with the model" (
 ) {
   rules = each(usual_rules, season.rules())
   shared = save_after(coins, earlier)
-  (expected, shortfall) = model(shared, phone + tablet, rules)
+  (expected, shortfall, _) = model(shared, phone + tablet, rules)
   merged = merge(shared, history(phone), history(tablet), rules)
   expect merged.save == expected
   expect forgiven(merged) == if shortfall > 0 { [shortfall] } else { [] }
   expect shared.coins + merged.adjustments.sum(line => line.coins()) == expected.coins
+}
+
+// Each booster's gains, uses and overuse come after all the other lines but forgiven coins.
+fn place(line: Adjustment) -> (Int, Text, Int) {
+  match line {
+    :booster_added(_) => (1, line.booster(), 0)
+    :use_counted(_) | :use_repeated(_) => (1, line.booster(), 1)
+    :overuse_charged(_) | :overuse_forgiven(_) => (1, line.booster(), 2)
+    :overspending_forgiven(_) => (2, "", 0)
+    else => (0, "", 0)
+  }
+}
+
+test "the boosters' lines agree with the model, and are in order" (
+  earlier: List<Action>,
+  phone: List<Action>,
+  tablet: List<Action>,
+  season: Season,
+  uses: List<(Name, Item)>,
+) {
+  // The extra uses make overuse common.
+  busy = tablet + uses.map(((name, item)) => Action.use(name, item))
+  rules = each(usual_rules, season.rules())
+  shared = save_after(10, each([], earlier))
+  lines = merge(shared, history(phone), history(busy), rules).adjustments
+  moves = lines.filter(line => line.booster() != "" or line.count() != 0).map(line => Move {
+    text: line.explain(),
+    subject: line.subject(),
+    booster: line.booster(),
+    count: line.count(),
+    coins: line.coins(),
+  })
+
+  expect moves.sorted() == model(shared, phone + busy, rules).2.sorted()
+  expect lines.map(line => place(line)).is_sorted()
 }
 
 // Returns the lines that neither pay nor charge, in any order, from the saves before and after.
@@ -211,7 +346,8 @@ fn notices(before: Save, after: Save, played: History, rules: Rules) -> List<Adj
   }
 
   for at, purchase in played.verified_purchases {
-    if (before.purchases + played.verified_purchases[..at]).has(purchase) {
+    known = before.purchases + played.verified_purchases[..at]
+    if known.any(other => other.transaction == purchase.transaction) {
       lines.push(:purchase_repeated(purchase))
     }
   }
@@ -237,7 +373,7 @@ fn notices(before: Save, after: Save, played: History, rules: Rules) -> List<Adj
   for at, spend in played.spends {
     is_saved = not prices_of(spend, before.spends).is_empty()
     is_undercut = prices_of(spend, played.spends).any(price => price < spend.price)
-    if is_saved or is_undercut or played.spends[..at].has(spend) {
+    if is_saved or is_undercut or prices_of(spend, played.spends[..at]).has(spend.price) {
       lines.push(:spend_repeated(spend))
     }
   }
@@ -261,9 +397,15 @@ test "each change, repeat and refusal has its line, and there are no others" (
 ) {
   rules = each(usual_rules, season.rules())
   shared = save_after(10, earlier)
-  expected = notices(shared, model(shared, phone + tablet, rules).0, history(phone + tablet), rules)
+
+  // Of copies that differ only in boosters, the one that sorts first isn't called a repeat.
+  var played = history(phone + tablet)
+  played.verified_purchases.sort()
+  played.spends.sort()
+  expected = notices(shared, model(shared, phone + tablet, rules).0, played, rules)
   lines = merge(shared, history(phone), history(tablet), rules).adjustments
     .filter(line => what_it_counts(line) is none and line is not :overspending_forgiven(_))
+    .filter(line => line.booster() == "")  // The test above has these.
   expect lines.size == expected.size
   for line in expected {
     expect lines.count(other => other == line) == expected.count(other => other == line)
@@ -293,7 +435,7 @@ test "play that's sent again changes nothing" (
   save = merge(save_after(10, earlier), history(phone), history(tablet), rules).save
   again = merge(save, history(phone), history(tablet), rules)
   expect again.save == save
-  expect again.adjustments.all(line => line.coins() == 0)
+  expect again.adjustments.all(line => line.coins() == 0 and line.count() == 0)
   expect merge(save, History {}, History {}, rules) == Merged { save, adjustments: [] }
 }
 
@@ -325,6 +467,7 @@ fn what_it_counts(line: Adjustment) -> Text? {
     :reward_granted(reward) => "reward {reward.id}"
     :spend_charged(spend) => "spend {spend.id} on {spend.item}"
     :unlock_charged(unlock) => "unlock {unlock.item}"
+    :use_counted(use) => "use {use.id} of {use.booster}"
     else => none
   }
 }
@@ -340,7 +483,11 @@ test "devices that sync one after the other end with the same progress" (
   in_turn = merge(halfway, History {}, history(tablet), rules).save
 
   // The coins can differ, as the first merge can't know of the tablet's income or its lower prices.
-  expect Save { ..in_turn, coins: together.coins, spends: together.spends } == together
+  // So can the stock, and the boosters that a purchase brought.
+  Save { coins, spends, stock, purchases, .. } = together
+  expect Save { ..in_turn, coins, spends, stock, purchases } == together
+  expect in_turn.purchases.map(purchase => Purchase { ..purchase, boosters: [] })
+    == purchases.map(purchase => Purchase { ..purchase, boosters: [] })
   expect in_turn.spends.map(spend => (spend.id, spend.item))
     == together.spends.map(spend => (spend.id, spend.item))
   for spend in in_turn.spends {
