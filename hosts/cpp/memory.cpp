@@ -52,11 +52,12 @@ History play(int count) {
   for (int i = 0; i < count; i++) {
     const Id id = Id(2000, 'x') + std::to_string(i);
     history.finishes.push_back({id, 3, i});
-    history.verified_purchases.push_back({id, "pack", 10});
+    history.verified_purchases.push_back({id, "pack", 10, {{id, 2}}});
     history.check_ins.push_back(i);
     history.claims.push_back(id);
-    history.spends.push_back({id, "hint", 20});
+    history.spends.push_back({id, "hint", 20, {{"hint", 1}}});
     history.unlocks.push_back({id, 4});
+    history.uses.push_back({id, i % 2 ? id : "undo"});
   }
   return history;
 }
@@ -112,6 +113,10 @@ int main() {
   History conflicting = tablet;
   conflicting.verified_purchases.back().coins++;
   starve([&] { return throws<MergeError>(phone, conflicting); });
+
+  History overflowing = tablet;
+  overflowing.spends.back().boosters.back().count = INT64_MAX;
+  starve([&] { return throws<MergeError>(phone, overflowing); });
 
   History invalid = tablet;
   invalid.spends.back().price = -1;

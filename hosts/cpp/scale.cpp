@@ -15,11 +15,12 @@ History play(int first, int end) {
   for (int i = end - 1; i >= first; i--) {
     const Id id = std::to_string(i);
     history.finishes.push_back({id, 3, i});
-    history.verified_purchases.push_back({id, "pack", 10});
+    history.verified_purchases.push_back({id, "pack", 10, {{id, 2}}});
     history.check_ins.push_back(i);
     history.claims.push_back(id);
-    history.spends.push_back({id, "hint", 20});
+    history.spends.push_back({id, "hint", 20, {{"hint", 1}}});
     history.unlocks.push_back({id, 4});
+    history.uses.insert(history.uses.end(), {{id, id}, {id, "hint"}, {id, "undo"}});
   }
   return history;
 }
@@ -36,7 +37,10 @@ int main(int argc, char** argv) {
   // Half of each device's play is also on the other.
   const int total = count + count / 2;
   const History phone = play(0, count), tablet = play(count / 2, total);
-  Rules rules{.calendar = {.earliest = 0, .today = total - 1}, .daily_bonus = 1};
+  Rules rules{.calendar = {.earliest = 0, .today = total - 1},
+              .daily_bonus = 1,
+              .daily_boosters = {{"hint", 1}},
+              .booster_prices = {{"undo", 3}}};
   for (int i = 0; i < total; i++) {
     rules.rewards.push_back({std::to_string(i), LevelGoal{std::to_string(i), 3}, 2});
   }
@@ -50,9 +54,11 @@ int main(int argc, char** argv) {
   const bool is_right = std::ssize(merged.save.levels) == total &&
                         std::ssize(merged.save.purchases) == total &&
                         std::ssize(merged.save.rewards) == total &&
+                        std::ssize(merged.save.stock) == total + 1 &&
+                        merged.save.stock.back() == BoosterCount{"hint", total} &&
                         merged.save.streak == Streak{total, total} && merged.save.coins == 0 &&
                         last.kind == Adjustment::Kind::overspending_forgiven &&
-                        last.coins == Coins{total} * (20 + 4 - 10 - 2 - 1) &&
+                        last.coins == Coins{total} * (20 + 4 + 3 - 10 - 2 - 1) &&
                         merge(merged.save, tablet, phone, rules).save == merged.save;
   if (!is_right) std::fputs("the merged save is wrong\n", stderr);
   return is_right ? 0 : 1;

@@ -233,6 +233,62 @@ void days_cross_whole() {
   CHECK(save == Save{.days = {min, min + 1, -1, max - 1, max}, .streak = {2, 2}});
 }
 
+// Puts `n` in every count and price of boosters, and `id` in every id.
+void check_boosters_cross(const Id& id, const Count n) {
+  const Id a = id + "a", b = id + "b", c = id + "c", d = id + "d";
+  const Id e = id + "e", f = id + "f", g = id + "g";
+  const Rules offers{.calendar = {1, 1},
+                     .rewards = {{"r", Gift{}, 0, {{c, n}}}},
+                     .daily_boosters = {{d, n}},
+                     .booster_prices = {{f, n}}};
+  const History gaining{.verified_purchases = {{"t", "pack", 0, {{a, n}}}},
+                        .check_ins = {1},
+                        .claims = {"r"},
+                        .spends = {{"s", "pack", 0, {{b, n}}}}};
+  const Save before{.coins = n, .stock = {{e, n}}, .uses = {{id, e}}};
+  const Merged merged = merge(before, gaining, {.uses = {{id, e}, {id, f}, {id, g}}}, offers);
+  CHECK(merged.save == Save{.purchases = gaining.verified_purchases,
+                            .days = {1},
+                            .streak = {1, 1},
+                            .rewards = {"r"},
+                            .spends = gaining.spends,
+                            .stock = {{a, n}, {b, n}, {c, n}, {d, n}, {e, n}},
+                            .uses = {{id, e}, {id, f}, {id, g}}});
+
+  std::vector<std::tuple<Kind, std::string, std::int64_t, std::string, std::int64_t>> lines;
+  for (const Adjustment& line : merged.adjustments) {
+    lines.emplace_back(line.kind, line.subject, line.coins, line.booster, line.count);
+  }
+  CHECK(lines == decltype(lines){{Kind::purchase_credited, "t", 0, "", 0},
+                                 {Kind::check_in_paid, "1970-01-02", 0, "", 0},
+                                 {Kind::streak_rebuilt, "", 0, "", 0},
+                                 {Kind::reward_granted, "r", 0, "", 0},
+                                 {Kind::spend_charged, "s", 0, "", 0},
+                                 {Kind::booster_added, "t", 0, a, n},
+                                 {Kind::booster_added, "s", 0, b, n},
+                                 {Kind::booster_added, "r", 0, c, n},
+                                 {Kind::booster_added, "1970-01-02", 0, d, n},
+                                 {Kind::use_repeated, id, 0, e, 0},
+                                 {Kind::use_counted, id, 0, f, -1},
+                                 {Kind::overuse_charged, f, -n, f, 1},
+                                 {Kind::use_counted, id, 0, g, -1},
+                                 {Kind::overuse_forgiven, g, 0, g, 1}});
+}
+
+void boosters_cross_whole() {
+  for (int bits = 1; bits < 63; bits++) {
+    check_boosters_cross("x", (Count{1} << bits) - 1);
+    check_boosters_cross("x", (Count{1} << bits) + 1);
+  }
+  check_boosters_cross("夜", std::numeric_limits<Count>::max());
+  check_boosters_cross(Id("x\0", 2), 1);
+  check_boosters_cross(Id(2 << 20, 'x'), 1);
+}
+
+// A server that logs a kind as a number gets the ones that it did before there were boosters.
+static_assert(int(Kind::overspending_forgiven) == 16);
+static_assert(int(MergeError::Kind::too_many_coins) == 2);
+
 void swapping_or_resending_changes_nothing() {
   const Merged merged = merge(shared, phone, tablet, rules);
   CHECK(merge(shared, tablet, phone, rules) == merged);
@@ -255,6 +311,44 @@ void a_refused_merge_says_why() {
   error = thrown<MergeError>({.coins = std::numeric_limits<Coins>::max()}, {.check_ins = {1}}, rules);
   CHECK(error && error->kind == MergeError::Kind::too_many_coins);
   CHECK(error->what() == std::string("the balance doesn't fit in 64 bits"));
+}
+
+void a_merge_that_is_refused_for_a_booster_names_it() {
+  const Rules repeating{.calendar = {1, 1}, .booster_prices = {{"hint", 1}, {"hint", 2}}};
+  auto error = thrown<MergeError>({}, {}, repeating);
+  CHECK(error && error->kind == MergeError::Kind::repeated_booster);
+  CHECK(error->what() == std::string("a list names the booster hint more than once"));
+
+  const std::int64_t most = std::numeric_limits<std::int64_t>::max();
+  error = thrown<MergeError>({.stock = {{"hint", most}}},
+                             {.verified_purchases = {{"t1", "pack", 0, {{"hint", 1}}}}}, rules);
+  CHECK(error && error->kind == MergeError::Kind::too_many_boosters);
+  CHECK(error->what() == std::string("the stock of hint doesn't fit in 64 bits"));
+
+  error = thrown<MergeError>({}, {.uses = {{"u1", "hint"}, {"u2", "hint"}}},
+                             {.calendar = {1, 1}, .booster_prices = {{"hint", most}}});
+  CHECK(error && error->kind == MergeError::Kind::overuse_too_costly);
+  CHECK(error->what() == std::string("the charge for overusing hint doesn't fit in 64 bits"));
+}
+
+void a_bad_booster_throws() {
+  using Invalid = std::invalid_argument;
+  for (const BoosterCount& bad : {BoosterCount{"", 1}, {"hint", -1}, {"\xff", 1}}) {
+    CHECK(thrown<Invalid>({.stock = {bad}}, {}, rules));
+    CHECK(thrown<Invalid>({.purchases = {{"t1", "pack", 0, {bad}}}}, {}, rules));
+    CHECK(thrown<Invalid>({.spends = {{"s1", "pack", 0, {bad}}}}, {}, rules));
+    CHECK(thrown<Invalid>({}, {.verified_purchases = {{"t1", "pack", 0, {bad}}}}, rules));
+    CHECK(thrown<Invalid>({}, {.spends = {{"s1", "pack", 0, {bad}}}}, rules));
+    CHECK(thrown<Invalid>({}, {}, {.calendar = {1, 2}, .rewards = {{"r", Gift{}, 0, {bad}}}}));
+    CHECK(thrown<Invalid>({}, {}, {.calendar = {1, 2}, .daily_boosters = {bad}}));
+    const BoosterPrice price{bad.booster, bad.count};
+    CHECK(thrown<Invalid>({}, {}, {.calendar = {1, 2}, .booster_prices = {price}}));
+  }
+
+  for (const BoosterUse& bad : {BoosterUse{"", "hint"}, {"u1", ""}}) {
+    CHECK(thrown<Invalid>({.uses = {bad}}, {}, rules));
+    CHECK(thrown<Invalid>({}, {.uses = {bad}}, rules));
+  }
 }
 
 void a_bad_value_throws_and_later_merges_work() {
@@ -296,9 +390,12 @@ int main() {
   amounts_and_scores_cross_whole();
   goals_and_streaks_cross_whole();
   days_cross_whole();
+  boosters_cross_whole();
   swapping_or_resending_changes_nothing();
   a_new_player_has_nothing();
   a_refused_merge_says_why();
+  a_merge_that_is_refused_for_a_booster_names_it();
+  a_bad_booster_throws();
   a_bad_value_throws_and_later_merges_work();
   threads_can_merge_and_fail_at_once();
 }
