@@ -43,18 +43,29 @@ Charged 70 coins for hint (spend phone-1).
 Charged 40 coins for undo (spend tablet-1).
 Forgave 30 coins of overspending.
 ```
-[savemerge.hpp](hosts/cpp/savemerge.hpp) has the types. Each line also has a `kind`, a `subject` and
-its `coins`. `merge` keeps no state, so threads can call it at once. It throws
-`std::invalid_argument` for a bad value, such as an empty id or a negative price. It throws
-`MergeError` if one transaction is given with different products or coins, if the rules list a
-reward twice, or if the balance or the shortfall doesn't fit in 64 bits.
+[savemerge.hpp](hosts/cpp/savemerge.hpp) has the types. Each line also has a `kind`, a `subject`, its
+`coins`, and a `booster` with the `count` that it added to the stock. `merge` keeps no state, so
+threads can call it at once. It throws `std::invalid_argument` for a bad value, such as an empty id
+or a negative price or count. It throws `MergeError` if:
+- one transaction is given with different products or coins
+- the rules list a reward twice
+- one list of counts or prices names a booster twice
+- a booster's final stock, or the charge for its overuse, doesn't fit in 64 bits
+- the balance or the shortfall doesn't fit in 64 bits
+
+Boosters are optional, and example.cpp shows them. A purchase, a spend or a reward may carry
+`boosters`, the rules may have `daily_boosters` and `booster_prices`, and a history lists its `uses`.
+The save has the `stock`, and the `uses` that have been counted.
 
 The server has to:
 - pass only the purchases that it has verified. While one is waiting to be verified, it mustn't store
-  a merge that forgives overspending, since the player may have spent those coins and would get them
-  again. It should merge again once the store has answered.
+  a merge that forgives overspending, or that forgives or charges for overuse. The player may have
+  used that purchase's coins or boosters, and would get them again or pay for them twice. It should
+  merge again once the store has answered.
 - give a transaction the same product and coins every time, even if the pack has since changed
-- give each spend an id that's unique over all the player's devices
+- give each spend, and each use, an id that's unique over all the player's devices
+- check the histories for tampering, since a device is believed and forgiveness has no limit
+- fill in the days of an older save that only has a streak
 - store the whole merged save, and only if the stored one is still the one that it passed in.
   Otherwise it should merge again with the newer one, which is safe even if that has the same play.
 
@@ -68,6 +79,9 @@ The server has to:
 | One-time rewards | Each is granted once, as soon as the merged progress meets its goal: a level, a total of stars or a streak. A gift is granted when a device claims it. |
 | Spends | Each is kept, and charged once, at the lowest price in the two histories. The same id and item mean the same spend. |
 | Unlocks | An item that's owned for good is charged once, at the lowest price in the two histories. |
+| Gains | Boosters arrive just when the thing that carries them is credited, charged, granted or paid. If copies of a new purchase or spend differ, it brings the most of each. |
+| Uses | Each is kept, and takes one booster from stock once. The same id and booster mean the same use. |
+| Stock | Each booster's count changes by the sum of its lines, which go in order of booster: gains, uses, repeats and overuse. Uses that the stock and all the gains don't cover are charged at the rules' price, or forgiven if there's none. |
 | Coins | The shared balance changes by the sum of the lines. A shortfall is forgiven in the last line, and the player keeps what was bought. |
 
 Time and memory grow about in step with the input. A merge takes roughly a microsecond for each line

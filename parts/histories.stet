@@ -10,7 +10,8 @@ import ./values { Day, Id }
 pub data History {
   finishes: List<Level> = [],
   // Leave out a purchase until it's verified, and pass it to a later merge. Meanwhile don't store a
-  // merge that forgives overspending, or the player could spend that purchase's coins twice.
+  // merge that forgives overspending or overuse, or the player could have that purchase's coins or
+  // boosters twice. Nor store one that charges for overuse, or they could pay twice for a booster.
   verified_purchases: List<Purchase> = [],
   // The days that the device counted toward the streak, and paid the daily bonus for.
   check_ins: List<Day> = [],

@@ -281,3 +281,14 @@ test "a purchase or a spend that names a booster twice is refused, even if it's 
   )
   expect merge(shared, phone, History {}, rules) fails :repeated_booster("hint")
 }
+
+// This is why the server mustn't store a merge that has overuse while a purchase is unverified.
+test "a late purchase changes the save just when there was overuse without it" {
+  shared = Save { coins: 100, stock: [hints(each(0..4))] }
+  offers = each(rules, pricing_hints(30))
+  phone = buying(starter("t1", [hints(5)]))
+  without = merge(shared, History {}, two_uses, offers)
+  late = merge(without.save, phone, History {}, offers).save
+  expect (late != merge(shared, phone, two_uses, offers).save)
+    == without.adjustments.any(line => line is :overuse_charged(_) | :overuse_forgiven(_))
+}

@@ -13,7 +13,8 @@ int main() {
       .calendar = {.earliest = monday - 30, .today = monday + 3},
       .daily_bonus = 5,
       .rewards = {{"forest-cleared", LevelGoal{"forest-2", 1}, 50},
-                  {"four-day-streak", StreakGoal{4}, 20}},
+                  {"four-day-streak", StreakGoal{4}, 20, {{"undo", 1}}}},
+      .booster_prices = {{"undo", 15}},
   };
 
   const Save shared{
@@ -21,15 +22,17 @@ int main() {
       .levels = {{"forest-1", 2, 800}},
       .days = {monday},
       .streak = {.current = 1, .longest = 1},
+      .stock = {{"hint", 1}},
   };
 
   const History phone{
       .finishes = {{"forest-1", 3, 950}, {"forest-2", 1, 400}},
-      .verified_purchases = {{"store-7041", "small-pack", 100}},
+      .verified_purchases = {{"store-7041", "small-pack", 100, {{"hint", 2}}}},
       .check_ins = {monday + 1, monday + 3},
       .claims = {"forest-cleared"},
-      .spends = {{"phone-1", "hint-bundle", 280}},
+      .spends = {{"phone-1", "hint-bundle", 280, {{"hint", 10}}}},
       .unlocks = {{"night-theme", 60}},
+      .uses = {{"phone-2", "hint"}, {"phone-3", "undo"}},
   };
 
   const History tablet{
@@ -38,6 +41,7 @@ int main() {
       .claims = {"forest-cleared"},
       .spends = {{"tablet-1", "extra-moves", 90}},
       .unlocks = {{"night-theme", 60}},
+      .uses = {{"tablet-2", "hint"}, {"tablet-3", "undo"}},
   };
 
   try {
@@ -47,6 +51,9 @@ int main() {
       std::printf("%+5" PRId64 "  %s\n", line.coins, line.text.c_str());
     }
     std::printf("%5" PRId64 "  Merged save\n", merged.save.coins);
+    for (const BoosterCount& held : merged.save.stock) {
+      std::printf("       with %" PRId64 " x %s\n", held.count, held.booster.c_str());
+    }
   } catch (const std::exception& error) {
     std::fprintf(stderr, "couldn't merge: %s\n", error.what());
     return 1;

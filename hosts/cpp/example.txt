@@ -14,5 +14,14 @@
   -90  Charged 90 coins for extra-moves (spend tablet-1).
   -60  Charged 60 coins to unlock night-theme.
    +0  Didn't charge 60 coins to unlock night-theme again.
-  +45  Forgave 45 coins of overspending.
+   +0  Added 2 x hint (transaction store-7041).
+   +0  Added 10 x hint (spend phone-1).
+   +0  Used hint (use phone-2).
+   +0  Used hint (use tablet-2).
+   +0  Added 1 x undo (reward four-day-streak).
+   +0  Used undo (use phone-3).
+   +0  Used undo (use tablet-3).
+  -15  Charged 15 coins for overusing undo by 1.
+  +60  Forgave 60 coins of overspending.
     0  Merged save
+       with 11 x hint
