@@ -3,12 +3,12 @@
 // The C++ interface relies on this, to report any panic as a bad argument.
 must not panic
 
-part proofs/resending
+part proofs/resending, proofs/restocking
 
-import ./parts/adjustments { Adjustment, total }
+import ./parts/adjustments { Adjustment, total, total_of }
 import ./parts/boosters { BoosterCount }
 import ./parts/errors { MergeError }
-import ./parts/gains
+import ./parts/gains { Gain }
 import ./parts/histories { History, pool, pool_is_symmetric }
 import ./parts/levels { Level }
 import ./parts/once
@@ -50,6 +50,8 @@ spec fn Save.is_tidy(self) -> Bool {
     and once.is_rising(@rewards)
     and once.is_rising(@spends)
     and once.is_rising(@unlocks)
+    and stock.is_tidy(@stock)
+    and once.is_rising(@uses)
 }
 
 pub data Rules {
@@ -73,12 +75,21 @@ export fn merge(shared: Save, first: History, second: History, rules: Rules) -> 
     result.is_faithful(shared, played, rules) and result.is_settled(shared)
   }
 
+  claim if succeeds { result.is_stocked(shared, played, rules) }
   claim if succeeds { result.save.is_tidy() }
 
   // A merge is refused just when it has no right answer, and the reason that it gives is true.
   claim if is_ambiguous(shared, played, rules) {
     fails error and names_ambiguity(error, shared, played, rules)
-  } else if wallet.fits(shared.coins, reconcile(shared, played, rules).adjustments) {
+  } else if not stock.fits(shared.stock, tally(shared, played, rules).moves, rules.booster_prices) {
+    fails error
+      and stock.names_misfit(
+        error,
+        shared.stock,
+        tally(shared, played, rules).moves,
+        rules.booster_prices,
+      )
+  } else if wallet.fits(shared.coins, restock(shared, played, rules).adjustments) {
     succeeds
   } else {
     fails MergeError.too_many_coins
@@ -91,6 +102,10 @@ export fn merge(shared: Save, first: History, second: History, rules: Rules) -> 
 }
 
 spec fn is_ambiguous(shared: Save, played: History, rules: Rules) -> Bool {
+  is_progress_ambiguous(shared, played, rules) or not are_boosters_distinct(shared, played, rules)
+}
+
+spec fn is_progress_ambiguous(shared: Save, played: History, rules: Rules) -> Bool {
   purchases.have_conflict(shared.purchases + played.verified_purchases)
     or not rules.rewards.all_distinct(reward => reward.id)
 }
@@ -100,14 +115,37 @@ spec fn names_ambiguity(error: MergeError, shared: Save, played: History, rules:
     :conflicting_purchase(id) =>
       purchases.conflict_over(id, shared.purchases + played.verified_purchases)
     :repeated_reward(id) => rules.rewards.count(reward => reward.id == id) > 1
-    :too_many_coins | :repeated_booster(_) | :too_many_boosters(_) | :overuse_too_costly(_) => false
+    :repeated_booster(id) => is_named_twice(id, shared, played, rules)
+    :too_many_coins | :too_many_boosters(_) | :overuse_too_costly(_) => false
   }
+}
+
+spec fn are_boosters_distinct(shared: Save, played: History, rules: Rules) -> Bool {
+  boosters.is_distinct(shared.stock)
+    and (every purchase in shared.purchases + played.verified_purchases {
+      boosters.is_distinct(purchase.boosters)
+    })
+    and (every spend in shared.spends + played.spends { boosters.is_distinct(spend.boosters) })
+    and (every reward in rules.rewards { boosters.is_distinct(reward.boosters) })
+    and boosters.is_distinct(rules.daily_boosters)
+    and rules.booster_prices.all_distinct(entry => entry.booster)
+}
+
+spec fn is_named_twice(id: Id, shared: Save, played: History, rules: Rules) -> Bool {
+  boosters.names_twice(shared.stock, id)
+    or (any purchase in shared.purchases + played.verified_purchases {
+      boosters.names_twice(purchase.boosters, id)
+    })
+    or (any spend in shared.spends + played.spends { boosters.names_twice(spend.boosters, id) })
+    or (any reward in rules.rewards { boosters.names_twice(reward.boosters, id) })
+    or boosters.names_twice(rules.daily_boosters, id)
+    or rules.booster_prices.count(entry => entry.booster == id) > 1
 }
 
 // Whether all that the player could gain, or all that they could be charged, is over 64 bits.
 spec fn is_beyond_real_play(shared: Save, played: History, rules: Rules) -> Bool {
   shared.coins + most_income(played, rules) > Int.max_value()
-    or most_charges(played) > Int.max_value()
+    or most_charges(played) + most_overuse(played, rules) > Int.max_value()
 }
 
 spec fn most_income(played: History, rules: Rules) -> Int {
@@ -120,11 +158,18 @@ spec fn most_charges(played: History) -> Int {
   played.spends.sum(spend => spend.price) + played.unlocks.sum(unlock => unlock.price)
 }
 
+spec fn most_overuse(played: History, rules: Rules) -> Int {
+  played.uses.sum(use => stock.price_of(rules.booster_prices, use.booster))
+}
+
 // What every merge promises of the progress and its lines, given the play of both devices.
 spec fn Merged.is_faithful(self, shared: Save, played: History, rules: Rules) -> Bool {
   levels.are_best(@save.levels, shared.levels + played.finishes)
     and purchases.are_kept(@save.purchases, shared.purchases + played.verified_purchases)
-    and purchases.are_credited_once(@adjustments, shared.purchases, played.verified_purchases)
+    and purchases.are_credited_once(
+      @adjustments, shared.purchases, played.verified_purchases, @save.purchases,
+    )
+    and purchases.are_credited_in_full(@adjustments, played.verified_purchases)
     and streaks.are_kept(@save.days, shared.days, played.check_ins, rules.calendar)
     and streaks.are_paid_once(@adjustments, shared.days, @save.days)
     and streaks.are_paid_in_full(@adjustments, rules.daily_bonus)
@@ -137,10 +182,19 @@ spec fn Merged.is_faithful(self, shared: Save, played: History, rules: Rules) ->
     and rewards.are_granted_as_offered(@adjustments, rules.rewards)
     and spending.are_charged_once(@adjustments, shared.spends, played.spends, @save.spends)
     and spending.are_charged_cheapest(@adjustments, played.spends)
+    and spending.are_charged_with_most_boosters(@adjustments, played.spends)
     and spending.are_unlocked_once(@adjustments, shared.unlocks, played.unlocks, @save.unlocks)
     and spending.are_unlocked_cheapest(@adjustments, played.unlocks)
     and streaks.are_refusals_true(@adjustments, @save.days)
     and rewards.are_refusals_true(@adjustments, @save.rewards)
+}
+
+// What every merge promises of the boosters and their lines.
+spec fn Merged.is_stocked(self, shared: Save, played: History, rules: Rules) -> Bool {
+  gains.are_added_once(@adjustments, @adjustments, rules.daily_boosters)
+    and stock.are_counted_once(@adjustments, shared.uses, played.uses, @save.uses)
+    and stock.is_overuse_exact(@adjustments, @save.stock, rules.booster_prices)
+    and stock.adds_up(@adjustments, shared.stock, @save.stock)
 }
 
 spec fn Merged.is_settled(self, shared: Save) -> Bool {
@@ -167,10 +221,19 @@ fn apply(shared: Save, played: History, rules: Rules) -> Merged {
     result.is_faithful(shared, played, rules) and result.is_settled(shared)
   }
 
+  claim if succeeds { result.is_stocked(shared, played, rules) }
   claim if succeeds { result.save.is_tidy() }
   claim if is_ambiguous(shared, played, rules) {
     fails error and names_ambiguity(error, shared, played, rules)
-  } else if wallet.fits(shared.coins, reconcile(shared, played, rules).adjustments) {
+  } else if not stock.fits(shared.stock, tally(shared, played, rules).moves, rules.booster_prices) {
+    fails error
+      and stock.names_misfit(
+        error,
+        shared.stock,
+        tally(shared, played, rules).moves,
+        rules.booster_prices,
+      )
+  } else if wallet.fits(shared.coins, restock(shared, played, rules).adjustments) {
     succeeds
   } else {
     fails MergeError.too_many_coins
@@ -178,33 +241,141 @@ fn apply(shared: Save, played: History, rules: Rules) -> Merged {
 
   claim if fails MergeError.too_many_coins { is_beyond_real_play(shared, played, rules) }
 
-  // The proof about retrying needs this, to talk about the lines of a merge that was refused.
-  claim if fails MergeError.too_many_coins { reconcile(shared, played, rules) returns _ }
+  // The proof about retrying needs these, to talk about the lines of a merge that was refused.
+  claim if not is_ambiguous(shared, played, rules) { tally(shared, played, rules) returns _ }
+  claim if fails MergeError.too_many_coins { restock(shared, played, rules) returns _ }
 
-  Merged { save, adjustments } = restock(reconcile(shared, played, rules), shared, played, rules)
+  Merged { save, adjustments } = restock(shared, played, rules)
   (coins, forgiveness) = wallet.settle(shared.coins, adjustments)
+  proof later_lines_keep_faith(
+    Merged { save, adjustments },
+    Save { ..save, coins },
+    forgiveness,
+    shared,
+    played,
+    rules,
+  )
+  proof forgiveness_keeps_the_stock(
+    Merged { save, adjustments },
+    forgiveness,
+    shared,
+    played,
+    rules,
+  )
   Merged { save: Save { ..save, coins }, adjustments: adjustments + forgiveness }
 }
 
-// Adds the boosters and their lines to the progress that `reconcile` has merged.
-fn restock(take progress: Merged, shared: Save, played: History, rules: Rules) -> Merged {
+// Merges everything but the balance, which stays as it was until the lines are settled.
+fn restock(shared: Save, played: History, rules: Rules) -> Merged {
+  claim if is_ambiguous(shared, played, rules) {
+    fails error and names_ambiguity(error, shared, played, rules)
+  } else if not stock.fits(shared.stock, tally(shared, played, rules).moves, rules.booster_prices) {
+    fails error
+      and stock.names_misfit(
+        error,
+        shared.stock,
+        tally(shared, played, rules).moves,
+        rules.booster_prices,
+      )
+  } else {
+    succeeds
+  }
+
+  claim if not is_ambiguous(shared, played, rules) { tally(shared, played, rules) returns _ }
+  claim if succeeds {
+    result.is_faithful(shared, played, rules) and result.save.is_tidy()
+  }
+
+  claim if succeeds { result.is_stocked(shared, played, rules) }
+  claim if succeeds {
+    every line in result.adjustments { line is not :overspending_forgiven(_) }
+  }
+
+  claim if succeeds {
+    -most_charges(played) - most_overuse(played, rules)
+      <= total(result.adjustments)
+      <= most_income(played, rules)
+  }
+
+  Tally { progress, uses, moves } = tally(shared, played, rules)
+  (held, booster_lines) = stock.settle(shared.stock, moves, rules.booster_prices)
+  proof settling_stocks_the_save(
+    Tally { progress, uses, moves },
+    held,
+    booster_lines,
+    shared,
+    played,
+    rules,
+  )
+  proof later_lines_keep_faith(
+    progress,
+    Save { ..progress.save, stock: held, uses },
+    booster_lines,
+    shared,
+    played,
+    rules,
+  )
+
   Merged { save, adjustments } = take progress
-  gain_lines = gains.collect(adjustments, rules.daily_boosters)
-  (uses, use_lines) = stock.merge_uses(shared.uses, played.uses)
-  (held, booster_lines) = stock.settle(shared.stock, gain_lines + use_lines, rules.booster_prices)
   Merged { save: Save { ..save, stock: held, uses }, adjustments: adjustments + booster_lines }
+}
+
+// The merged progress, every use, and the lines that gain or use a booster.
+data Tally { progress: Merged, uses: List<BoosterUse>, moves: List<Adjustment> }
+
+spec fn Tally.is_right(self, shared: Save, played: History, rules: Rules) -> Bool {
+  gains.are_added_once(@moves, @progress.adjustments, rules.daily_boosters)
+    and stock.are_counted_once(@moves, shared.uses, played.uses, @uses)
+    and (every line in @moves { stock.is_move(line) })
+    and (every line in @progress.adjustments { is_progress(line) })
+}
+
+spec fn is_progress(line: Adjustment) -> Bool {
+  not stock.is_move(line) and not stock.is_overuse(line) and line is not :overspending_forgiven(_)
+}
+
+fn tally(shared: Save, played: History, rules: Rules) -> Tally {
+  claim fails == is_ambiguous(shared, played, rules)
+  claim if fails error { names_ambiguity(error, shared, played, rules) }
+  claim if succeeds {
+    result.progress.is_faithful(shared, played, rules) and result.progress.save.is_tidy()
+  }
+
+  claim if succeeds {
+    result.is_right(shared, played, rules) and once.is_rising(result.uses)
+  }
+
+  claim if succeeds {
+    -most_charges(played) <= total(result.progress.adjustments) <= most_income(played, rules)
+  }
+
+  claim if succeeds {
+    stock.full_cost(result.moves, rules.booster_prices) <= most_overuse(played, rules)
+  }
+
+  progress = reconcile(shared, played, rules)
+  if find_repeated_booster(shared, played, rules) is some(id) {
+    fail MergeError.repeated_booster(id)
+  }
+
+  gain_lines = gains.collect(progress.adjustments, rules.daily_boosters)
+  (uses, use_lines) = stock.merge_uses(shared.uses, played.uses)
+  prove stock.full_cost(gain_lines, rules.booster_prices) == 0
+  prove every gain: Gain { use_lines.count_of(:booster_added(gain)) == 0 }
+  prove every use: BoosterUse { gain_lines.count_of(:use_counted(use)) == 0 }
+  Tally { progress, uses, moves: gain_lines + use_lines }
 }
 
 // Merges everything but the boosters and the balance, which are worked out from its lines.
 fn reconcile(shared: Save, played: History, rules: Rules) -> Merged {
-  claim fails == is_ambiguous(shared, played, rules)
+  claim fails == is_progress_ambiguous(shared, played, rules)
   claim if fails error { names_ambiguity(error, shared, played, rules) }
   claim if succeeds {
     result.is_faithful(shared, played, rules) and result.save.is_tidy()
   }
 
   claim if succeeds {
-    every line in result.adjustments { line is not :overspending_forgiven(_) }
+    every line in result.adjustments { is_progress(line) }
   }
 
   claim if succeeds {
@@ -220,13 +391,18 @@ fn reconcile(shared: Save, played: History, rules: Rules) -> Merged {
     rewards.merge(shared.rewards, played.claims, rules.rewards, best, streak.longest)
   (spends, spend_lines) = spending.merge_spends(shared.spends, played.spends)
   (unlocks, unlock_lines) = spending.merge_unlocks(shared.unlocks, played.unlocks)
-  if find_repeated_booster(shared, played, rules) is some(id) {
-    fail MergeError.repeated_booster(id)
-  }
 
   // Each part has lines of its own kinds, so joining them leaves what it counted unchanged.
   spec before_rewards = level_lines + purchase_lines + day_lines + streak_lines
   spec after_rewards = spend_lines + unlock_lines
+  proof purchases.others_credit_nothing(
+    level_lines,
+    purchase_lines,
+    day_lines + streak_lines + reward_lines + after_rewards,
+    shared.purchases,
+    played.verified_purchases,
+    bought,
+  )
   proof streaks.others_pay_no_day(
     level_lines + purchase_lines,
     day_lines,
@@ -248,6 +424,7 @@ fn reconcile(shared: Save, played: History, rules: Rules) -> Merged {
   proof spending.others_charge_no_unlock(
     before_rewards + reward_lines + spend_lines,
     unlock_lines,
+    [],
     shared.unlocks,
     played.unlocks,
     unlocks,
@@ -260,7 +437,9 @@ fn reconcile(shared: Save, played: History, rules: Rules) -> Merged {
     + reward_lines
     + spend_lines
     + unlock_lines
-  prove purchases.are_credited_once(adjustments, shared.purchases, played.verified_purchases)
+  prove purchases.are_credited_once(
+    adjustments, shared.purchases, played.verified_purchases, bought,
+  )
   prove streaks.are_paid_once(adjustments, shared.days, days)
   prove rewards.are_granted_once(adjustments, shared.rewards, granted)
   prove spending.are_charged_once(adjustments, shared.spends, played.spends, spends)
@@ -282,6 +461,9 @@ fn reconcile(shared: Save, played: History, rules: Rules) -> Merged {
 
 // Returns a booster that one list of counts or prices names twice, if there is one.
 fn find_repeated_booster(shared: Save, played: History, rules: Rules) -> Id? {
+  claim (result is none) == are_boosters_distinct(shared, played, rules)
+  claim if result is some(id) { is_named_twice(id, shared, played, rules) }
+
   boosters.find_repeat(shared.stock)
     else boosters.find_repeat_in(shared.purchases, purchase => purchase.boosters)
     else boosters.find_repeat_in(shared.spends, spend => spend.boosters)

@@ -108,6 +108,12 @@ pub spec fn total(lines: [Adjustment]) -> Int { lines.sum(line => line.coins()) 
 
 // Returns the booster that this line is about, or an empty text if there's none.
 export fn Adjustment.booster(self) -> Text {
+  // The stock and its claims both rely on this to name the right one.
+  claim if self is :booster_added(gain) { result == gain.booster }
+  claim if self is :use_counted(use) | :use_repeated(use) { result == use.booster }
+  claim if self is :overuse_charged(overuse) { result == overuse.booster }
+  claim if self is :overuse_forgiven(overuse) { result == overuse.booster }
+
   match self {
     :booster_added(gain) => gain.booster
     :use_counted(use) | :use_repeated(use) => use.booster
@@ -119,6 +125,18 @@ export fn Adjustment.booster(self) -> Text {
 
 // Returns what this line added to the stock of its booster, which is negative for a use.
 export fn Adjustment.count(self) -> Int {
+  // A repeat never moves a booster, and nor does any line that's only about coins or progress.
+  claim if result > 0 {
+    self is :booster_added(_) | :overuse_charged(_) | :overuse_forgiven(_)
+  }
+
+  claim (result < 0) == (self is :use_counted(_)) and result >= -1
+
+  // Every other line moves the whole count that it names.
+  claim if self is :booster_added(gain) { result == gain.count }
+  claim if self is :overuse_charged(overuse) { result == overuse.count }
+  claim if self is :overuse_forgiven(overuse) { result == overuse.count }
+
   match self {
     :booster_added(gain) => gain.count
     :use_counted(_) => -1
@@ -126,6 +144,11 @@ export fn Adjustment.count(self) -> Int {
     :overuse_forgiven(overuse) => overuse.count
     else => 0
   }
+}
+
+// What these lines add to the stock of a booster.
+pub spec fn total_of(booster: Id, lines: [Adjustment]) -> Int {
+  lines.sum(line => if line.booster() == booster { line.count() } else { 0 })
 }
 
 // Returns the id or the date that this line is about. It's empty for a streak or forgiven coins.

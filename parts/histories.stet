@@ -1,6 +1,7 @@
 // What the devices did while they were apart.
 
 import ./levels { Level }
+import ./once
 import ./purchases { Purchase }
 import ./spending { Spend, Unlock }
 import ./stock { BoosterUse }
@@ -54,6 +55,8 @@ pub proof fn pool_is_symmetric(a: History, b: History) {
     if pool(b, a) returns ba { identical(ab, ba) }
   }
 
+  purchases.purchases_are_sortable(a.verified_purchases + b.verified_purchases)
+  spending.spends_are_sortable(a.spends + b.spends)
   sorting_hides_the_order(a.finishes, b.finishes)
   sorting_hides_the_order(a.verified_purchases, b.verified_purchases)
   sorting_hides_the_order(a.check_ins, b.check_ins)
@@ -64,6 +67,7 @@ pub proof fn pool_is_symmetric(a: History, b: History) {
 }
 
 proof fn sorting_hides_the_order<T: Copy + Ordered>(a: [T], b: [T]) {
+  require once.are_sortable(a + b)
   claim if combine(a, b) returns ab {
     if combine(b, a) returns ba { identical(ab, ba) }
   }
@@ -71,6 +75,7 @@ proof fn sorting_hides_the_order<T: Copy + Ordered>(a: [T], b: [T]) {
   if combine(a, b) returns ab {
     if combine(b, a) returns ba {
       prove is_permutation(a + b, b + a)
+      orders_part(a + b, b + a, (x, y) => x < y)
       prove is_permutation(ab, ba)
       permutation_sorted(ab, ba, (x, y) => x < y)
     }

@@ -16,6 +16,13 @@ pub spec fn is_rising<T: Exact + Ordered>(entries: [T]) -> Bool {
   every i in 1..entries.size { entries[i - 1] < entries[i] }
 }
 
+// Whether `<` puts these entries in one order, with no ties between different ones.
+pub spec fn are_sortable<T: Exact + Ordered>(entries: [T]) -> Bool {
+  is_strict_weak_order(entries, (a, b) => a < b) and every a in entries {
+    every b in entries { a < b or b < a or identical(a, b) }
+  }
+}
+
 pub fn sift<T: Owned + Copy + Key + Ordered>(saved: [T], reported: [T]) -> Sifted<T> {
   claim every entry: T {
     result.all.has(entry) == (saved.has(entry) or reported.has(entry))

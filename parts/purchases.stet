@@ -13,34 +13,77 @@ pub data Purchase { transaction: Id, product: Id, coins: Coins, boosters: List<B
 
 Purchase is Ordered
 
+pub spec fn has_transaction(purchases: [Purchase], transaction: Id) -> Bool {
+  purchases.any(purchase => purchase.transaction == transaction)
+}
+
+// Whether one of `purchases` is the same as `purchase`, apart from its boosters.
+pub spec fn has_copy(purchases: [Purchase], purchase: Purchase) -> Bool {
+  any other in purchases {
+    other.transaction == purchase.transaction and agree(other, purchase)
+  }
+}
+
+spec fn agree(a: Purchase, b: Purchase) -> Bool { a.product == b.product and a.coins == b.coins }
+
 pub spec fn have_conflict(purchases: [Purchase]) -> Bool {
   any a in purchases {
-    any b in purchases { a.transaction == b.transaction and a != b }
+    any b in purchases { a.transaction == b.transaction and not agree(a, b) }
   }
 }
 
 pub spec fn conflict_over(transaction: Id, purchases: [Purchase]) -> Bool {
   any a in purchases {
     any b in purchases {
-      a.transaction == transaction and b.transaction == transaction and a != b
+      a.transaction == transaction and b.transaction == transaction and not agree(a, b)
     }
   }
 }
 
 pub spec fn are_kept(kept: [Purchase], purchases: [Purchase]) -> Bool {
   kept.all_distinct(purchase => purchase.transaction)
-    and every purchase: Purchase { kept.has(purchase) == purchases.has(purchase) }
+    and (every purchase in purchases { has_copy(kept, purchase) })
+    and (every purchase in kept { has_copy(purchases, purchase) })
 }
 
+// Every transaction has one crediting line unless it was saved, and is kept as it was saved or
+// credited.
 pub spec fn are_credited_once(
   lines: [Adjustment],
   saved: [Purchase],
   verified: [Purchase],
+  kept: [Purchase],
 ) -> Bool {
-  every purchase: Purchase {
-    lines.count_of(:purchase_credited(purchase))
-      == if verified.has(purchase) and not saved.has(purchase) { 1 } else { 0 }
+  (every purchase in kept {
+    saved.has(purchase) or lines.has(:purchase_credited(purchase))
+  })
+    and every id: Id {
+      lines.count(line => line is :purchase_credited(purchase) and purchase.transaction == id)
+        == if has_transaction(verified, id) and not has_transaction(saved, id) { 1 } else { 0 }
+    }
+}
+
+// A purchase is credited with the coins that were verified, and the most boosters of any copy.
+pub spec fn are_credited_in_full(lines: [Adjustment], verified: [Purchase]) -> Bool {
+  every line in lines {
+    if line is :purchase_credited(purchase) {
+      has_copy(verified, purchase) and has_most_boosters(purchase, verified)
+    }
   }
+}
+
+spec fn has_most_boosters(purchase: Purchase, verified: [Purchase]) -> Bool {
+  boosters.is_distinct(purchase.boosters)
+    and (every entry in purchase.boosters {
+      any other in verified {
+        other.transaction == purchase.transaction and other.boosters.has(entry)
+      }
+    })
+    and every other in verified {
+      if other.transaction == purchase.transaction {
+        boosters.covers(purchase.boosters, other.boosters)
+      }
+    }
 }
 
 // Returns every purchase in order of transaction, and a line for each in `verified`. A new one is
@@ -56,7 +99,8 @@ pub fn merge(saved: [Purchase], verified: [Purchase]) -> (List<Purchase>, List<A
     once.is_rising(result.0.map(purchase => purchase.transaction))
   }
 
-  claim if succeeds { are_credited_once(result.1, saved, verified) }
+  claim if succeeds { are_credited_once(result.1, saved, verified, result.0) }
+  claim if succeeds { are_credited_in_full(result.1, verified) }
   claim if succeeds {
     0 <= total(result.1) <= verified.sum(purchase => purchase.coins)
   }
@@ -74,21 +118,66 @@ pub fn merge(saved: [Purchase], verified: [Purchase]) -> (List<Purchase>, List<A
     .group_by(purchase => purchase.transaction)
   var kept = Map.of(saved, purchase => (purchase.transaction, purchase))
   var credited = List<Adjustment>(), repeated = List<Adjustment>()
-  for purchase in verified {
+  for at, purchase in verified {
+    invariant every id: Id {
+      kept.has(id) == (has_transaction(saved, id) or has_transaction(verified[..at], id))
+    }
+
+    invariant every id, done in kept {
+      done.transaction == id and (saved.has(done) or credited.has(:purchase_credited(done)))
+    }
+
+    invariant every id: Id {
+      credited.count(line => line is :purchase_credited(done) and done.transaction == id)
+        == if kept.has(id) and not has_transaction(saved, id) { 1 } else { 0 }
+    }
+
+    invariant are_credited_in_full(credited, verified)
+    invariant every line in credited { line is :purchase_credited(_) }
+    invariant every line in repeated { line is :purchase_repeated(_) }
+    invariant 0 <= total(credited) <= verified[..at].sum(done => done.coins)
+
     if kept.has(purchase.transaction) {
       repeated.push(:purchase_repeated(purchase))
     } else {
-      fullest = with_most_boosters(purchase, carriers.get(purchase.transaction) else [])
+      copies = carriers.get(purchase.transaction) else []
+      prove every other in copies {
+        verified.has(other) and other.transaction == purchase.transaction
+      }
+
+      prove every other in verified {
+        if other.transaction == purchase.transaction {
+          other.boosters.is_empty() or copies.has(other)
+        }
+      }
+
+      fullest = with_most_boosters(purchase, copies)
+      prove has_most_boosters(fullest, verified)
       kept[purchase.transaction] = fullest
       credited.push(:purchase_credited(fullest))
     }
   }
 
-  (kept.values().sorted(), credited + repeated)
+  prove every _, done in kept { has_copy(saved + verified, done) }
+  prove every purchase in saved + verified { kept.has(purchase.transaction) }
+  prove every purchase in saved + verified { has_transaction(kept.values(), purchase.transaction) }
+  (in_order(kept.values()), credited + repeated)
+}
+
+fn in_order(take purchases: List<Purchase>) -> List<Purchase> {
+  proved require purchases.all_distinct(purchase => purchase.transaction)
+  claim every purchase: Purchase { result.has(purchase) == (old purchases).has(purchase) }
+  claim result.all_distinct(purchase => purchase.transaction)
+  claim once.is_rising(result.map(purchase => purchase.transaction))
+
+  purchases.sorted_by(purchase => purchase.transaction[..])
 }
 
 // Returns the lowest transaction id that's given with different products or coins, if there is one.
 fn find_conflict(purchases: [Purchase]) -> Id? {
+  claim (result is not none) == have_conflict(purchases)
+  claim if result is some(id) { conflict_over(id, purchases) }
+
   terms = Map.of(purchases, purchase => (purchase.transaction, (purchase.product, purchase.coins)))
   purchases
     .filter(purchase => terms[purchase.transaction] != (purchase.product, purchase.coins))
@@ -97,5 +186,36 @@ fn find_conflict(purchases: [Purchase]) -> Id? {
 }
 
 fn with_most_boosters(purchase: Purchase, copies: [Purchase]) -> Purchase {
+  proved require every other in copies { other.transaction == purchase.transaction }
+  claim result.transaction == purchase.transaction and agree(result, purchase)
+  claim has_most_boosters(result, copies)
+
   Purchase { ..purchase, boosters: boosters.most_of_each(copies.flat_map(other => other.boosters)) }
+}
+
+pub proof fn purchases_are_sortable(purchases: [Purchase]) {
+  claim once.are_sortable(purchases)
+
+  prove every a in purchases {
+    every b in purchases {
+      every c in purchases {
+        not (a < b and b < a) and (a < b or b < a or a == b) and (not a < c or a < b or b < c)
+      }
+    }
+  } by {
+    boosters.lists_are_ordered(a.boosters, b.boosters, c.boosters)
+  }
+}
+
+pub proof fn others_credit_nothing(
+  above: [Adjustment],
+  own: [Adjustment],
+  below: [Adjustment],
+  saved: [Purchase],
+  verified: [Purchase],
+  kept: [Purchase],
+) {
+  require are_credited_once(own, saved, verified, kept)
+  require every line in above + below { line is not :purchase_credited(_) }
+  claim are_credited_once(above + own + below, saved, verified, kept)
 }

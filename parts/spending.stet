@@ -46,9 +46,29 @@ pub spec fn are_charged_cheapest(lines: [Adjustment], reported: [Spend]) -> Bool
 }
 
 spec fn is_cheapest_spend(spend: Spend, reported: [Spend]) -> Bool {
-  reported.has(spend) and every other in reported {
-    if other.id == spend.id and other.item == spend.item { spend.price <= other.price }
+  (any other in reported { is_copy(other, spend) and other.price == spend.price })
+    and every other in reported {
+      if is_copy(other, spend) { spend.price <= other.price }
+    }
+}
+
+spec fn is_copy(a: Spend, b: Spend) -> Bool { a.id == b.id and a.item == b.item }
+
+// A spend that's charged has the most of each booster that any of its copies has.
+pub spec fn are_charged_with_most_boosters(lines: [Adjustment], reported: [Spend]) -> Bool {
+  every line in lines {
+    if line is :spend_charged(spend) { has_most_boosters(spend, reported) }
   }
+}
+
+spec fn has_most_boosters(spend: Spend, reported: [Spend]) -> Bool {
+  boosters.is_distinct(spend.boosters)
+    and (every entry in spend.boosters {
+      any other in reported { is_copy(other, spend) and other.boosters.has(entry) }
+    })
+    and every other in reported {
+      if is_copy(other, spend) { boosters.covers(spend.boosters, other.boosters) }
+    }
 }
 
 // Every item is kept, and has one charging line unless it was saved.
@@ -84,6 +104,7 @@ pub fn merge_spends(saved: [Spend], reported: [Spend]) -> (List<Spend>, List<Adj
   claim once.is_rising(result.0)
   claim are_charged_once(result.1, saved, reported, result.0)
   claim are_charged_cheapest(result.1, reported)
+  claim are_charged_with_most_boosters(result.1, reported)
   claim 0 <= -total(result.1) <= reported.sum(spend => spend.price)
   claim every line in result.1 { line is :spend_charged(_) | :spend_repeated(_) }
 
@@ -95,7 +116,9 @@ pub fn merge_spends(saved: [Spend], reported: [Spend]) -> (List<Spend>, List<Adj
     (charged + repeated).has(:spend_charged(spend)) == fresh.has(spend)
   }
 
-  (Set.of(saved + fresh).keys().sorted(), charged + repeated)
+  kept = Set.of(saved + fresh).keys()
+  proof spends_are_sortable(kept)
+  (kept.sorted(), charged + repeated)
 }
 
 // Returns the spends to charge for, each with the most boosters of any copy, and the repeats.
@@ -108,6 +131,7 @@ fn sift_spends(saved: [Spend], reported: [Spend]) -> (List<Spend>, List<Spend>) 
   }
 
   claim every spend in result.0 { is_cheapest_spend(spend, reported) }
+  claim every spend in result.0 { has_most_boosters(spend, reported) }
   claim 0 <= result.0.sum(spend => spend.price) <= reported.sum(spend => spend.price)
 
   carriers = reported
@@ -117,6 +141,7 @@ fn sift_spends(saved: [Spend], reported: [Spend]) -> (List<Spend>, List<Spend>) 
   var fresh = List<Spend>(), repeats = List<Spend>()
 
   // A spend's lowest price sorts first, and so is the one that's charged.
+  proof spends_are_sortable(reported)
   in_order = reported.sorted()
   for at, spend in in_order {
     invariant every id: Id {
@@ -133,11 +158,21 @@ fn sift_spends(saved: [Spend], reported: [Spend]) -> (List<Spend>, List<Spend>) 
     }
 
     invariant every done in fresh { is_cheapest_spend(done, in_order) }
+    invariant every done in fresh { has_most_boosters(done, reported) }
     invariant 0 <= fresh.sum(done => done.price) <= in_order[..at].sum(done => done.price)
 
     key = (spend.id, spend.item)
     if seen.add(key) {
-      fresh.push(with_most_boosters(spend, carriers.get(key) else []))
+      copies = carriers.get(key) else []
+      prove every other in copies { reported.has(other) and is_copy(other, spend) }
+      prove every other in reported {
+        if is_copy(other, spend) { other.boosters.is_empty() or copies.has(other) }
+      }
+
+      fullest = with_most_boosters(spend, copies)
+      prove has_most_boosters(fullest, reported)
+      prove is_cheapest_spend(fullest, in_order)
+      fresh.push(fullest)
     } else {
       repeats.push(spend)
     }
@@ -147,6 +182,10 @@ fn sift_spends(saved: [Spend], reported: [Spend]) -> (List<Spend>, List<Spend>) 
 }
 
 fn with_most_boosters(spend: Spend, copies: [Spend]) -> Spend {
+  proved require every other in copies { is_copy(other, spend) }
+  claim is_copy(result, spend) and result.price == spend.price
+  claim has_most_boosters(result, copies)
+
   Spend { ..spend, boosters: boosters.most_of_each(copies.flat_map(other => other.boosters)) }
 }
 
@@ -215,6 +254,31 @@ pub proof fn known_spends_are_free(
   require are_charged_once(lines, saved, reported, kept)
   require every spend in reported { has_spend(saved, spend.id, spend.item) }
   claim every line in lines { line is not :spend_charged(_) }
+
+  prove every line in lines { line is not :spend_charged(_) } by {
+    if line is :spend_charged(spend) {
+      prove lines.count(
+        other => other is :spend_charged(done) and done.id == spend.id and done.item == spend.item
+      ) > 0
+    }
+  }
+}
+
+pub proof fn known_unlocks_are_free(
+  lines: [Adjustment],
+  saved: [Id],
+  reported: [Unlock],
+  kept: [Id],
+) {
+  require are_unlocked_once(lines, saved, reported, kept)
+  require every unlock in reported { saved.has(unlock.item) }
+  claim every line in lines { line is not :unlock_charged(_) }
+
+  prove every line in lines { line is not :unlock_charged(_) } by {
+    if line is :unlock_charged(unlock) {
+      prove lines.count(other => other is :unlock_charged(done) and done.item == unlock.item) > 0
+    }
+  }
 }
 
 pub proof fn others_charge_no_spend(
@@ -233,11 +297,26 @@ pub proof fn others_charge_no_spend(
 pub proof fn others_charge_no_unlock(
   above: [Adjustment],
   own: [Adjustment],
+  below: [Adjustment],
   saved: [Id],
   reported: [Unlock],
   kept: [Id],
 ) {
   require are_unlocked_once(own, saved, reported, kept)
-  require every line in above { line is not :unlock_charged(_) }
-  claim are_unlocked_once(above + own, saved, reported, kept)
+  require every line in above + below { line is not :unlock_charged(_) }
+  claim are_unlocked_once(above + own + below, saved, reported, kept)
+}
+
+pub proof fn spends_are_sortable(spends: [Spend]) {
+  claim once.are_sortable(spends)
+
+  prove every a in spends {
+    every b in spends {
+      every c in spends {
+        not (a < b and b < a) and (a < b or b < a or a == b) and (not a < c or a < b or b < c)
+      }
+    }
+  } by {
+    boosters.lists_are_ordered(a.boosters, b.boosters, c.boosters)
+  }
 }

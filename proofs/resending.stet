@@ -7,13 +7,14 @@ pub data Sync { shared: Save, first: History, second: History, rules: Rules }
 
 fn Sync.run(self) -> Merged { merge(@shared, @first, @second, @rules) }
 
-// Whether `later` remembers all that had been paid and charged in `earlier`.
+// Whether `later` remembers all that had been paid, charged and used in `earlier`.
 spec fn remembers(later: Save, earlier: Save) -> Bool {
-  (every purchase in earlier.purchases { later.purchases.has(purchase) })
+  (every purchase in earlier.purchases { purchases.has_copy(later.purchases, purchase) })
     and (every day in earlier.days { later.days.has(day) })
     and (every id in earlier.rewards { later.rewards.has(id) })
     and (every spend in earlier.spends { later.spends.has(spend) })
     and (every item in earlier.unlocks { later.unlocks.has(item) })
+    and (every use in earlier.uses { later.uses.has(use) })
 }
 
 // **Nothing is forgotten.** A save remembers itself, so by this, every save after it does too.
@@ -49,7 +50,7 @@ pub proof fn nothing_counts_twice(earlier: Sync, later: Sync) {
   }
 }
 
-// Whether both lines pay or charge for the same thing, even by different amounts.
+// Whether both lines pay, charge or take a booster for the same thing, even by different amounts.
 spec fn count_the_same(line: Adjustment, other: Adjustment) -> Bool {
   match (line, other) {
     (:purchase_credited(a), :purchase_credited(b)) => a.transaction == b.transaction
@@ -57,21 +58,25 @@ spec fn count_the_same(line: Adjustment, other: Adjustment) -> Bool {
     (:reward_granted(a), :reward_granted(b)) => a.id == b.id
     (:spend_charged(a), :spend_charged(b)) => a.id == b.id and a.item == b.item
     (:unlock_charged(a), :unlock_charged(b)) => a.item == b.item
+    (:use_counted(a), :use_counted(b)) => a == b
     else => false
   }
 }
 
 proof fn only_what_is_new_counts(merged: Merged, shared: Save, played: History, rules: Rules) {
-  require merged.is_faithful(shared, played, rules)
+  require merged.is_faithful(shared, played, rules), merged.is_stocked(shared, played, rules)
   claim every line in merged.adjustments { counts_what_is_new(line, shared, merged.save) }
 
   spec lines = merged.adjustments
   prove every line in lines { counts_what_is_new(line, shared, merged.save) } by {
     match line {
       :purchase_credited(purchase) => {
-        prove lines.count_of(line) > 0
-        prove every saved in shared.purchases { merged.save.purchases.has(saved) }
+        prove lines.count(
+          other => other is :purchase_credited(done) and done.transaction == purchase.transaction
+        ) > 0
+        prove purchases.has_transaction(merged.save.purchases, purchase.transaction)
       }
+      :use_counted(_) => { prove lines.count_of(line) > 0 }
       :spend_charged(_) => { prove lines.count_of(line) > 0 }
       else => {}
     }
@@ -80,14 +85,15 @@ proof fn only_what_is_new_counts(merged: Merged, shared: Save, played: History, 
 
 spec fn counts_what_is_new(line: Adjustment, before: Save, after: Save) -> Bool {
   match line {
-    :purchase_credited(purchase) => after.purchases.has(purchase)
-      and every saved in before.purchases { saved.transaction != purchase.transaction }
+    :purchase_credited(purchase) => purchases.has_transaction(after.purchases, purchase.transaction)
+      and not purchases.has_transaction(before.purchases, purchase.transaction)
     :check_in_paid(bonus) => after.days.has(bonus.day) and not before.days.has(bonus.day)
     :reward_granted(reward) => after.rewards.has(reward.id) and not before.rewards.has(reward.id)
     :spend_charged(spend) =>
       after.spends.has(spend) and not spending.has_spend(before.spends, spend.id, spend.item)
     :unlock_charged(unlock) =>
       after.unlocks.has(unlock.item) and not before.unlocks.has(unlock.item)
+    :use_counted(use) => after.uses.has(use) and not before.uses.has(use)
     else => true
   }
 }
@@ -99,7 +105,9 @@ pub proof fn resending_costs_nothing(sync: Sync, later: Save, later_rules: Rules
     if merge(later, sync.first, sync.second, later_rules) returns again {
       if remembers(later, merged.save) {
         again.save.coins >= later.coins and every line in again.adjustments {
-          line.coins() == 0 or line is :check_in_paid(_) | :reward_granted(_)
+          (line.coins() == 0 or line is :check_in_paid(_) | :reward_granted(_))
+            and (line.count() == 0
+              or (line is :booster_added(gain) and gain.source is :check_in(_) | :reward(_)))
         }
       }
     }
@@ -109,19 +117,77 @@ pub proof fn resending_costs_nothing(sync: Sync, later: Save, later_rules: Rules
     if merge(later, sync.first, sync.second, later_rules) returns again {
       if remembers(later, merged.save) {
         spec played = pool(sync.first, sync.second)
-        only_what_is_new_counts(again, later, played, later_rules)
-        spending.merged_spends_are_known(
-          merged.adjustments, sync.shared.spends, played.spends, merged.save.spends,
-        )
-        spending.known_spends_are_free(
-          again.adjustments, later.spends, played.spends, again.save.spends,
-        )
-        prove every line in again.adjustments {
-          line is not :purchase_credited(_) | :spend_charged(_) | :unlock_charged(_)
-        }
+        merged_play_is_known(merged, later, sync.shared, played, sync.rules)
+        known_play_is_free(again, later, played, later_rules)
+        income_needs_no_forgiveness(again.adjustments, later.coins, again.save.coins)
       }
     }
   }
+}
+
+// Whether the save has every purchase, spend, unlock and use in `played`.
+spec fn knows(save: Save, played: History) -> Bool {
+  (every purchase in played.verified_purchases {
+    purchases.has_transaction(save.purchases, purchase.transaction)
+  })
+    and (every spend in played.spends { spending.has_spend(save.spends, spend.id, spend.item) })
+    and (every unlock in played.unlocks { save.unlocks.has(unlock.item) })
+    and (every use in played.uses { save.uses.has(use) })
+}
+
+proof fn merged_play_is_known(
+  merged: Merged,
+  later: Save,
+  shared: Save,
+  played: History,
+  rules: Rules,
+) {
+  require merged.is_faithful(shared, played, rules), merged.is_stocked(shared, played, rules)
+  require remembers(later, merged.save)
+  claim knows(later, played)
+
+  spending.merged_spends_are_known(
+    merged.adjustments, shared.spends, played.spends, merged.save.spends,
+  )
+  prove every purchase in played.verified_purchases {
+    purchases.has_copy(merged.save.purchases, purchase)
+  }
+}
+
+proof fn known_play_is_free(merged: Merged, shared: Save, played: History, rules: Rules) {
+  spec lines = merged.adjustments
+
+  require merged.is_faithful(shared, played, rules), merged.is_stocked(shared, played, rules)
+  require knows(shared, played)
+
+  claim every line in lines {
+    line.coins() == 0 or line is :check_in_paid(_) | :reward_granted(_) | :overspending_forgiven(_)
+  }
+
+  claim every line in lines {
+    line.count() == 0 or (line is :booster_added(gain) and gain.source is :check_in(_) | :reward(_))
+  }
+
+  known_purchases_are_not_credited(merged, shared, played, rules)
+  spending.known_spends_are_free(lines, shared.spends, played.spends, merged.save.spends)
+  spending.known_unlocks_are_free(lines, shared.unlocks, played.unlocks, merged.save.unlocks)
+  stock.known_uses_are_not_counted(lines, shared.uses, played.uses, merged.save.uses)
+  stock.overuse_needs_a_use(lines, shared.stock, merged.save.stock, rules.booster_prices)
+  gains.each_gain_was_brought(lines, lines, rules.daily_boosters)
+}
+
+proof fn known_purchases_are_not_credited(
+  merged: Merged,
+  shared: Save,
+  played: History,
+  rules: Rules,
+) {
+  require merged.is_faithful(shared, played, rules)
+  require every purchase in played.verified_purchases {
+    purchases.has_transaction(shared.purchases, purchase.transaction)
+  }
+
+  claim every line in merged.adjustments { line is not :purchase_credited(_) }
 }
 
 proof fn income_needs_no_forgiveness(lines: [Adjustment], opening: Coins, closing: Coins) {
@@ -131,7 +197,7 @@ proof fn income_needs_no_forgiveness(lines: [Adjustment], opening: Coins, closin
 }
 
 // **Retrying.** Merging the same play into its own result, under the same rules, succeeds, gives
-// the same save and moves no coin.
+// the same save and moves no coin or booster.
 pub proof fn retrying_changes_nothing(sync: Sync) {
   claim if sync.run() returns merged {
     merge(merged.save, sync.first, sync.second, sync.rules) succeeds
@@ -139,20 +205,32 @@ pub proof fn retrying_changes_nothing(sync: Sync) {
 
   claim if sync.run() returns merged {
     if merge(merged.save, sync.first, sync.second, sync.rules) returns again {
-      again.save == merged.save and every line in again.adjustments { line.coins() == 0 }
+      again.save == merged.save
+        and every line in again.adjustments { line.coins() == 0 and line.count() == 0 }
     }
   }
 
   if sync.run() returns merged {
     spec played = pool(sync.first, sync.second)
     replay_is_not_ambiguous(merged, sync.shared, played, sync.rules)
-    if reconcile(merged.save, played, sync.rules) returns unsettled {
+    if tally(merged.save, played, sync.rules) returns counted {
+      replay_adds_nothing(merged, counted.progress, sync.shared, played, sync.rules)
+      replay_moves_no_booster(
+        counted.moves, counted.progress.adjustments, merged.save.uses, played.uses, counted.uses,
+        sync.rules,
+      )
+      stock.repeats_fit(merged.save.stock, counted.moves, sync.rules.booster_prices)
+    }
+
+    if restock(merged.save, played, sync.rules) returns unsettled {
       replay_adds_nothing(merged, unsettled, sync.shared, played, sync.rules)
+      replay_keeps_the_stock(unsettled, merged.save, played, sync.rules)
       prove total(unsettled.adjustments) == 0
     }
 
     if merge(merged.save, sync.first, sync.second, sync.rules) returns again {
       replay_adds_nothing(merged, again, sync.shared, played, sync.rules)
+      replay_keeps_the_stock(again, merged.save, played, sync.rules)
       income_needs_no_forgiveness(again.adjustments, merged.save.coins, again.save.coins)
     }
   }
@@ -160,7 +238,11 @@ pub proof fn retrying_changes_nothing(sync: Sync) {
 
 proof fn replay_is_not_ambiguous(merged: Merged, shared: Save, played: History, rules: Rules) {
   require not is_ambiguous(shared, played, rules), merged.is_faithful(shared, played, rules)
+  require merged.save.is_tidy()
   claim not is_ambiguous(merged.save, played, rules)
+
+  prove every purchase in merged.save.purchases { boosters.is_distinct(purchase.boosters) }
+  prove every spend in merged.save.spends { boosters.is_distinct(spend.boosters) }
 }
 
 proof fn replay_adds_nothing(
@@ -172,13 +254,25 @@ proof fn replay_adds_nothing(
 ) {
   require merged.is_faithful(shared, played, rules), merged.save.is_tidy()
   require again.is_faithful(merged.save, played, rules), again.save.is_tidy()
-  claim identical(Save { ..again.save, coins: merged.save.coins }, merged.save)
-  claim every line in again.adjustments { line.coins() == 0 or line is :overspending_forgiven(_) }
+  claim identical(
+    Save {
+      ..again.save,
+      coins: merged.save.coins,
+      stock: merged.save.stock,
+      uses: merged.save.uses,
+    },
+    merged.save,
+  )
+  claim every line in again.adjustments { not pays_or_charges(line) }
 
   // Each list is sorted and has the same members as before, so it's the same list.
   spec a = merged.save
   spec b = again.save
   levels.best_is_kept(a.levels, b.levels, shared.levels, played.finishes)
+  known_purchases_are_not_credited(again, a, played, rules)
+  prove every purchase in b.purchases { a.purchases.has(purchase) }
+  prove every purchase in a.purchases { purchases.has_copy(b.purchases, purchase) }
+  prove every purchase in a.purchases { b.purchases.has(purchase) }
   prove every purchase: Purchase { a.purchases.has(purchase) == b.purchases.has(purchase) }
   once.same_entries_are_equal(a.purchases, b.purchases)
   once.same_entries_are_equal(a.days, b.days)
@@ -187,5 +281,65 @@ proof fn replay_adds_nothing(
   spending.known_spends_are_free(again.adjustments, a.spends, played.spends, b.spends)
   once.same_entries_are_equal(a.spends, b.spends)
   once.same_entries_are_equal(a.unlocks, b.unlocks)
-  only_what_is_new_counts(again, a, played, rules)
+  spending.known_unlocks_are_free(again.adjustments, a.unlocks, played.unlocks, b.unlocks)
+  prove every line in again.adjustments { line is not :check_in_paid(_) } by {
+    if line is :check_in_paid(bonus) {
+      prove again.adjustments.count(
+        other => other is :check_in_paid(paid) and paid.day == bonus.day
+      ) > 0
+    }
+  }
+
+  prove every line in again.adjustments { line is not :reward_granted(_) } by {
+    if line is :reward_granted(reward) {
+      prove again.adjustments.count(
+        other => other is :reward_granted(done) and done.id == reward.id
+      ) > 0
+    }
+  }
+}
+
+spec fn pays_or_charges(line: Adjustment) -> Bool {
+  line is :purchase_credited(_)
+    | :check_in_paid(_)
+    | :reward_granted(_)
+    | :spend_charged(_)
+    | :unlock_charged(_)
+}
+
+proof fn replay_moves_no_booster(
+  moves: [Adjustment],
+  lines: [Adjustment],
+  saved: [BoosterUse],
+  reported: [BoosterUse],
+  kept: [BoosterUse],
+  rules: Rules,
+) {
+  require gains.are_added_once(moves, lines, rules.daily_boosters),
+    stock.are_counted_once(moves, saved, reported, kept)
+  require every line in lines { not pays_or_charges(line) }
+  require every use in reported { saved.has(use) }
+  claim every line in moves { line is not :booster_added(_) | :use_counted(_) }
+
+  gains.each_gain_was_brought(moves, lines, rules.daily_boosters)
+  stock.known_uses_are_not_counted(moves, saved, reported, kept)
+}
+
+proof fn replay_keeps_the_stock(again: Merged, shared: Save, played: History, rules: Rules) {
+  spec lines = again.adjustments
+
+  require again.is_stocked(shared, played, rules), again.save.is_tidy(), shared.is_tidy()
+  require every line in lines { not pays_or_charges(line) }
+  require every use in played.uses { shared.uses.has(use) }
+
+  claim identical(again.save.stock, shared.stock) and identical(again.save.uses, shared.uses)
+  claim every line in lines {
+    line.count() == 0 and (line.coins() == 0 or line is :overspending_forgiven(_))
+  }
+
+  replay_moves_no_booster(lines, lines, shared.uses, played.uses, again.save.uses, rules)
+  stock.overuse_needs_a_use(lines, shared.stock, again.save.stock, rules.booster_prices)
+  prove every id: Id { total_of(id, lines) == 0 }
+  stock.same_counts_are_equal(again.save.stock, shared.stock)
+  once.same_entries_are_equal(again.save.uses, shared.uses)
 }
