@@ -360,9 +360,6 @@ fn tally(shared: Save, played: History, rules: Rules) -> Tally {
 
   gain_lines = gains.collect(progress.adjustments, rules.daily_boosters)
   (uses, use_lines) = stock.merge_uses(shared.uses, played.uses)
-  prove stock.full_cost(gain_lines, rules.booster_prices) == 0
-  prove every gain: Gain { use_lines.count_of(:booster_added(gain)) == 0 }
-  prove every use: BoosterUse { gain_lines.count_of(:use_counted(use)) == 0 }
   Tally { progress, uses, moves: gain_lines + use_lines }
 }
 

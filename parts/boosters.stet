@@ -61,14 +61,3 @@ pub fn find_repeat_in<T>(carriers: [T], list_of: fn(T) -> List<BoosterCount>) ->
 
   carriers.filter_map(carrier => find_repeat(list_of(carrier))).min()
 }
-
-// Purchases and spends are sorted by their boosters too, so lists of those have to be in one order.
-pub proof fn lists_are_ordered(
-  a: List<BoosterCount>,
-  b: List<BoosterCount>,
-  c: List<BoosterCount>,
-) {
-  claim not (a < b and b < a)
-  claim a < b or b < a or a == b
-  claim not a < c or a < b or b < c
-}

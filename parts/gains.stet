@@ -90,12 +90,4 @@ pub proof fn each_gain_was_brought(
       any cause in lines { times_brought(gain, cause, daily) > 0 }
     }
   }
-
-  prove every line in gained {
-    if line is :booster_added(gain) {
-      any cause in lines { times_brought(gain, cause, daily) > 0 }
-    }
-  } by {
-    if line is :booster_added(gain) { prove gained.count_of(:booster_added(gain)) > 0 }
-  }
 }

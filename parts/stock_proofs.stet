@@ -9,9 +9,6 @@ proof fn each_use_costs_its_price(booster: Id, moves: [Adjustment], prices: [Boo
 
   if moves.last() is some(last) {
     each_use_costs_its_price(booster, moves[..moves.size - 1], prices)
-    prove full_cost([last], prices) >= -last.count() * price_of(prices, booster) by {
-      cases last is :use_counted(_)
-    }
   }
 }
 
@@ -58,14 +55,6 @@ proof fn overuse_stays_exact(
   claim if count > 0 {
     is_overuse_exact(lines + moves + overuse, closing + [BoosterCount { booster, count }], prices)
   }
-
-  prove every id: Id {
-    (lines + moves + overuse).count(line => is_overuse(line) and line.booster() == id) <= 1
-  } by {
-    prove moves.count(line => is_overuse(line) and line.booster() == id) == 0
-    prove id != booster or lines.count(line => is_overuse(line) and line.booster() == id) == 0
-    prove id == booster or overuse.count(line => is_overuse(line) and line.booster() == id) == 0
-  }
 }
 
 proof fn moves_are_kept(lines: [Adjustment], moves: [Adjustment]) {
@@ -94,8 +83,6 @@ pub proof fn same_counts_are_equal(a: [BoosterCount], b: [BoosterCount]) {
 
   counts_are_those_listed(a)
   counts_are_those_listed(b)
-  prove every entry in a { b.has(entry) } by { prove count_in(b, entry.booster) == entry.count }
-  prove every entry in b { a.has(entry) } by { prove count_in(a, entry.booster) == entry.count }
   once.same_entries_are_equal(a, b)
 }
 
@@ -108,24 +95,12 @@ pub proof fn overuse_needs_a_use(
   require adds_up(lines, opening, closing), is_overuse_exact(lines, closing, prices)
   require every line in lines { line is not :use_counted(_) }
   claim every line in lines { not is_overuse(line) }
-
-  prove every at, line in lines { not is_overuse(line) } by {
-    if is_overuse(line) {
-      spec booster = Id(line.booster())
-      sum_without(lines, at, other => if other.booster() == booster { other.count() } else { 0 })
-      prove total_of(booster, lines) >= line.count()
-      prove count_in(opening, booster) >= 0 and count_in(closing, booster) == 0
-    }
-  }
 }
 
 pub proof fn repeats_fit(opening: [BoosterCount], moves: [Adjustment], prices: [BoosterPrice]) {
   require boosters.is_distinct(opening)
   require every line in moves { line.count() == 0 }
   claim fits(opening, moves, prices)
-
-  counts_are_those_listed(opening)
-  prove every id: Id { total_of(id, moves) == 0 }
 }
 
 pub proof fn known_uses_are_not_counted(

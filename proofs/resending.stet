@@ -47,6 +47,21 @@ pub proof fn nothing_counts_twice(earlier: Sync, later: Sync) {
 
   if later.run() returns after {
     only_what_is_new_counts(after, later.shared, pool(later.first, later.second), later.rules)
+    if earlier.run() returns before {
+      if remembers(later.shared, before.save) {
+        // This makes the proof quicker and steadier.
+        what_is_remembered_is_not_new(before, after, earlier.shared, later.shared)
+      }
+    }
+  }
+}
+
+proof fn what_is_remembered_is_not_new(before: Merged, after: Merged, earlier: Save, later: Save) {
+  require every line in before.adjustments { counts_what_is_new(line, earlier, before.save) }
+  require every line in after.adjustments { counts_what_is_new(line, later, after.save) }
+  require remembers(later, before.save)
+  claim every line in before.adjustments {
+    every other in after.adjustments { not count_the_same(line, other) }
   }
 }
 
@@ -119,7 +134,6 @@ pub proof fn resending_costs_nothing(sync: Sync, later: Save, later_rules: Rules
         spec played = pool(sync.first, sync.second)
         merged_play_is_known(merged, later, sync.shared, played, sync.rules)
         known_play_is_free(again, later, played, later_rules)
-        income_needs_no_forgiveness(again.adjustments, later.coins, again.save.coins)
       }
     }
   }
@@ -170,7 +184,6 @@ proof fn known_play_is_free(merged: Merged, shared: Save, played: History, rules
 
   known_purchases_are_not_credited(merged, shared, played, rules)
   spending.known_spends_are_free(lines, shared.spends, played.spends, merged.save.spends)
-  spending.known_unlocks_are_free(lines, shared.unlocks, played.unlocks, merged.save.unlocks)
   stock.known_uses_are_not_counted(lines, shared.uses, played.uses, merged.save.uses)
   stock.overuse_needs_a_use(lines, shared.stock, merged.save.stock, rules.booster_prices)
   gains.each_gain_was_brought(lines, lines, rules.daily_boosters)
@@ -273,7 +286,6 @@ proof fn replay_adds_nothing(
   prove every purchase in b.purchases { a.purchases.has(purchase) }
   prove every purchase in a.purchases { purchases.has_copy(b.purchases, purchase) }
   prove every purchase in a.purchases { b.purchases.has(purchase) }
-  prove every purchase: Purchase { a.purchases.has(purchase) == b.purchases.has(purchase) }
   once.same_entries_are_equal(a.purchases, b.purchases)
   once.same_entries_are_equal(a.days, b.days)
   once.same_entries_are_equal(a.rewards, b.rewards)
@@ -338,8 +350,6 @@ proof fn replay_keeps_the_stock(again: Merged, shared: Save, played: History, ru
   }
 
   replay_moves_no_booster(lines, lines, shared.uses, played.uses, again.save.uses, rules)
-  stock.overuse_needs_a_use(lines, shared.stock, again.save.stock, rules.booster_prices)
-  prove every id: Id { total_of(id, lines) == 0 }
   stock.same_counts_are_equal(again.save.stock, shared.stock)
   once.same_entries_are_equal(again.save.uses, shared.uses)
 }

@@ -34,6 +34,8 @@ proof fn later_lines_keep_faith(
     played.verified_purchases,
     save.purchases,
   )
+
+  // The prover can do without this one, but each part needs the same argument.
   streaks.others_pay_no_day([], lines, later, shared.days, save.days)
   rewards.others_grant_nothing([], lines, later, shared.rewards, save.rewards)
   spending.others_charge_no_spend([], lines, later, shared.spends, played.spends, save.spends)
@@ -71,7 +73,6 @@ proof fn settling_stocks_the_save(
   prove every gain: Gain {
     lines.count_of(:booster_added(gain)) == counted.moves.count_of(:booster_added(gain))
   } by {
-    permutation_count_of(kept, counted.moves, :booster_added(gain))
     prove above.count_of(:booster_added(gain)) == 0
   }
 
@@ -82,7 +83,6 @@ proof fn settling_stocks_the_save(
   prove every use: BoosterUse {
     lines.count_of(:use_counted(use)) == counted.moves.count_of(:use_counted(use))
   } by {
-    permutation_count_of(kept, counted.moves, :use_counted(use))
     prove above.count_of(:use_counted(use)) == 0
   }
 
