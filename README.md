@@ -98,34 +98,44 @@ those about one merge after another are in [proofs/resending.stet](proofs/resend
   or charges for it.
 - Each of those lines moves the right amount: the purchase's coins, the rules' bonus or reward, or
   the lowest price that either device gave for the spend or the unlocked item.
+- A new purchase or spend carries exactly the most of each booster that any of its copies gives.
+- Each booster that a credited purchase, charged spend, granted reward or paid day carries has one
+  line that adds its whole count, unless that's 0. There are no other gains.
+- Each use is kept. A new one has one line that takes one of its booster, and a saved one takes none.
+- The stock never goes below zero, and each booster's lines add up to the change in its count.
+  Overuse has one line for a booster, which only brings its count up to zero. It's charged at the
+  rules' price for each use, or forgiven if there's none.
 - No line says that a day or a reward was refused when the save has it.
 - The current and longest streaks are exactly those of the saved days.
-- No later merge pays or charges again for a transaction, day, reward, spend or item, whatever the
-  devices send and however the rules have changed, so long as each save comes from the one before.
-- Play that's sent again to any later save is never charged, and its purchases aren't credited. It
-  can only bring a day's bonus or a reward that the player hasn't had, as when the rules have changed.
+- No later merge pays or charges again for a transaction, day, reward, spend or item, or counts a use
+  again, whatever the devices send and however the rules have changed, so long as each save comes from
+  the one before. So none of them brings its boosters again.
+- Play that's sent again to any later save is never charged, takes no booster and is never overuse,
+  and its purchases aren't credited. It can only bring a day's bonus or a reward that the player
+  hasn't had, with its boosters, as when the rules have changed.
 - Merging the same play into its own result, under the same rules, succeeds, gives the same save and
-  moves no coins.
-- Each list in the save is sorted and has no repeats, even if the shared save's wasn't.
+  moves no coins or boosters.
+- Each of the save's own lists is sorted and has no repeats, even if the shared save's wasn't, and the
+  stock has no zero counts.
 - Swapping the devices gives the same save and the same explanation, or the same refusal.
 - Coins never go below zero, and the lines add up to the change in the balance. A line about a repeat
-  or a refusal moves no coins. Forgiveness has one line, and only brings the balance up to zero.
-- A merge is refused exactly when one of the three reasons above holds, and its error names a reason
-  that does, with the transaction or reward at fault.
+  or a refusal moves no coins. Forgiven coins have one line, which only brings the balance up to zero.
+- A merge is refused exactly when one of the five reasons above holds, and its error names a reason
+  that does, with the transaction, reward or booster at fault.
 - It's never refused for its coins if the balance plus all the purchases, bonuses and rewards that it
-  could bring fits in 64 bits, and so do all the prices together.
+  could bring fits in 64 bits, and so do all the prices together, with that of each use.
 - A merge never panics on valid arguments, unless memory runs out.
 
 The proofs stop at the library's C interface. They can't show that the server verifies purchases,
-gives each spend its own id or stores the whole save. A spend that's sent again with another id or
-item is a new spend to them.
+gives each spend and use its own id or stores the whole save. A spend or a use that's sent again with
+another id, item or booster is a new one to them.
 
 These are only tested, by examples and in part against a plain model on generated play and rules:
 - that each new or better level, changed streak, repeat and refusal has its line
 - each line's subject and wording, each error's wording, and the order of the lines, apart from
-  forgiveness being last
-- the C++ interface, with ids of up to 2 MB, amounts and scores of every width up to 64 bits, and
-  several threads
+  forgiven coins being last
+- the C++ interface, with ids of up to 2 MB, amounts, counts and scores of every width up to 64 bits,
+  and several threads
 - that a merge frees its memory however it ends, and throws `std::bad_alloc` if there isn't enough
 
 Ids, ranges and UTF-8 are checked on every call.
