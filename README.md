@@ -84,7 +84,7 @@ The server has to:
 | Stock | Each booster's count changes by the sum of its lines, which go in order of booster: gains, uses, repeats and overuse. Uses that the stock and all the gains don't cover are charged at the rules' price, or forgiven if there's none. |
 | Coins | The shared balance changes by the sum of the lines. A shortfall is forgiven in the last line, and the player keeps what was bought. |
 
-Time and memory grow about in step with the input. A merge takes roughly a microsecond for each line
+Time and memory grow about in step with the input. A merge takes a microsecond or two for each line
 that it returns, and `dist/cpp/scale 1000` times one on your machine.
 
 ## What's proved
