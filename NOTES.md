@@ -1,8 +1,11 @@
 # Notes
 
 ## Open questions
-- **Can coins be earned again and again,** as by replaying a level or watching an advert? The spec
-  names no such source, so coins come only from purchases, one-time rewards and the daily bonus.
+- **Can a finish be given an id, as a spend has?** The ticket pays for every finish, but rule 7 says
+  that play that's sent again isn't paid again. A replay with exactly the level, stars and score of a
+  paid finish looks just like that finish sent again, so there rule 7 wins, and the replay can go
+  unpaid (see the first rules under "Other rules"). That's likeliest on a level with a top score that
+  players often reach. Only an id from the devices would let every such replay be paid.
 
 ## Rules that must always hold
 1. I never lose a level that I finished, or my best stars or score on it.
@@ -15,8 +18,17 @@
 8. My stock never goes below zero, and each booster's lines add up to the change in its count.
 9. I get the boosters that I paid for or earned once, and no use is counted or charged twice, however
    often my play is sent.
+10. A replay earns its coins even when it doesn't beat my best, and my best stars and score stay.
 
 ## Other rules
+- A finish is known by its level, stars and score. One that a history lists three times was played
+  three times, and earns three bonuses, less any that the save has already paid for it.
+- A finish that's in both histories is the same play sent twice, as a spend would be. It counts as
+  often as the history that has more of it.
+- The save only records a finish when it's paid. So one that was merged with no bonus, or before there
+  was one, is paid once if it's sent again when there is.
+- A finish that isn't paid again has no line to say so.
+- Finishes earn coins with no daily limit, and adverts earn none.
 - All of a merge's income, from either device, pays for its spending before any is forgiven.
 - Forgiveness, of coins or of uses, has no limit and is never taken back from what arrives later. So
   the balance and the stock can depend on which device syncs first, if they're merged one at a time.
@@ -35,7 +47,7 @@
 - Only a check-in makes a day count, so a finish alone doesn't. A check-in that arrives late still
   fills its gap in a streak, and one that was refused counts if it's sent again once it's allowed.
 - Play is judged by the rules given to the merge, whenever it was played. That goes for a day's
-  bonus, a reward's coins and boosters, and the price of overuse.
+  bonus, the finish bonus, a reward's coins and boosters, and the price of overuse.
 - The streak comes from the save's days alone. A saved streak that they don't bear out is replaced,
   so the server fills in the days of an older save.
 - A reward that's added to the rules goes to a player who met its goal earlier, at their next merge.
