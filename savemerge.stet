@@ -8,6 +8,7 @@ part proofs/resending, proofs/restocking
 import ./parts/adjustments { Adjustment, total, total_of }
 import ./parts/boosters { BoosterCount }
 import ./parts/errors { MergeError }
+import ./parts/finishes
 import ./parts/gains { Gain }
 import ./parts/histories { History, pool, pool_is_symmetric }
 import ./parts/levels { Level }
@@ -21,7 +22,7 @@ import ./parts/values { Coins, Day, Id }
 import ./parts/wallet
 
 // A player's progress. A new player's is empty. A merge accepts its lists in any order, and returns
-// them sorted and without repeats.
+// them sorted. Only `paid_finishes` can have repeats.
 pub data Save {
   coins: Coins = 0,
   levels: List<Level> = [],
@@ -40,6 +41,9 @@ pub data Save {
   stock: List<BoosterCount> = [],
   // The uses that have been counted, so that a history that's sent again isn't counted again.
   uses: List<BoosterUse> = [],
+  // The finishes that have earned a bonus, so that a history that's sent again isn't paid again.
+  // A finish is listed once for each time that it was paid.
+  paid_finishes: List<Level> = [],
 }
 
 // Each list is in rising order, so nothing is in it twice.
@@ -62,6 +66,8 @@ pub data Rules {
   daily_boosters: List<BoosterCount> = [],
   // Overuse of a booster that isn't listed is forgiven.
   booster_prices: List<BoosterPrice> = [],
+  // What each finish of a level earns, even if it's a replay.
+  finish_bonus: Coins = 0,
 }
 
 pub data Merged { save: Save, adjustments: List<Adjustment> }
@@ -380,6 +386,8 @@ fn reconcile(shared: Save, played: History, rules: Rules) -> Merged {
   }
 
   (best, level_lines) = levels.merge(shared.levels, played.finishes)
+  (paid_finishes, finish_lines) =
+    finishes.pay(shared.paid_finishes, played.finishes, rules.finish_bonus)
   (bought, purchase_lines) = purchases.merge(shared.purchases, played.verified_purchases)
   (days, day_lines) =
     streaks.merge_days(shared.days, played.check_ins, rules.calendar, rules.daily_bonus)
@@ -428,6 +436,7 @@ fn reconcile(shared: Save, played: History, rules: Rules) -> Merged {
   )
 
   adjustments = level_lines
+    + finish_lines
     + purchase_lines
     + day_lines
     + streak_lines
@@ -451,6 +460,7 @@ fn reconcile(shared: Save, played: History, rules: Rules) -> Merged {
     rewards: granted,
     spends,
     unlocks,
+    paid_finishes,
   }
 
   Merged { save, adjustments }

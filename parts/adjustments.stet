@@ -58,9 +58,12 @@ pub type Adjustment =
   | overuse_charged(OveruseCharge)
   // The player used this many more of a booster than they had, and the rules give it no price.
   | overuse_forgiven(BoosterCount)
+  // The finish was added to the save's paid finishes, and its bonus to the balance.
+  | finish_paid(FinishBonus)
 
 pub data Improvement { before: Level, after: Level }
 pub data DailyBonus { day: Day, coins: Coins }
+pub data FinishBonus { finish: Level, coins: Coins }
 pub data StreakChange { before: Streak, after: Streak }
 pub data OveruseCharge { booster: Id, count: Count, coins: Coins }
 
@@ -70,6 +73,7 @@ export fn Adjustment.coins(self) -> Int {
   claim if result > 0 {
     self is :purchase_credited(_)
       | :check_in_paid(_)
+      | :finish_paid(_)
       | :reward_granted(_)
       | :overspending_forgiven(_)
   }
@@ -81,6 +85,7 @@ export fn Adjustment.coins(self) -> Int {
   // Every other line moves the whole amount that it names.
   claim if self is :purchase_credited(purchase) { result == purchase.coins }
   claim if self is :check_in_paid(bonus) { result == bonus.coins }
+  claim if self is :finish_paid(bonus) { result == bonus.coins }
   claim if self is :reward_granted(reward) { result == reward.coins }
   claim if self is :spend_charged(spend) { result == -spend.price }
   claim if self is :unlock_charged(unlock) { result == -unlock.price }
@@ -90,6 +95,7 @@ export fn Adjustment.coins(self) -> Int {
   match self {
     :purchase_credited(purchase) => purchase.coins
     :check_in_paid(bonus) => bonus.coins
+    :finish_paid(bonus) => bonus.coins
     :reward_granted(reward) => reward.coins
     :spend_charged(spend) => -spend.price
     :unlock_charged(unlock) => -unlock.price
@@ -156,6 +162,7 @@ export fn Adjustment.subject(self) -> Text {
   match self {
     :level_finished(level) => level.id
     :level_improved(improvement) => improvement.after.id
+    :finish_paid(bonus) => bonus.finish.id
     :purchase_credited(purchase) | :purchase_repeated(purchase) => purchase.transaction
     :check_in_paid(bonus) => date(bonus.day)
     :check_in_repeated(day) | :check_in_refused(day) => date(day)
@@ -177,6 +184,8 @@ export fn Adjustment.explain(self) -> Text {
     :level_finished(level) => "Finished level {level.id} with {outcome(level)}."
     :level_improved(Improvement { before, after }) =>
       "Improved level {after.id} from {outcome(before)} to {outcome(after)}."
+    :finish_paid(FinishBonus { finish, coins }) =>
+      "Paid {amount(coins)} for finishing level {finish.id} with {outcome(finish)}."
     :purchase_credited(purchase) => "Credited {amount(purchase.coins)} for {receipt(purchase)}."
     :purchase_repeated(purchase) => "Didn't credit {receipt(purchase)} again."
     :check_in_paid(bonus) => "Paid {amount(bonus.coins)} for checking in on {date(bonus.day)}."

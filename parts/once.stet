@@ -54,6 +54,22 @@ pub fn sift<T: Owned + Copy + Key + Ordered>(saved: [T], reported: [T]) -> Sifte
   Sifted { all: seen.keys().sorted(), fresh, repeats }
 }
 
+// For entries that may rightly be equal. Returns those of `reported`, in the same order, that are
+// left when each of `known` has canceled one copy of itself.
+pub fn surplus<T: Owned + Copy + Key>(reported: [T], known: [T]) -> List<T> {
+  var unmatched = Map<T, Int>(), left = List<T>()
+  for entry in known { unmatched.increment(entry) }
+  for entry in reported {
+    if edit unmatched.get(entry) is some(copies) and copies > 0 {
+      copies -= 1
+    } else {
+      left.push(entry)
+    }
+  }
+
+  left
+}
+
 // Returns an id that's listed more than once, if there is one.
 pub fn find_repeat(ids: [Id]) -> Id? {
   claim (result is none) == ids.all_distinct(id => id)

@@ -1,0 +1,141 @@
+// Whole merges of players who earn coins by finishing levels.
+
+import ../savemerge { Merged, Rules, Save, merge }
+import ../parts/boosters { BoosterCount }
+import ../parts/histories { History }
+import ../parts/levels { Level }
+import ../parts/purchases { Purchase }
+import ../parts/rewards { LevelGoal, Reward }
+import ../parts/spending { Spend }
+import ../parts/streaks { Calendar }
+import ../parts/values { Coins }
+
+const rules = Rules { calendar: Calendar { earliest: 1, today: 10 }, finish_bonus: 10 }
+const veteran = Save { coins: 5, levels: [forest(3, 950)] }
+
+fn forest(stars: u8, score: Int) -> Level { Level { id: "forest-1", stars, score } }
+fn playing(finishes: [Level]) -> History { History { finishes } }
+
+fn paying(price: Coins) -> History {
+  History { spends: [Spend { id: "s1", item: "hint", price }] }
+}
+
+fn texts(merged: Merged) -> List<Text> { merged.adjustments.map(line => line.explain()) }
+
+test "a first finish is paid, after the line about its level" {
+  merged = merge(Save {}, playing([forest(2, 800)]), History {}, rules)
+  expect texts(merged) == [
+    "Finished level forest-1 with 2 stars and 800 points.",
+    "Paid 10 coins for finishing level forest-1 with 2 stars and 800 points.",
+  ]
+  expect (merged.adjustments[1].subject(), merged.adjustments[1].coins()) == ("forest-1", 10)
+  expect merged.save.coins == 10
+}
+
+test "replays that don't beat the best are paid, and the best stays" {
+  merged =
+    merge(veteran, playing([forest(2, 700), forest(0, 40)]), playing([forest(2, 650)]), rules)
+  expect texts(merged) == [
+    "Paid 10 coins for finishing level forest-1 with 0 stars and 40 points.",
+    "Paid 10 coins for finishing level forest-1 with 2 stars and 650 points.",
+    "Paid 10 coins for finishing level forest-1 with 2 stars and 700 points.",
+  ]
+  expect (merged.save.coins, merged.save.levels) == (35, veteran.levels)
+}
+
+test "replays pay for spending before any is forgiven" {
+  shared = Save { levels: veteran.levels }
+  phone = playing([forest(3, 900), forest(3, 910), forest(3, 920)])
+  covered = merge(shared, phone, paying(25), rules)
+  expect covered.adjustments.map(line => line.coins()) == [10, 10, 10, -25]
+  expect covered.save.coins == 5
+
+  short = merge(shared, phone, paying(45), rules)
+  expect texts(short).last() == "Forgave 15 coins of overspending."
+  expect short.save.coins == 0
+}
+
+test "the bonus comes on top of a level's reward" {
+  goal = LevelGoal { id: "forest-2", stars: 3 }
+  offers = Rules {
+    ..rules,
+    rewards: [Reward { id: "forest-cleared", goal: :level(goal), coins: 50 }],
+  }
+
+  phone = playing([Level { id: "forest-2", stars: 3, score: 1_200 }])
+  tablet = playing([Level { id: "forest-2", stars: 1, score: 300 }])
+  merged = merge(Save {}, phone, tablet, offers)
+  expect texts(merged) == [
+    "Finished level forest-2 with 3 stars and 1,200 points.",
+    "Paid 10 coins for finishing level forest-2 with 1 star and 300 points.",
+    "Paid 10 coins for finishing level forest-2 with 3 stars and 1,200 points.",
+    "Granted the reward forest-cleared, worth 50 coins.",
+  ]
+  expect merged.save.coins == 70
+}
+
+test "nothing changes with no bonus, or for a level that's only in the save" {
+  unchanged = Merged { save: veteran, adjustments: [] }
+  phone = playing([forest(2, 700), forest(0, 40)])
+  expect merge(veteran, phone, playing([forest(2, 650)]), Rules { ..rules, finish_bonus: 0 })
+    == unchanged
+  expect merge(veteran, History {}, History {}, rules) == unchanged
+}
+
+test "a bonus that overflows the balance is refused, unless it's spent" {
+  rich = Save { coins: Int.max_value() }
+  phone = playing([forest(2, 800)])
+  expect merge(rich, phone, History {}, rules) fails :too_many_coins
+  expect merge(rich, phone, paying(10), rules).save.coins == rich.coins
+}
+
+test "payments go by level, stars and score, ahead of purchases, and bring no boosters" {
+  cave = Level { id: "cave", stars: 3, score: 999 }
+  phone = History {
+    finishes: [forest(2, 1), forest(1, 10), cave, forest(1, 9), forest(1, -5)],
+    verified_purchases: [Purchase { transaction: "t1", product: "pack", coins: 7 }],
+  }
+
+  daily_boosters = [BoosterCount { booster: "hint", count: 1 }]
+  merged = merge(veteran, phone, History {}, Rules { ..rules, finish_bonus: 1, daily_boosters })
+  expect texts(merged) == [
+    "Finished level cave with 3 stars and 999 points.",
+    "Paid 1 coin for finishing level cave with 3 stars and 999 points.",
+    "Paid 1 coin for finishing level forest-1 with 1 star and -5 points.",
+    "Paid 1 coin for finishing level forest-1 with 1 star and 9 points.",
+    "Paid 1 coin for finishing level forest-1 with 1 star and 10 points.",
+    "Paid 1 coin for finishing level forest-1 with 2 stars and 1 point.",
+    "Credited 7 coins for pack (transaction t1).",
+  ]
+  expect merged.save.stock == []
+}
+
+test "equal finishes in one history are each paid, even if they tie with the best" {
+  phone = playing(List.filled(3, forest(3, 950)))
+  expect merge(veteran, phone, History {}, rules).save
+    == Save { ..veteran, coins: 35, paid_finishes: phone.finishes }
+}
+
+test "finishes that are sent again aren't paid again, whatever the bonus is by then" {
+  phone = playing([forest(2, 700), forest(2, 700), forest(0, 40)])
+  save = merge(veteran, phone, History {}, rules).save
+  later = Rules { ..rules, finish_bonus: each(0, 10, 25) }
+  expect merge(save, History {}, phone, later) == Merged { save, adjustments: [] }
+}
+
+test "a history that has grown since it was sent is paid for just its new finishes" {
+  save = merge(veteran, playing([forest(2, 700), forest(0, 40)]), History {}, rules).save
+  grown = playing([forest(2, 700), forest(0, 40), forest(2, 700), forest(1, 40)])
+  expect texts(merge(save, grown, History {}, rules)) == [
+    "Paid 10 coins for finishing level forest-1 with 1 star and 40 points.",
+    "Paid 10 coins for finishing level forest-1 with 2 stars and 700 points.",
+  ]
+}
+
+test "a finish that was merged with no bonus is paid once when there is one" {
+  phone = playing([forest(2, 800)])
+  unpaid = merge(Save {}, phone, History {}, Rules { ..rules, finish_bonus: 0 }).save
+  paid = merge(unpaid, phone, History {}, rules).save
+  expect (unpaid.coins, paid.coins) == (0, 10)
+  expect merge(paid, phone, History {}, rules).save == paid
+}
