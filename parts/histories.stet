@@ -9,6 +9,7 @@ import ./values { Day, Id }
 
 // What one device did since it last got a save. The order of each list doesn't matter.
 pub data History {
+  // List each finish once for each time that it was played.
   finishes: List<Level> = [],
   // Leave out a purchase until it's verified, and pass it to a later merge. Meanwhile don't store a
   // merge that forgives overspending or overuse, or the player could have that purchase's coins or
@@ -26,7 +27,13 @@ pub data History {
 // Makes one history of two. Sorting leaves no trace of which device an entry came from, so nothing
 // after this can favor either.
 pub fn pool(first: History, second: History) -> History {
-  claim is_permutation(result.finishes, first.finishes + second.finishes)
+  // A finish has no id, so one that both devices send is the same play, but equal ones in one
+  // history are replays.
+  claim every finish: Level {
+    result.finishes.count_of(finish)
+      == max(first.finishes.count_of(finish), second.finishes.count_of(finish))
+  }
+
   claim is_permutation(
     result.verified_purchases,
     first.verified_purchases + second.verified_purchases,
@@ -38,7 +45,7 @@ pub fn pool(first: History, second: History) -> History {
   claim is_permutation(result.uses, first.uses + second.uses)
 
   History {
-    finishes: combine(first.finishes, second.finishes),
+    finishes: combine(first.finishes, once.surplus(second.finishes, first.finishes)),
     verified_purchases: combine(first.verified_purchases, second.verified_purchases),
     check_ins: combine(first.check_ins, second.check_ins),
     claims: combine(first.claims, second.claims),

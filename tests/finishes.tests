@@ -139,3 +139,13 @@ test "a finish that was merged with no bonus is paid once when there is one" {
   expect (unpaid.coins, paid.coins) == (0, 10)
   expect merge(paid, phone, History {}, rules).save == paid
 }
+
+test "a finish that both devices send counts as often as the one that has more of it" {
+  phone = playing([forest(2, 700), forest(0, 40), forest(2, 700)])
+  tablet = playing([forest(2, 700), forest(1, 40)])
+  merged = merge(Save {}, phone, tablet, rules)
+  expect merged.save.paid_finishes == [forest(0, 40), forest(1, 40), forest(2, 700), forest(2, 700)]
+  expect merged.save.coins == 40
+  expect merge(Save {}, tablet, phone, rules) == merged
+  expect merge(merged.save, phone, phone, rules).save == merged.save
+}
