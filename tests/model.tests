@@ -2,7 +2,7 @@
 // are few names and days, so the save and the two devices often overlap.
 
 import ../savemerge { Merged, Rules, Save, merge }
-import ../parts/adjustments { Adjustment, Improvement, StreakChange }
+import ../parts/adjustments { Adjustment, FinishBonus, Improvement, StreakChange }
 import ../parts/boosters { BoosterCount }
 import ../parts/histories { History }
 import ../parts/levels { Level }
@@ -54,6 +54,7 @@ const usual_rules = Rules {
     Reward { id: "r4", goal: :level(LevelGoal { id: "b", stars: 0 }), coins: 0 },
   ],
   booster_prices: [BoosterPrice { booster: "hint", price: 9 }],
+  finish_bonus: 2,
 }
 
 type Target = gift | level(Name, Small) | total_stars(Small, Small) | streak(Small)
@@ -66,6 +67,7 @@ data Season {
   daily: Bundle,
   hint_price: u16?,
   undo_price: u16?,
+  finish_bonus: u16?,
 }
 
 fn Season.rules(self) -> Rules {
@@ -87,7 +89,14 @@ fn Season.rules(self) -> Rules {
   booster_prices = [("undo", @undo_price), ("hint", @hint_price)].filter_map(
     ((booster, price)) => BoosterPrice { booster, price: try price }
   )
-  Rules { calendar, daily_bonus: @bonus, rewards, daily_boosters: @daily.counts(), booster_prices }
+  Rules {
+    calendar,
+    daily_bonus: @bonus,
+    rewards,
+    daily_boosters: @daily.counts(),
+    booster_prices,
+    finish_bonus: @finish_bonus else 0,
+  }
 }
 
 fn pack(name: Name, boosters: [BoosterCount]) -> Purchase {
@@ -126,6 +135,16 @@ fn history(actions: [Action]) -> History {
   }
 
   played
+}
+
+// The play of both devices, without the tablet's copies of the phone's finishes.
+fn joined(phone: [Action], tablet: [Action]) -> List<Action> {
+  var rest = copy tablet
+  for action in phone {
+    if action is :finish(_, _, _) and rest.find(action) is some(at) { _ = rest.remove(at) }
+  }
+
+  phone + rest
 }
 
 // What a line says of a booster: its text and subject, its booster and count, and its coins.
@@ -212,6 +231,16 @@ fn model(shared: Save, actions: [Action], rules: Rules) -> (Save, Int, List<Move
     }
   }
 
+  var sent_again = copy shared.paid_finishes
+  for finish in history(actions).finishes {
+    if sent_again.find(finish) is some(at) {
+      _ = sent_again.remove(at)
+    } else if rules.finish_bonus > 0 {
+      save.paid_finishes.push(finish)
+      balance += rules.finish_bonus
+    }
+  }
+
   save.streak = Streak {
     current: run_ending(save.days, if save.days.has(today) { today } else { today - 1 }),
     longest: save.days.map(day => run_ending(save.days, day)).max() else 0,
@@ -267,6 +296,7 @@ fn in_order(take save: Save) -> Save {
   save.spends.sort()
   save.unlocks.sort()
   save.uses.sort()
+  save.paid_finishes.sort()
   save
 }
 
@@ -287,7 +317,7 @@ test "a merge agrees with the model" (
 ) {
   rules = each(usual_rules, season.rules())
   shared = save_after(coins, earlier)
-  (expected, shortfall, _) = model(shared, phone + tablet, rules)
+  (expected, shortfall, _) = model(shared, joined(phone, tablet), rules)
   merged = merge(shared, history(phone), history(tablet), rules)
   expect merged.save == expected
   expect forgiven(merged) == if shortfall > 0 { [shortfall] } else { [] }
@@ -325,7 +355,7 @@ test "the boosters' lines agree with the model, and are in order" (
     coins: line.coins(),
   })
 
-  expect moves.sorted() == model(shared, phone + busy, rules).2.sorted()
+  expect moves.sorted() == model(shared, joined(phone, busy), rules).2.sorted()
   expect lines.map(line => place(line)).is_sorted()
 }
 
@@ -402,14 +432,40 @@ test "each change, repeat and refusal has its line, and there are no others" (
   var played = history(phone + tablet)
   played.verified_purchases.sort()
   played.spends.sort()
-  expected = notices(shared, model(shared, phone + tablet, rules).0, played, rules)
+  expected = notices(shared, model(shared, joined(phone, tablet), rules).0, played, rules)
   lines = merge(shared, history(phone), history(tablet), rules).adjustments
     .filter(line => what_it_counts(line) is none and line is not :overspending_forgiven(_))
-    .filter(line => line.booster() == "")  // The test above has these.
+    .filter(line => line.booster() == "")         // The test above has these.
+    .filter(line => line is not :finish_paid(_))  // And the one below has these.
   expect lines.size == expected.size
   for line in expected {
     expect lines.count(other => other == line) == expected.count(other => other == line)
   }
+}
+
+test "each finish that the model pays has its line, straight after those about levels" (
+  earlier: List<Action>,
+  phone: List<Action>,
+  tablet: List<Action>,
+  season: Season,
+  replays: [List<(Name, Small)>; 3],
+) {
+  // The extra finishes make equal ones common, in the save and on both devices.
+  rules = each(usual_rules, season.rules())
+  shared = save_after(10, earlier + finishing(replays[0]))
+  (first, second) = (phone + finishing(replays[1]), tablet + finishing(replays[2]))
+  var paid = model(shared, joined(first, second), rules).0.paid_finishes
+  for finish in shared.paid_finishes { _ = paid.remove(paid.find(finish) else panic("it's kept")) }
+
+  lines = merge(shared, history(first), history(second), rules).adjustments
+  start = lines.count(line => line is :level_finished(_) | :level_improved(_))
+  expect lines.count(line => line is :finish_paid(_)) == paid.size
+  expect lines[start..start + paid.size]
+    == paid.map(finish => Adjustment.finish_paid(FinishBonus { finish, coins: rules.finish_bonus }))
+}
+
+fn finishing(replays: [(Name, Small)]) -> List<Action> {
+  replays.map(((name, score)) => Action.finish(name, 3, score))
 }
 
 test "neither the device nor the order of its play matters" (
@@ -422,7 +478,12 @@ test "neither the device nor the order of its play matters" (
   shared = save_after(10, earlier)
   merged = merge(shared, history(phone), history(tablet), rules)
   expect merge(shared, history(tablet), history(phone), rules) == merged
-  expect merge(shared, History {}, history((phone + tablet).reversed()), rules) == merged
+  expect merge(shared, History {}, history(joined(phone, tablet).reversed()), rules) == merged
+
+  // Only the finish bonus can tell a finish on both devices from two on one.
+  unpaid = Rules { ..rules, finish_bonus: 0 }
+  expect merge(shared, History {}, history((phone + tablet).reversed()), unpaid)
+    == merge(shared, history(phone), history(tablet), unpaid)
 }
 
 test "play that's sent again changes nothing" (
@@ -450,7 +511,7 @@ test "merges agree with the model as the rules change and old play is sent again
     rules = round.season.rules()
     phone = if round.resends { played + round.phone } else { copy round.phone }
     merged = merge(save, history(phone), history(round.tablet), rules)
-    expect merged.save == model(save, phone + round.tablet, rules).0
+    expect merged.save == model(save, joined(phone, round.tablet), rules).0
     for name in merged.adjustments.filter_map(line => what_it_counts(line)) {
       expect paid.add(name)
     }
