@@ -44,7 +44,7 @@ void release(void* block) {
 
 const savemerge_Allocator allocator{allocate, allocate_zeros, resize, release};
 
-const Rules rules{.calendar = {.earliest = 0, .today = 99}, .daily_bonus = 5};
+const Rules rules{.calendar = {.earliest = 0, .today = 99}, .daily_bonus = 5, .finish_bonus = 1};
 
 // The ids are long, so that the library needs new blocks in each part of the merge.
 History play(int count) {

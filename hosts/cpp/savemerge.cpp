@@ -21,7 +21,8 @@ class Lender {
             .spends = list<savemerge_SpendList>(save.spends),
             .unlocks = list<savemerge_TextList>(save.unlocks),
             .stock = list<savemerge_BoosterCountList>(save.stock),
-            .uses = list<savemerge_BoosterUseList>(save.uses)};
+            .uses = list<savemerge_BoosterUseList>(save.uses),
+            .paid_finishes = list<savemerge_LevelList>(save.paid_finishes)};
   }
 
   savemerge_History lend(const History& history) {
@@ -39,7 +40,8 @@ class Lender {
             .daily_bonus = rules.daily_bonus,
             .rewards = list<savemerge_RewardList>(rules.rewards),
             .daily_boosters = list<savemerge_BoosterCountList>(rules.daily_boosters),
-            .booster_prices = list<savemerge_BoosterPriceList>(rules.booster_prices)};
+            .booster_prices = list<savemerge_BoosterPriceList>(rules.booster_prices),
+            .finish_bonus = rules.finish_bonus};
   }
 
  private:
@@ -176,7 +178,8 @@ Save own(const savemerge_Save& save) {
           .spends = own_all(save.spends),
           .unlocks = own_all(save.unlocks),
           .stock = own_all(save.stock),
-          .uses = own_all(save.uses)};
+          .uses = own_all(save.uses),
+          .paid_finishes = own_all(save.paid_finishes)};
 }
 
 Adjustment describe(Heap& heap, const savemerge_Adjustment& line) {

@@ -88,11 +88,12 @@ struct Save {
   std::vector<Id> unlocks{};
   std::vector<BoosterCount> stock{};
   std::vector<BoosterUse> uses{};
+  std::vector<Level> paid_finishes{};  // Keep its repeats, since each one was a payment.
   bool operator==(const Save&) const = default;
 };
 
 struct History {
-  std::vector<Level> finishes{};
+  std::vector<Level> finishes{};  // List each once for each time that it was played.
   std::vector<Purchase> verified_purchases{};
   std::vector<Day> check_ins{};
   std::vector<Id> claims{};
@@ -126,6 +127,7 @@ struct Rules {
   std::vector<Reward> rewards{};
   std::vector<BoosterCount> daily_boosters{};  // These come with each day's bonus.
   std::vector<BoosterPrice> booster_prices{};  // Overuse of one that isn't listed is forgiven.
+  Coins finish_bonus = 0;                      // What each finish earns, even if it's a replay.
 };
 
 struct Adjustment {
@@ -152,6 +154,7 @@ struct Adjustment {
     use_repeated = savemerge_Adjustment_use_repeated,
     overuse_charged = savemerge_Adjustment_overuse_charged,
     overuse_forgiven = savemerge_Adjustment_overuse_forgiven,
+    finish_paid = savemerge_Adjustment_finish_paid,
   };
 
   Kind kind;

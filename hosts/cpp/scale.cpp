@@ -40,7 +40,8 @@ int main(int argc, char** argv) {
   Rules rules{.calendar = {.earliest = 0, .today = total - 1},
               .daily_bonus = 1,
               .daily_boosters = {{"hint", 1}},
-              .booster_prices = {{"undo", 3}}};
+              .booster_prices = {{"undo", 3}},
+              .finish_bonus = 5};
   for (int i = 0; i < total; i++) {
     rules.rewards.push_back({std::to_string(i), LevelGoal{std::to_string(i), 3}, 2});
   }
@@ -52,13 +53,14 @@ int main(int argc, char** argv) {
 
   const Adjustment& last = merged.adjustments.back();
   const bool is_right = std::ssize(merged.save.levels) == total &&
+                        std::ssize(merged.save.paid_finishes) == total &&
                         std::ssize(merged.save.purchases) == total &&
                         std::ssize(merged.save.rewards) == total &&
                         std::ssize(merged.save.stock) == total + 1 &&
                         merged.save.stock.back() == BoosterCount{"hint", total} &&
                         merged.save.streak == Streak{total, total} && merged.save.coins == 0 &&
                         last.kind == Adjustment::Kind::overspending_forgiven &&
-                        last.coins == Coins{total} * (20 + 4 + 3 - 10 - 2 - 1) &&
+                        last.coins == Coins{total} * (20 + 4 + 3 - 10 - 2 - 1 - 5) &&
                         merge(merged.save, tablet, phone, rules).save == merged.save;
   if (!is_right) std::fputs("the merged save is wrong\n", stderr);
   return is_right ? 0 : 1;

@@ -285,8 +285,34 @@ void boosters_cross_whole() {
   check_boosters_cross(Id(2 << 20, 'x'), 1);
 }
 
-// A server that logs a kind as a number gets the ones that it did before there were boosters.
+// Puts `n` in the finish bonus and a score, and `id` in the level's id.
+void check_finish_bonus_crosses(const Id& id, const Coins n) {
+  const Rules paying{.calendar = {1, 1}, .finish_bonus = n};
+  const Level finish{id, 255, n};
+  const Merged first = merge({}, {.finishes = {finish}}, {}, paying);
+  CHECK(first.save == Save{.coins = n, .levels = {finish}, .paid_finishes = {finish}});
+  CHECK(lines_of(first) == Lines{{Kind::level_finished, id, 0}, {Kind::finish_paid, id, n}});
+
+  // The save that comes back tells the finish that's sent again from the replay that ties with it.
+  const History grown{.finishes = {finish, finish}, .spends = {{"s1", "hint", n}}};
+  const Merged second = merge(first.save, grown, {}, paying);
+  CHECK(lines_of(second) == Lines{{Kind::finish_paid, id, n}, {Kind::spend_charged, "s1", -n}});
+  CHECK(second.save.coins == n && second.save.paid_finishes == grown.finishes);
+  CHECK(merge(second.save, {}, grown, paying).save == second.save);
+}
+
+void the_finish_bonus_crosses_whole() {
+  for (int bits = 1; bits < 63; bits++) {
+    check_finish_bonus_crosses("x", (Coins{1} << bits) - 1);
+    check_finish_bonus_crosses("x", (Coins{1} << bits) + 1);
+  }
+  check_finish_bonus_crosses("夜", std::numeric_limits<Coins>::max());
+  check_finish_bonus_crosses(Id(2 << 20, 'x'), 1);
+}
+
+// A server that logs a kind as a number gets the ones that it did before there were newer kinds.
 static_assert(int(Kind::overspending_forgiven) == 16);
+static_assert(int(Kind::overuse_forgiven) == 21);
 static_assert(int(MergeError::Kind::too_many_coins) == 2);
 
 void swapping_or_resending_changes_nothing() {
@@ -362,6 +388,8 @@ void a_bad_value_throws_and_later_merges_work() {
   CHECK(thrown<Invalid>({}, {.claims = {"not UTF-8: \xff"}}, rules));
   CHECK(thrown<Invalid>({}, {.verified_purchases = {{"t1", "pack", -30}}}, rules));
   CHECK(thrown<Invalid>({}, {}, {.calendar = {1, 2}, .daily_bonus = -1}));
+  CHECK(thrown<Invalid>({}, {}, {.calendar = {1, 2}, .finish_bonus = -1}));
+  CHECK(thrown<Invalid>({.paid_finishes = {{"", 1, 1}}}, {}, rules));
   CHECK(thrown<Invalid>({}, {}, {.calendar = {1, 2}, .rewards = {{"r", Gift{}, -1}}}));
   CHECK(thrown<Invalid>({}, {}, {.calendar = {.earliest = 2, .today = 1}}));
   CHECK(thrown<Invalid>({}, {}, {.calendar = {1, 2}, .rewards = {{"r", StreakGoal{-1}, 1}}}));
@@ -391,6 +419,7 @@ int main() {
   goals_and_streaks_cross_whole();
   days_cross_whole();
   boosters_cross_whole();
+  the_finish_bonus_crosses_whole();
   swapping_or_resending_changes_nothing();
   a_new_player_has_nothing();
   a_refused_merge_says_why();
