@@ -45,7 +45,7 @@ pub fn pool(first: History, second: History) -> History {
   claim is_permutation(result.uses, first.uses + second.uses)
 
   History {
-    finishes: combine(first.finishes, once.surplus(second.finishes, first.finishes)),
+    finishes: overlay(first.finishes.sorted(), second.finishes.sorted()),
     verified_purchases: combine(first.verified_purchases, second.verified_purchases),
     check_ins: combine(first.check_ins, second.check_ins),
     claims: combine(first.claims, second.claims),
@@ -56,6 +56,25 @@ pub fn pool(first: History, second: History) -> History {
 }
 
 fn combine<T: Copy + Ordered>(first: [T], second: [T]) -> List<T> { (first + second).sorted() }
+
+// Joins two sorted lists into one, taking just one of each equal pair that they share. This runs
+// even with no finish bonus, so it avoids the hashing in `once.surplus`.
+fn overlay(first: [Level], second: [Level]) -> List<Level> {
+  var all = List<Level>(), i: Size = 0, j: Size = 0
+  all.reserve(first.size + second.size)
+  while i < first.size or j < second.size {
+    if j == second.size or (i < first.size and first[i] < second[j]) {
+      all.push(first[i])
+      i += 1
+    } else {
+      all.push(second[j])
+      if i < first.size and first[i] == second[j] { i += 1 }
+      j += 1
+    }
+  }
+
+  all
+}
 
 pub proof fn pool_is_symmetric(a: History, b: History) {
   claim if pool(a, b) returns ab {
