@@ -46,7 +46,7 @@ pub data Save {
   paid_finishes: List<Level> = [],
 }
 
-// Each list is in rising order, so nothing is in it twice.
+// Each list is in rising order, so nothing is in it twice but a finish that was paid twice.
 spec fn Save.is_tidy(self) -> Bool {
   once.is_rising(@levels.map(level => level.id))
     and once.is_rising(@purchases.map(purchase => purchase.transaction))
@@ -56,6 +56,7 @@ spec fn Save.is_tidy(self) -> Bool {
     and once.is_rising(@unlocks)
     and stock.is_tidy(@stock)
     and once.is_rising(@uses)
+    and @paid_finishes.is_sorted()
 }
 
 pub data Rules {
@@ -156,6 +157,7 @@ spec fn is_beyond_real_play(shared: Save, played: History, rules: Rules) -> Bool
 
 spec fn most_income(played: History, rules: Rules) -> Int {
   played.verified_purchases.sum(purchase => purchase.coins)
+    + played.finishes.size * rules.finish_bonus
     + played.check_ins.size * rules.daily_bonus
     + rules.rewards.sum(reward => reward.coins)
 }
@@ -171,6 +173,10 @@ spec fn most_overuse(played: History, rules: Rules) -> Int {
 // What every merge promises of the progress and its lines, given the play of both devices.
 spec fn Merged.is_faithful(self, shared: Save, played: History, rules: Rules) -> Bool {
   levels.are_best(@save.levels, shared.levels + played.finishes)
+    and finishes.are_paid_once(
+      @adjustments, shared.paid_finishes, played.finishes, @save.paid_finishes, rules.finish_bonus,
+    )
+    and finishes.are_paid_in_full(@adjustments, rules.finish_bonus)
     and purchases.are_kept(@save.purchases, shared.purchases + played.verified_purchases)
     and purchases.are_credited_once(
       @adjustments, shared.purchases, played.verified_purchases, @save.purchases,
@@ -220,6 +226,51 @@ pub proof fn devices_can_be_swapped(shared: Save, phone: History, tablet: Histor
   }
 
   pool_is_symmetric(phone, tablet)
+}
+
+// **Replays.** A finish on either device that the save has never paid for earns the whole bonus,
+// however poor it is, and each level still has the best that was reached anywhere.
+pub proof fn replays_are_paid(shared: Save, phone: History, tablet: History, rules: Rules) {
+  claim if merge(shared, phone, tablet, rules) returns merged {
+    every finish in phone.finishes + tablet.finishes {
+      if rules.finish_bonus > 0 and not shared.paid_finishes.has(finish) {
+        any line in merged.adjustments {
+          line is :finish_paid(paid)
+            and paid.finish == finish
+            and line.coins() == rules.finish_bonus
+        }
+      }
+    }
+  }
+
+  claim if merge(shared, phone, tablet, rules) returns merged {
+    levels.are_best(merged.save.levels, shared.levels + phone.finishes + tablet.finishes)
+  }
+
+  if merge(shared, phone, tablet, rules) returns merged {
+    spec played = pool(phone, tablet).finishes
+    levels.best_ignores_copies(
+      merged.save.levels,
+      shared.levels + played,
+      shared.levels + phone.finishes + tablet.finishes,
+    )
+    prove every finish in phone.finishes + tablet.finishes {
+      if rules.finish_bonus > 0 and not shared.paid_finishes.has(finish) {
+        any line in merged.adjustments {
+          line is :finish_paid(paid)
+            and paid.finish == finish
+            and line.coins() == rules.finish_bonus
+        }
+      }
+    } by {
+      if rules.finish_bonus > 0 and not shared.paid_finishes.has(finish) {
+        finishes.a_new_finish_is_paid(
+          finish, merged.adjustments, shared.paid_finishes, played, merged.save.paid_finishes,
+          rules.finish_bonus,
+        )
+      }
+    }
+  }
 }
 
 fn apply(shared: Save, played: History, rules: Rules) -> Merged {
@@ -398,10 +449,16 @@ fn reconcile(shared: Save, played: History, rules: Rules) -> Merged {
   (unlocks, unlock_lines) = spending.merge_unlocks(shared.unlocks, played.unlocks)
 
   // Each part has lines of its own kinds, so joining them leaves what it counted unchanged.
-  spec before_rewards = level_lines + purchase_lines + day_lines + streak_lines
+  spec before_purchases = level_lines + finish_lines
+  spec before_rewards = before_purchases + purchase_lines + day_lines + streak_lines
   spec after_rewards = spend_lines + unlock_lines
-  proof purchases.others_credit_nothing(
+  proof finishes.others_pay_no_finish(
     level_lines,
+    finish_lines,
+    purchase_lines + day_lines + streak_lines + reward_lines + after_rewards,
+  )
+  proof purchases.others_credit_nothing(
+    before_purchases,
     purchase_lines,
     day_lines + streak_lines + reward_lines + after_rewards,
     shared.purchases,
@@ -409,7 +466,7 @@ fn reconcile(shared: Save, played: History, rules: Rules) -> Merged {
     bought,
   )
   proof streaks.others_pay_no_day(
-    level_lines + purchase_lines,
+    before_purchases + purchase_lines,
     day_lines,
     streak_lines + reward_lines + after_rewards,
     shared.days,
@@ -435,6 +492,11 @@ fn reconcile(shared: Save, played: History, rules: Rules) -> Merged {
     unlocks,
   )
 
+  prove total(level_lines) == 0 and total(streak_lines) == 0
+  spec income = total(finish_lines) + total(purchase_lines) + total(day_lines) + total(reward_lines)
+  spec charges = total(spend_lines) + total(unlock_lines)
+  prove 0 <= income <= most_income(played, rules) and -most_charges(played) <= charges <= 0
+
   adjustments = level_lines
     + finish_lines
     + purchase_lines
@@ -443,6 +505,10 @@ fn reconcile(shared: Save, played: History, rules: Rules) -> Merged {
     + reward_lines
     + spend_lines
     + unlock_lines
+  prove total(adjustments) == income + charges
+  prove finishes.are_paid_once(
+    adjustments, shared.paid_finishes, played.finishes, paid_finishes, rules.finish_bonus,
+  )
   prove purchases.are_credited_once(
     adjustments, shared.purchases, played.verified_purchases, bought,
   )

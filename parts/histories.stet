@@ -27,6 +27,12 @@ pub data History {
 // Makes one history of two. Sorting leaves no trace of which device an entry came from, so nothing
 // after this can favor either.
 pub fn pool(first: History, second: History) -> History {
+  claim result.finishes.is_sorted()
+
+  claim every finish: Level {
+    result.finishes.has(finish) == (first.finishes.has(finish) or second.finishes.has(finish))
+  }
+
   // A finish has no id, so one that both devices send is the same play, but equal ones in one
   // history are replays.
   claim every finish: Level {
@@ -60,13 +66,38 @@ fn combine<T: Copy + Ordered>(first: [T], second: [T]) -> List<T> { (first + sec
 // Joins two sorted lists into one, taking just one of each equal pair that they share. This runs
 // even with no finish bonus, so it avoids the hashing in `once.surplus`.
 fn overlay(first: [Level], second: [Level]) -> List<Level> {
+  proved require first.is_sorted(), second.is_sorted()
+  claim result.is_sorted()
+  claim every finish: Level {
+    result.count_of(finish) == max(first.count_of(finish), second.count_of(finish))
+  }
+
   var all = List<Level>(), i: Size = 0, j: Size = 0
   all.reserve(first.size + second.size)
   while i < first.size or j < second.size {
+    invariant i <= first.size and j <= second.size and all.is_sorted()
+    invariant if i < first.size {
+      every done in all { done <= first[i] }
+    }
+
+    invariant if j < second.size {
+      every done in all { done <= second[j] }
+    }
+
+    invariant every finish: Level {
+      all.count_of(finish) + max(first[i..].count_of(finish), second[j..].count_of(finish))
+        == max(first.count_of(finish), second.count_of(finish))
+    }
+
     if j == second.size or (i < first.size and first[i] < second[j]) {
+      prove second[j..].count_of(first[i]) == 0
+      prove first[i..] == [first[i]] + first[i + 1..]
       all.push(first[i])
       i += 1
     } else {
+      prove if i < first.size and first[i] != second[j] { first[i..].count_of(second[j]) == 0 }
+      prove if i < first.size { first[i..] == [first[i]] + first[i + 1..] }
+      prove second[j..] == [second[j]] + second[j + 1..]
       all.push(second[j])
       if i < first.size and first[i] == second[j] { i += 1 }
       j += 1
@@ -83,7 +114,10 @@ pub proof fn pool_is_symmetric(a: History, b: History) {
 
   purchases.purchases_are_sortable(a.verified_purchases + b.verified_purchases)
   spending.spends_are_sortable(a.spends + b.spends)
-  sorting_hides_the_order(a.finishes, b.finishes)
+  if pool(a, b) returns ab {
+    if pool(b, a) returns ba { levels.same_counts_are_equal(ab.finishes, ba.finishes) }
+  }
+
   sorting_hides_the_order(a.verified_purchases, b.verified_purchases)
   sorting_hides_the_order(a.check_ins, b.check_ins)
   sorting_hides_the_order(a.claims, b.claims)

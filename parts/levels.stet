@@ -74,3 +74,22 @@ pub proof fn best_is_kept(best: [Level], again: [Level], saved: [Level], finishe
 
   once.same_entries_are_equal(again, best)
 }
+
+pub proof fn same_counts_are_equal(a: [Level], b: [Level]) {
+  require a.is_sorted(), b.is_sorted()
+  require every finish: Level { a.count_of(finish) == b.count_of(finish) }
+  claim identical(a, b)
+
+  prove is_permutation(a, b)
+
+  permutation_sorted(a, b, (x, y) => x < y)
+}
+
+pub proof fn best_ignores_copies(best: [Level], finishes: [Level], others: [Level]) {
+  require are_best(best, finishes)
+  require every finish: Level { finishes.has(finish) == others.has(finish) }
+  claim are_best(best, others)
+
+  prove every finish in others { finishes.has(finish) }
+  prove every finish in finishes { others.has(finish) }
+}

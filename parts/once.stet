@@ -57,9 +57,31 @@ pub fn sift<T: Owned + Copy + Key + Ordered>(saved: [T], reported: [T]) -> Sifte
 // For entries that may rightly be equal. Returns those of `reported`, in the same order, that are
 // left when each of `known` has canceled one copy of itself.
 pub fn surplus<T: Owned + Copy + Key>(reported: [T], known: [T]) -> List<T> {
+  claim every entry: T {
+    result.count_of(entry) == max(reported.count_of(entry) - known.count_of(entry), 0)
+  }
+
+  claim result.size <= reported.size
+
   var unmatched = Map<T, Int>(), left = List<T>()
-  for entry in known { unmatched.increment(entry) }
-  for entry in reported {
+  for at, entry in known {
+    invariant every other: T { (unmatched.get(other) else 0) == known[..at].count_of(other) }
+
+    unmatched.increment(entry)
+  }
+
+  for at, entry in reported {
+    invariant every other: T {
+      (unmatched.get(other) else 0)
+        == max(known.count_of(other) - reported[..at].count_of(other), 0)
+    }
+
+    invariant every other: T {
+      left.count_of(other) == max(reported[..at].count_of(other) - known.count_of(other), 0)
+    }
+
+    invariant left.size <= at
+
     if edit unmatched.get(entry) is some(copies) and copies > 0 {
       copies -= 1
     } else {

@@ -15,6 +15,9 @@ spec fn remembers(later: Save, earlier: Save) -> Bool {
     and (every spend in earlier.spends { later.spends.has(spend) })
     and (every item in earlier.unlocks { later.unlocks.has(item) })
     and (every use in earlier.uses { later.uses.has(use) })
+    and (every finish: Level {
+      later.paid_finishes.count_of(finish) >= earlier.paid_finishes.count_of(finish)
+    })
 }
 
 // **Nothing is forgotten.** A save remembers itself, so by this, every save after it does too.
@@ -54,6 +57,24 @@ pub proof fn nothing_counts_twice(earlier: Sync, later: Sync) {
       }
     }
   }
+}
+
+// **No finish is paid twice.** Equal finishes can only be told apart by counting. So two merges
+// together never pay for a finish more often than one of their histories lists it.
+pub proof fn no_finish_is_paid_twice(earlier: Sync, later: Sync, finish: Level) {
+  claim if earlier.run() returns before {
+    if later.run() returns after {
+      if remembers(later.shared, before.save) {
+        finishes.times_paid(finish, before.adjustments)
+            + finishes.times_paid(finish, after.adjustments)
+          <= max(earlier.times_listed(finish), later.times_listed(finish))
+      }
+    }
+  }
+}
+
+spec fn Sync.times_listed(self, finish: Level) -> Int {
+  max(@first.finishes.count_of(finish), @second.finishes.count_of(finish))
 }
 
 proof fn what_is_remembered_is_not_new(before: Merged, after: Merged, earlier: Save, later: Save) {
@@ -115,12 +136,15 @@ spec fn counts_what_is_new(line: Adjustment, before: Save, after: Save) -> Bool 
 
 // **Resending.** Play that's sent again, to any later save and under any rules, costs nothing. It
 // can only bring a day's bonus or a reward, and by `nothing_counts_twice`, only for the first time.
+// It can bring the finish bonus only if there was none when it was first sent.
 pub proof fn resending_costs_nothing(sync: Sync, later: Save, later_rules: Rules) {
   claim if sync.run() returns merged {
     if merge(later, sync.first, sync.second, later_rules) returns again {
       if remembers(later, merged.save) {
         again.save.coins >= later.coins and every line in again.adjustments {
-          (line.coins() == 0 or line is :check_in_paid(_) | :reward_granted(_))
+          (line.coins() == 0
+              or line is :check_in_paid(_) | :reward_granted(_)
+              or (line is :finish_paid(_) and sync.rules.finish_bonus == 0))
             and (line.count() == 0
               or (line is :booster_added(gain) and gain.source is :check_in(_) | :reward(_)))
         }
@@ -134,6 +158,12 @@ pub proof fn resending_costs_nothing(sync: Sync, later: Save, later_rules: Rules
         spec played = pool(sync.first, sync.second)
         merged_play_is_known(merged, later, sync.shared, played, sync.rules)
         known_play_is_free(again, later, played, later_rules)
+        if sync.rules.finish_bonus > 0 {
+          finishes.known_finishes_are_not_paid(
+            again.adjustments, later.paid_finishes, played.finishes, again.save.paid_finishes,
+            later_rules.finish_bonus,
+          )
+        }
       }
     }
   }
@@ -175,7 +205,11 @@ proof fn known_play_is_free(merged: Merged, shared: Save, played: History, rules
   require knows(shared, played)
 
   claim every line in lines {
-    line.coins() == 0 or line is :check_in_paid(_) | :reward_granted(_) | :overspending_forgiven(_)
+    line.coins() == 0
+      or line is :finish_paid(_)
+        | :check_in_paid(_)
+        | :reward_granted(_)
+        | :overspending_forgiven(_)
   }
 
   claim every line in lines {
@@ -282,6 +316,8 @@ proof fn replay_adds_nothing(
   spec a = merged.save
   spec b = again.save
   levels.best_is_kept(a.levels, b.levels, shared.levels, played.finishes)
+  levels.same_counts_are_equal(a.paid_finishes, b.paid_finishes)
+  finishes.each_line_is_counted(again.adjustments)
   known_purchases_are_not_credited(again, a, played, rules)
   prove every purchase in b.purchases { a.purchases.has(purchase) }
   prove every purchase in a.purchases { purchases.has_copy(b.purchases, purchase) }
@@ -313,6 +349,7 @@ proof fn replay_adds_nothing(
 
 spec fn pays_or_charges(line: Adjustment) -> Bool {
   line is :purchase_credited(_)
+    | :finish_paid(_)
     | :check_in_paid(_)
     | :reward_granted(_)
     | :spend_charged(_)

@@ -26,6 +26,7 @@ proof fn later_lines_keep_faith(
   }
 
   spec lines = before.adjustments
+  finishes.others_pay_no_finish([], lines, later)
   purchases.others_credit_nothing(
     [],
     lines,
