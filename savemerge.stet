@@ -495,7 +495,6 @@ fn reconcile(shared: Save, played: History, rules: Rules) -> Merged {
   prove total(level_lines) == 0 and total(streak_lines) == 0
   spec income = total(finish_lines) + total(purchase_lines) + total(day_lines) + total(reward_lines)
   spec charges = total(spend_lines) + total(unlock_lines)
-  prove 0 <= income <= most_income(played, rules) and -most_charges(played) <= charges <= 0
 
   adjustments = level_lines
     + finish_lines

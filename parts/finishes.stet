@@ -68,8 +68,6 @@ pub proof fn a_new_finish_is_paid(
   claim any line in lines {
     line is :finish_paid(paid) and paid.finish == finish and line.coins() == bonus
   }
-
-  prove times_paid(finish, lines) > 0
 }
 
 pub proof fn known_finishes_are_not_paid(

@@ -96,8 +96,6 @@ fn overlay(first: [Level], second: [Level]) -> List<Level> {
       i += 1
     } else {
       prove if i < first.size and first[i] != second[j] { first[i..].count_of(second[j]) == 0 }
-      prove if i < first.size { first[i..] == [first[i]] + first[i + 1..] }
-      prove second[j..] == [second[j]] + second[j + 1..]
       all.push(second[j])
       if i < first.size and first[i] == second[j] { i += 1 }
       j += 1

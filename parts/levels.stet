@@ -80,8 +80,6 @@ pub proof fn same_counts_are_equal(a: [Level], b: [Level]) {
   require every finish: Level { a.count_of(finish) == b.count_of(finish) }
   claim identical(a, b)
 
-  prove is_permutation(a, b)
-
   permutation_sorted(a, b, (x, y) => x < y)
 }
 
@@ -89,7 +87,4 @@ pub proof fn best_ignores_copies(best: [Level], finishes: [Level], others: [Leve
   require are_best(best, finishes)
   require every finish: Level { finishes.has(finish) == others.has(finish) }
   claim are_best(best, others)
-
-  prove every finish in others { finishes.has(finish) }
-  prove every finish in finishes { others.has(finish) }
 }

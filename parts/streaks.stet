@@ -77,7 +77,6 @@ pub fn merge_days(
   repeated = sifted.repeats.map(day => Adjustment.check_in_repeated(day))
   refused = doubted.map(day => Adjustment.check_in_refused(day))
   prove are_paid_once(paid, saved, sifted.all)
-  proof others_pay_no_day([], paid, repeated + refused, saved, sifted.all)
   prove total(paid) == paid.size * bonus
   prove total(repeated + refused) == 0
   (sifted.all, paid + repeated + refused)

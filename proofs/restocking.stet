@@ -81,12 +81,6 @@ proof fn settling_stocks_the_save(
     settled.sum(line => gains.times_brought(gain, line, rules.daily_boosters)) == 0
   }
 
-  prove every use: BoosterUse {
-    lines.count_of(:use_counted(use)) == counted.moves.count_of(:use_counted(use))
-  } by {
-    prove above.count_of(:use_counted(use)) == 0
-  }
-
   prove every id: Id { total_of(id, above) == 0 }
   prove every id: Id {
     above.count(line => stock.is_overuse(line) and line.booster() == id) == 0
