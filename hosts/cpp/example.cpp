@@ -15,6 +15,7 @@ int main() {
       .rewards = {{"forest-cleared", LevelGoal{"forest-2", 1}, 50},
                   {"four-day-streak", StreakGoal{4}, 20, {{"undo", 1}}}},
       .booster_prices = {{"undo", 15}},
+      .finish_bonus = 10,
   };
 
   const Save shared{
@@ -36,7 +37,8 @@ int main() {
   };
 
   const History tablet{
-      .finishes = {{"forest-2", 2, 350}},
+      // The replay of forest-1 doesn't beat the best, and still earns the bonus.
+      .finishes = {{"forest-2", 2, 350}, {"forest-1", 1, 500}},
       .check_ins = {monday + 2, monday + 3},
       .claims = {"forest-cleared"},
       .spends = {{"tablet-1", "extra-moves", 90}},

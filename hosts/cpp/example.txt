@@ -1,6 +1,10 @@
   200  Shared save
    +0  Improved level forest-1 from 2 stars and 800 points to 3 stars and 950 points.
    +0  Finished level forest-2 with 2 stars and 400 points.
+  +10  Paid 10 coins for finishing level forest-1 with 1 star and 500 points.
+  +10  Paid 10 coins for finishing level forest-1 with 3 stars and 950 points.
+  +10  Paid 10 coins for finishing level forest-2 with 1 star and 400 points.
+  +10  Paid 10 coins for finishing level forest-2 with 2 stars and 350 points.
  +100  Credited 100 coins for small-pack (transaction store-7041).
    +5  Paid 5 coins for checking in on 2027-01-05.
    +5  Paid 5 coins for checking in on 2027-01-06.
@@ -22,6 +26,6 @@
    +0  Used undo (use phone-3).
    +0  Used undo (use tablet-3).
   -15  Charged 15 coins for overusing undo by 1.
-  +60  Forgave 60 coins of overspending.
+  +20  Forgave 20 coins of overspending.
     0  Merged save
        with 11 x hint
