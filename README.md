@@ -57,6 +57,11 @@ Boosters are optional, and example.cpp shows them. A purchase, a spend or a rewa
 `boosters`, the rules may have `daily_boosters` and `booster_prices`, and a history lists its `uses`.
 The save has the `stock`, and the `uses` that have been counted.
 
+The rules' `finish_bonus` is optional too. It pays for each finish, even a replay, in a `finish_paid`
+line. A finish has no id, so the save keeps its `paid_finishes` to know those that are sent again.
+A replay with exactly the level, stars and score of one that's been paid, or of one on the other
+device, looks the same as that, and can go unpaid. [NOTES.md](NOTES.md) has the details.
+
 The server has to:
 - pass only the purchases that it has verified. While one is waiting to be verified, it mustn't store
   a merge that forgives overspending, or that forgives or charges for overuse. The player may have
@@ -64,6 +69,7 @@ The server has to:
   merge again once the store has answered.
 - give a transaction the same product and coins every time, even if the pack has since changed
 - give each spend, and each use, an id that's unique over all the player's devices
+- list a finish in a history once for each time that it was played, so not join two uploads that overlap
 - check the histories for tampering, since a device is believed and forgiveness has no limit
 - fill in the days of an older save that only has a streak
 - store the whole merged save, and only if the stored one is still the one that it passed in.
@@ -73,6 +79,7 @@ The server has to:
 | What | Rule |
 |-|-|
 | Levels | Each keeps its most stars and its highest score, even from different finishes. |
+| Finishes | Each earns the finish bonus once, on top of any reward. Equal finishes count as often as the history that has more of them, less those that the save has paid for. |
 | Purchases | Each transaction is kept, and credited once. |
 | Check-ins | Each day earns the daily bonus once. A new one outside the rules' calendar is refused, since a device's clock may be wrong. |
 | Streak | It's rebuilt from all the days. The current one ends today or yesterday. |
@@ -91,6 +98,9 @@ that it returns, and `dist/cpp/scale 1000` times one on your machine.
 These hold for every input to the library's `merge`. The claims are in savemerge.stet and parts/, and
 those about one merge after another are in [proofs/resending.stet](proofs/resending.stet).
 - No finished level is lost, and each has exactly the best stars and score that were reached.
+- If there's a finish bonus, a finish that the save has never paid for earns all of it, however poor
+  it is. Equal finishes have one paying line for each that the history with more of them lists, beyond
+  those that were paid, and the save gains an entry for each line. With no bonus there are no such lines.
 - No verified purchase is lost. Each new one has one line that credits it, and a saved one has none.
 - The save has just the rewards that it had and those that are earned. Each new one has one line that
   grants it, and a saved one has none.
@@ -110,13 +120,15 @@ those about one merge after another are in [proofs/resending.stet](proofs/resend
 - No later merge pays or charges again for a transaction, day, reward, spend or item, or counts a use
   again, whatever the devices send and however the rules have changed, so long as each save comes from
   the one before. So none of them brings its boosters again.
+- Likewise, two merges together never pay for a finish more often than one of their histories lists it.
 - Play that's sent again to any later save is never charged, takes no booster and is never overuse,
   and its purchases aren't credited. It can only bring a day's bonus or a reward that the player
-  hasn't had, with its boosters, as when the rules have changed.
+  hasn't had, with its boosters, as when the rules have changed. It can bring the finish bonus only
+  if there was none when it was first sent.
 - Merging the same play into its own result, under the same rules, succeeds, gives the same save and
   moves no coins or boosters.
 - Each of the save's own lists is sorted and has no repeats, even if the shared save's wasn't, and the
-  stock has no zero counts.
+  stock has no zero counts. The exception is that `paid_finishes` repeats a finish for each payment.
 - Swapping the devices gives the same save and the same explanation, or the same refusal.
 - Coins never go below zero, and the lines add up to the change in the balance. A line about a repeat
   or a refusal moves no coins. Forgiven coins have one line, which only brings the balance up to zero.
@@ -128,7 +140,7 @@ those about one merge after another are in [proofs/resending.stet](proofs/resend
 
 The proofs stop at the library's C interface. They can't show that the server verifies purchases,
 gives each spend and use its own id or stores the whole save. A spend or a use that's sent again with
-another id, item or booster is a new one to them.
+another id, item or booster is a new one to them, and so is a finish with other stars or points.
 
 These are only tested, by examples and in part against a plain model on generated play and rules:
 - that each new or better level, changed streak, repeat and refusal has its line
