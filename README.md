@@ -95,12 +95,15 @@ Time and memory grow about in step with the input. A merge takes a microsecond o
 that it returns, and `dist/cpp/scale 1000` times one on your machine.
 
 ## What's proved
-These hold for every input to the library's `merge`. The claims are in savemerge.stet and parts/, and
-those about one merge after another are in [proofs/resending.stet](proofs/resending.stet).
+These hold for every valid input to the library's `merge`. The claims are in savemerge.stet and parts/,
+and those about one merge after another are in [proofs/resending.stet](proofs/resending.stet).
+
+Progress and coins:
 - No finished level is lost, and each has exactly the best stars and score that were reached.
-- If there's a finish bonus, a finish that the save has never paid for earns all of it, however poor
-  it is. Equal finishes have one paying line for each that the history with more of them lists, beyond
-  those that were paid, and the save gains an entry for each line. With no bonus there are no such lines.
+- A finish earns the whole finish bonus, however poor it is, unless it's taken for a repeat (see below).
+  Each payment has one line and one entry in the save, and a bonus of 0 has neither.
+- Finishes that tie in level, stars and score are paid as often as the history with more of them
+  lists them, less the times that the save has already paid.
 - No verified purchase is lost. Each new one has one line that credits it, and a saved one has none.
 - The save has just the rewards that it had and those that are earned. Each new one has one line that
   grants it, and a saved one has none.
@@ -108,46 +111,53 @@ those about one merge after another are in [proofs/resending.stet](proofs/resend
   or charges for it.
 - Each of those lines moves the right amount: the purchase's coins, the rules' bonus or reward, or
   the lowest price that either device gave for the spend or the unlocked item.
-- A new purchase or spend carries exactly the most of each booster that any of its copies gives.
-- Each booster that a credited purchase, charged spend, granted reward or paid day carries has one
-  line that adds its whole count, unless that's 0. There are no other gains.
-- Each use is kept. A new one has one line that takes one of its booster, and a saved one takes none.
-- The stock never goes below zero, and each booster's lines add up to the change in its count.
-  Overuse has one line for a booster, which only brings its count up to zero. It's charged at the
-  rules' price for each use, or forgiven if there's none.
-- No line says that a day or a reward was refused when the save has it.
-- The current and longest streaks are exactly those of the saved days.
-- No later merge pays or charges again for a transaction, day, reward, spend or item, or counts a use
-  again, whatever the devices send and however the rules have changed, so long as each save comes from
-  the one before. So none of them brings its boosters again.
-- Likewise, two merges together never pay for a finish more often than one of their histories lists it.
-- Play that's sent again to any later save is never charged, takes no booster and is never overuse,
-  and its purchases aren't credited. It can only bring a day's bonus or a reward that the player
-  hasn't had, with its boosters, as when the rules have changed. It can bring the finish bonus only
-  if there was none when it was first sent.
-- Merging the same play into its own result, under the same rules, succeeds, gives the same save and
-  moves no coins or boosters.
-- Each of the save's own lists is sorted and has no repeats, even if the shared save's wasn't, and the
-  stock has no zero counts. The exception is that `paid_finishes` repeats a finish for each payment.
-- Swapping the devices gives the same save and the same explanation, or the same refusal.
 - Coins never go below zero, and the lines add up to the change in the balance. A line about a repeat
   or a refusal moves no coins. Forgiven coins have one line, which only brings the balance up to zero.
-- A merge is refused exactly when one of the five reasons above holds, and its error names a reason
-  that does, with the transaction, reward or booster at fault.
-- It's never refused for its coins if the balance plus all the purchases, bonuses and rewards that it
-  could bring fits in 64 bits, and so do all the prices together, with that of each use.
-- A merge never panics on valid arguments, unless memory runs out.
+- No line says that a day or a reward was refused when the save has it.
+- The current and longest streaks are exactly those of the saved days.
 
-The proofs stop at the library's C interface. They can't show that the server verifies purchases,
-gives each spend and use its own id or stores the whole save. A spend or a use that's sent again with
-another id, item or booster is a new one to them, and so is a finish with other stars or points.
+Boosters:
+- A new purchase or spend carries exactly the most of each booster that any of its copies gives.
+- Boosters arrive only with a purchase that's credited, a spend that's charged, a reward that's
+  granted or a day that's paid. Each has one line that adds its whole count, unless that's 0.
+- Each use is kept. A new one has one line that takes one of its booster, and a saved one takes none.
+- The stock never goes below zero, and each booster's lines add up to the change in its count.
+- A booster's overuse has one line, which only brings its count up to zero. It's charged at the
+  rules' price for each use, or forgiven if there's none.
+
+From one merge to the next, so long as each save comes whole from the one before:
+- No transaction, day, reward, spend, unlocked item or use counts twice, in coins or in boosters,
+  whatever the devices send and however the rules have changed.
+- A finish that's sent again isn't paid again. Two merges together never pay for it more often than
+  it's listed in the history that has most of it.
+- Sending the same histories again costs the player no coins or boosters. It can only bring what they
+  haven't had yet: a day's bonus or a reward, with its boosters, or the finish bonus if that was 0
+  the first time.
+- Merging the same play into its own result, under the same rules, succeeds, gives the same save and
+  moves no coins or boosters.
+
+The merge as a whole:
+- Swapping the devices gives the same save and the same explanation, or the same refusal.
+- The save's lists come back sorted, and the stock has no zero counts. Only `paid_finishes` can have
+  two identical entries.
+- A merge is refused exactly when one of the five reasons for `MergeError` holds. Its error names a
+  reason that does, with any transaction, reward or booster at fault.
+- It's never refused for its coins if two totals each fit in 64 bits: the balance plus all that the
+  player could gain, and all that they could be charged, counting every use as overuse.
+- A merge never panics, unless memory runs out.
+
+**It isn't proved that every replay is paid, and some aren't.** The proofs know a finish only by its
+level, stars and score. So a real replay that ties with a paid finish, or with one on the other
+device, can be taken for a repeat, and then it earns nothing and has no line. The other way round, a
+finish that's sent again with other stars or points counts as new, as does a spend or a use with
+another id, item or booster. Nor can the proofs show that the server does its part, as listed above.
 
 These are only tested, by examples and in part against a plain model on generated play and rules:
-- that each new or better level, changed streak, repeat and refusal has its line
+- that each new or better level, changed streak, repeat and refusal has a line, with the right details
 - each line's subject and wording, each error's wording, and the order of the lines, apart from
   forgiven coins being last
-- the C++ interface, with ids of up to 2 MB, amounts, counts and scores of every width up to 64 bits,
-  and several threads
+- handing the arguments and results between C++ and the library, including each line's `coins`,
+  `booster` and `count`. The tests have ids of up to 2 MB, numbers of up to 64 bits and several threads.
 - that a merge frees its memory however it ends, and throws `std::bad_alloc` if there isn't enough
 
 Ids, ranges and UTF-8 are checked on every call.
