@@ -3,7 +3,13 @@
 import ./adjustments { Adjustment, FinishBonus, total }
 import ./levels { Level }
 import ./once
-import ./values { Coins }
+import ./values { Coins, Id }
+
+// A finish with an id, which has to be unique over all the player's devices. Those with the same id
+// and level are copies of one play, whatever their stars and scores.
+pub data IdentifiedFinish { id: Id, level: Level }
+
+IdentifiedFinish is Ordered
 
 pub spec fn times_paid(finish: Level, lines: [Adjustment]) -> Int {
   lines.count(line => line is :finish_paid(paid) and paid.finish == finish)

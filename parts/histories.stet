@@ -1,5 +1,6 @@
 // What the devices did while they were apart.
 
+import ./finishes { IdentifiedFinish }
 import ./levels { Level }
 import ./once
 import ./purchases { Purchase }
@@ -9,7 +10,7 @@ import ./values { Day, Id }
 
 // What one device did since it last got a save. The order of each list doesn't matter.
 pub data History {
-  // List each finish once for each time that it was played.
+  // The finishes that have no id. List each once for each time that it was played.
   finishes: List<Level> = [],
   // Leave out a purchase until it's verified, and pass it to a later merge. Meanwhile don't store a
   // merge that forgives overspending or overuse, or the player could have that purchase's coins or
@@ -22,6 +23,13 @@ pub data History {
   spends: List<Spend> = [],
   unlocks: List<Unlock> = [],
   uses: List<BoosterUse> = [],
+  // The finishes that have an id. Don't list them in `finishes` too.
+  identified_finishes: List<IdentifiedFinish> = [],
+}
+
+// The level, stars and score of each finish, with or without an id.
+pub fn History.all_finishes(self) -> List<Level> {
+  @finishes + @identified_finishes.map(finish => finish.level)
 }
 
 // Makes one history of two. Sorting leaves no trace of which device an entry came from, so nothing
@@ -51,7 +59,7 @@ pub fn pool(first: History, second: History) -> History {
   claim is_permutation(result.uses, first.uses + second.uses)
 
   History {
-    finishes: overlay(first.finishes.sorted(), second.finishes.sorted()),
+    finishes: overlay(first.all_finishes().sorted(), second.all_finishes().sorted()),
     verified_purchases: combine(first.verified_purchases, second.verified_purchases),
     check_ins: combine(first.check_ins, second.check_ins),
     claims: combine(first.claims, second.claims),

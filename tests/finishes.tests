@@ -2,13 +2,14 @@
 
 import ../savemerge { Merged, Rules, Save, merge }
 import ../parts/boosters { BoosterCount }
+import ../parts/finishes { IdentifiedFinish }
 import ../parts/histories { History }
 import ../parts/levels { Level }
 import ../parts/purchases { Purchase }
 import ../parts/rewards { LevelGoal, Reward }
 import ../parts/spending { Spend }
 import ../parts/streaks { Calendar }
-import ../parts/values { Coins }
+import ../parts/values { Coins, Id }
 
 const rules = Rules { calendar: Calendar { earliest: 1, today: 10 }, finish_bonus: 10 }
 const veteran = Save { coins: 5, levels: [forest(3, 950)] }
@@ -148,4 +149,84 @@ test "a finish that both devices send counts as often as the one that has more o
   expect merged.save.coins == 40
   expect merge(Save {}, tablet, phone, rules) == merged
   expect merge(merged.save, phone, phone, rules).save == merged.save
+}
+
+const top = forest(3, 950)
+const top_is_paid: Text = "Paid 10 coins for finishing level forest-1 with 3 stars and 950 points."
+
+fn with_ids(finishes: [(Id, Level)]) -> History {
+  History { identified_finishes: finishes.map(((id, level)) => IdentifiedFinish { id, level }) }
+}
+
+fn topping(ids: [Id]) -> History { with_ids(ids.map(id => (id, top))) }
+
+test "replays with ids are paid when they tie with paid ones, and not when they're sent again" {
+  monday = History {
+    ..topping(["p1", "p2", "p3"]),
+    spends: [Spend { id: "s0", item: "hint", price: 30 }],
+  }
+
+  save = merge(Save {}, monday, History {}, rules).save
+  expect save.coins == 0
+
+  tuesday = History { ..topping(["p4", "p5", "p6"]), spends: paying(25).spends }
+  merged = merge(save, tuesday, History {}, rules)
+  expect texts(merged) == List.filled(3, top_is_paid) + ["Charged 25 coins for hint (spend s1)."]
+  expect merged.save.coins == 5
+  expect merge(merged.save, monday, tuesday, rules).save == merged.save
+}
+
+test "finishes that tie on the two devices are told apart only by their ids" {
+  tablet = History { ..topping(["t1", "p1"]), spends: paying(25).spends }
+  merged = merge(Save {}, topping(["p1", "p2"]), tablet, rules)
+  expect merged.adjustments.map(line => line.coins()) == [0, 10, 10, 10, -25]
+  expect merged.save.coins == 5
+
+  without = merge(Save {}, playing([top, top]), History { ..paying(25), finishes: [top] }, rules)
+  expect without.adjustments.map(line => line.coins()) == [0, 10, 10, -25, 5]
+}
+
+test "a play is known by its id and level, and every copy counts towards the best" {
+  tablet =
+    with_ids([("p1", forest(3, 800)), ("p1", Level { id: "forest-2", stars: 1, score: 100 })])
+  merged = merge(Save {}, with_ids([("p1", forest(2, 900))]), tablet, rules)
+  expect texts(merged) == [
+    "Finished level forest-1 with 3 stars and 900 points.",
+    "Finished level forest-2 with 1 star and 100 points.",
+    "Paid 10 coins for finishing level forest-1 with 3 stars and 800 points.",
+    "Paid 10 coins for finishing level forest-2 with 1 star and 100 points.",
+  ]
+  expect merged.save.coins == 20
+
+  later = merge(merged.save, with_ids([("p1", top)]), History {}, rules)
+  expect texts(later)
+    == ["Improved level forest-1 from 3 stars and 900 points to 3 stars and 950 points."]
+}
+
+test "a finish with an id never matches one with none" {
+  older = Save { coins: 10, levels: [top], paid_finishes: [top] }
+  merged = merge(older, History { ..topping(["p1"]), finishes: [top] }, History {}, rules)
+  expect (texts(merged), merged.save.coins) == ([top_is_paid], 20)
+  expect texts(merge(older, topping(["p1"]), History {}, rules)) == [top_is_paid]
+
+  newer = merge(Save {}, topping(["p1"]), History {}, rules).save
+  expect texts(merge(newer, playing([top]), History {}, rules)) == [top_is_paid]
+}
+
+test "payments go by level, stars and score, with or without an id" {
+  phone = with_ids([("a", forest(2, 9)), ("b", forest(1, 5)), ("a", forest(2, 7))])
+  expect texts(merge(veteran, phone, playing([forest(2, 8)]), rules)) == [
+    "Paid 10 coins for finishing level forest-1 with 1 star and 5 points.",
+    "Paid 10 coins for finishing level forest-1 with 2 stars and 8 points.",
+    "Paid 10 coins for finishing level forest-1 with 2 stars and 9 points.",
+  ]
+}
+
+test "a finish with an id that was merged with no bonus is paid once when there is one" {
+  unpaid = merge(Save {}, topping(["p1"]), History {}, Rules { ..rules, finish_bonus: 0 }).save
+  expect unpaid == Save { levels: [top] }
+  paid = merge(unpaid, topping(["p1"]), History {}, rules).save
+  expect paid.coins == 10
+  expect merge(paid, History {}, topping(["p1"]), Rules { ..rules, finish_bonus: each(0, 10, 25) })
+    == Merged { save: paid, adjustments: [] }
 }
