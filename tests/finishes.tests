@@ -230,3 +230,31 @@ test "a finish with an id that was merged with no bonus is paid once when there 
   expect merge(paid, History {}, topping(["p1"]), Rules { ..rules, finish_bonus: each(0, 10, 25) })
     == Merged { save: paid, adjustments: [] }
 }
+
+// There are few ids, levels and results, so ties and copies are common.
+type Name = a | b | c
+data Sent { id: Name, level: Name, is_top: Bool }
+data Round { phone: List<Sent>, tablet: List<Sent>, bonus: u8 }
+
+fn sending(sent: [Sent]) -> History {
+  with_ids(
+    sent.map(
+      Sent { id, level, is_top } => (
+        id.name,
+        Level { id: level.name, stars: if is_top { 3 } else { 1 }, score: 950 },
+      )
+    )
+  )
+}
+
+test "over any merges, the coins are one bonus for each id and level" (rounds: List<Round>) {
+  var save = Save {}, plays = Set<(Name, Name)>(), earned = 0
+  for Round { phone, tablet, bonus } in rounds {
+    save = merge(save, sending(phone), sending(tablet), Rules { ..rules, finish_bonus: bonus }).save
+    for sent in phone + tablet {
+      if bonus > 0 and plays.add((sent.id, sent.level)) { earned += bonus }
+    }
+
+    expect save.coins == earned
+  }
+}
