@@ -1,11 +1,7 @@
 # Notes
 
 ## Open questions
-- **Can a finish be given an id, as a spend has?** The ticket pays for every finish, but rule 7 says
-  that play that's sent again isn't paid again. A replay with exactly the level, stars and score of a
-  paid finish looks just like that finish sent again, so there rule 7 wins, and the replay can go
-  unpaid (see the first rules under "Other rules"). That's likeliest on a level with a top score that
-  players often reach. Only an id from the devices would let every such replay be paid.
+None.
 
 ## Rules that must always hold
 1. I never lose a level that I finished, or my best stars or score on it.
@@ -18,15 +14,18 @@
 8. My stock never goes below zero, and each booster's lines add up to the change in its count.
 9. I get the boosters that I paid for or earned once, and no use is counted or charged twice, however
    often my play is sent.
-10. A replay earns its coins even when it doesn't beat my best, and my best stars and score stay.
+10. A replay earns its coins even when it doesn't beat my best, and my best stars and score stay. One
+    with no id that ties with another can look like play that's sent again, and there rule 7 wins.
+11. Each finish that has an id earns its bonus once, whatever it ties with and however often it's sent.
 
 ## Other rules
-- A finish is known by its level, stars and score. One that a history lists three times was played
-  three times, and earns three bonuses, less any that the save has already paid for it.
-- A finish that's in both histories is the same play sent twice, as a spend would be. It counts as
-  often as the history that has more of it.
-- The save only records a finish when it's paid. So one that was merged with no bonus, or before there
-  was one, is paid once if it's sent again when there is.
+- A finish with no id is known by its level, stars and score. One that a history lists three times was
+  played three times, and earns three bonuses, less any that the save has already paid for it.
+- A finish with no id that's in both histories is the same play sent twice, as a spend would be. It
+  counts as often as the history that has more of it.
+- The save only records a finish when it's paid, with or without an id. So one that was merged with no
+  bonus, or before there was one, is paid once if it's sent again when there is.
+- A better copy of a play that's been paid can improve the level, but earns nothing more.
 - A finish that isn't paid again has no line to say so.
 - Finishes earn coins with no daily limit, and adverts earn none.
 - All of a merge's income, from either device, pays for its spending before any is forgiven.

@@ -58,9 +58,13 @@ Boosters are optional, and example.cpp shows them. A purchase, a spend or a rewa
 The save has the `stock`, and the `uses` that have been counted.
 
 The rules' `finish_bonus` is optional too. It pays for each finish, even a replay, in a `finish_paid`
-line. A finish has no id, so the save keeps its `paid_finishes` to know those that are sent again.
-A replay with exactly the level, stars and score of one that's been paid, or of one on the other
-device, looks the same as that, and can go unpaid. [NOTES.md](NOTES.md) has the details.
+line. Give each finish an id, and list it in a history's `identified_finishes`, as example.cpp does.
+The save keeps its `paid_plays` to know those that are sent again.
+
+A finish with no id goes in `finishes`, and the save keeps it in `paid_finishes`. **Without an id, a
+replay can go unpaid:** if it has exactly the level, stars and score of one that's been paid, or of
+one on the other device, it looks like that one sent again. A finish with no id never matches one
+that has an id. [NOTES.md](NOTES.md) has the details.
 
 The server has to:
 - pass only the purchases that it has verified. While one is waiting to be verified, it mustn't store
@@ -68,8 +72,9 @@ The server has to:
   used that purchase's coins or boosters, and would get them again or pay for them twice. It should
   merge again once the store has answered.
 - give a transaction the same product and coins every time, even if the pack has since changed
-- give each spend, and each use, an id that's unique over all the player's devices
-- list a finish in a history once for each time that it was played, so not join two uploads that overlap
+- give each spend, each use and each identified finish an id that's unique over all the player's devices
+- send a finish with the same id every time, or always with none, or else it's paid twice
+- list a finish that has no id once for each time that it was played, so not join two uploads that overlap
 - check the histories for tampering, since a device is believed and forgiveness has no limit
 - fill in the days of an older save that only has a streak
 - store the whole merged save, and only if the stored one is still the one that it passed in.
@@ -79,7 +84,7 @@ The server has to:
 | What | Rule |
 |-|-|
 | Levels | Each keeps its most stars and its highest score, even from different finishes. |
-| Finishes | Each earns the finish bonus once, on top of any reward. Equal finishes count as often as the history that has more of them, less those that the save has paid for. |
+| Finishes | Each earns the finish bonus once, on top of any reward. Those with the same id and level are one play, whose line shows the copy with the most stars, then the highest score. Equal finishes with no id count as often as the history that has more of them, less those that the save has paid for. |
 | Purchases | Each transaction is kept, and credited once. |
 | Check-ins | Each day earns the daily bonus once. A new one outside the rules' calendar is refused, since a device's clock may be wrong. |
 | Streak | It's rebuilt from all the days. The current one ends today or yesterday. |

@@ -8,7 +8,7 @@ part proofs/resending, proofs/restocking
 import ./parts/adjustments { Adjustment, total, total_of }
 import ./parts/boosters { BoosterCount }
 import ./parts/errors { MergeError }
-import ./parts/finishes
+import ./parts/finishes { PlayKey }
 import ./parts/gains { Gain }
 import ./parts/histories { History, pool, pool_is_symmetric }
 import ./parts/levels { Level }
@@ -41,9 +41,11 @@ pub data Save {
   stock: List<BoosterCount> = [],
   // The uses that have been counted, so that a history that's sent again isn't counted again.
   uses: List<BoosterUse> = [],
-  // The finishes that have earned a bonus, so that a history that's sent again isn't paid again.
-  // A finish is listed once for each time that it was paid.
+  // The finishes with no id that have earned a bonus, so that a history that's sent again isn't
+  // paid again. A finish is listed once for each time that it was paid.
   paid_finishes: List<Level> = [],
+  // Likewise for the finishes that have an id, each of which is paid once.
+  paid_plays: List<PlayKey> = [],
 }
 
 // Each list is in rising order, so nothing is in it twice but a finish that was paid twice.
@@ -57,6 +59,7 @@ spec fn Save.is_tidy(self) -> Bool {
     and stock.is_tidy(@stock)
     and once.is_rising(@uses)
     and @paid_finishes.is_sorted()
+    and once.is_rising(@paid_plays)
 }
 
 pub data Rules {
@@ -157,7 +160,7 @@ spec fn is_beyond_real_play(shared: Save, played: History, rules: Rules) -> Bool
 
 spec fn most_income(played: History, rules: Rules) -> Int {
   played.verified_purchases.sum(purchase => purchase.coins)
-    + played.finishes.size * rules.finish_bonus
+    + (played.finishes.size + played.identified_finishes.size) * rules.finish_bonus
     + played.check_ins.size * rules.daily_bonus
     + rules.rewards.sum(reward => reward.coins)
 }
@@ -172,10 +175,15 @@ spec fn most_overuse(played: History, rules: Rules) -> Int {
 
 // What every merge promises of the progress and its lines, given the play of both devices.
 spec fn Merged.is_faithful(self, shared: Save, played: History, rules: Rules) -> Bool {
-  levels.are_best(@save.levels, shared.levels + played.finishes)
+  levels.are_best(@save.levels, shared.levels + played.all_finishes())
     and finishes.are_paid_once(
       @adjustments, shared.paid_finishes, played.finishes, @save.paid_finishes, rules.finish_bonus,
     )
+    and finishes.are_plays_paid_once(
+      @adjustments, shared.paid_plays, played.identified_finishes, @save.paid_plays,
+      rules.finish_bonus,
+    )
+    and finishes.are_best_copies_shown(@adjustments, played.identified_finishes)
     and finishes.are_paid_in_full(@adjustments, rules.finish_bonus)
     and purchases.are_kept(@save.purchases, shared.purchases + played.verified_purchases)
     and purchases.are_credited_once(
@@ -436,9 +444,11 @@ fn reconcile(shared: Save, played: History, rules: Rules) -> Merged {
     -most_charges(played) <= total(result.adjustments) <= most_income(played, rules)
   }
 
-  (best, level_lines) = levels.merge(shared.levels, played.finishes)
-  (paid_finishes, finish_lines) =
-    finishes.pay(shared.paid_finishes, played.finishes, rules.finish_bonus)
+  (best, level_lines) = levels.merge(shared.levels, played.all_finishes())
+  (paid_finishes, paid_plays, finish_lines) = finishes.pay(
+    shared.paid_finishes, played.finishes, shared.paid_plays, played.identified_finishes,
+    rules.finish_bonus,
+  )
   (bought, purchase_lines) = purchases.merge(shared.purchases, played.verified_purchases)
   (days, day_lines) =
     streaks.merge_days(shared.days, played.check_ins, rules.calendar, rules.daily_bonus)
@@ -526,6 +536,7 @@ fn reconcile(shared: Save, played: History, rules: Rules) -> Merged {
     spends,
     unlocks,
     paid_finishes,
+    paid_plays,
   }
 
   Merged { save, adjustments }

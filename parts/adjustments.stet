@@ -58,12 +58,12 @@ pub type Adjustment =
   | overuse_charged(OveruseCharge)
   // The player used this many more of a booster than they had, and the rules give it no price.
   | overuse_forgiven(BoosterCount)
-  // The finish was added to the save's paid finishes, and its bonus to the balance.
+  // The finish was added to the save's paid finishes or plays, and its bonus to the balance.
   | finish_paid(FinishBonus)
 
 pub data Improvement { before: Level, after: Level }
 pub data DailyBonus { day: Day, coins: Coins }
-pub data FinishBonus { finish: Level, coins: Coins }
+pub data FinishBonus { finish: Level, coins: Coins, id: Id? = none }
 pub data StreakChange { before: Streak, after: Streak }
 pub data OveruseCharge { booster: Id, count: Count, coins: Coins }
 
@@ -184,7 +184,7 @@ export fn Adjustment.explain(self) -> Text {
     :level_finished(level) => "Finished level {level.id} with {outcome(level)}."
     :level_improved(Improvement { before, after }) =>
       "Improved level {after.id} from {outcome(before)} to {outcome(after)}."
-    :finish_paid(FinishBonus { finish, coins }) =>
+    :finish_paid(FinishBonus { finish, coins, id: _ }) =>
       "Paid {amount(coins)} for finishing level {finish.id} with {outcome(finish)}."
     :purchase_credited(purchase) => "Credited {amount(purchase.coins)} for {receipt(purchase)}."
     :purchase_repeated(purchase) => "Didn't credit {receipt(purchase)} again."

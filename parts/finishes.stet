@@ -9,14 +9,19 @@ import ./values { Coins, Id }
 // and level are copies of one play, whatever their stars and scores.
 pub data IdentifiedFinish { id: Id, level: Level }
 
-IdentifiedFinish is Ordered
+// What tells one play from another: a finish's id, and the id of its level.
+pub data PlayKey { id: Id, level: Id }
 
+IdentifiedFinish is Ordered
+PlayKey is Ordered
+
+// How many of these lines pay for this finish, with no id.
 pub spec fn times_paid(finish: Level, lines: [Adjustment]) -> Int {
-  lines.count(line => line is :finish_paid(paid) and paid.finish == finish)
+  lines.count(line => line is :finish_paid(paid) and paid.id is none and paid.finish == finish)
 }
 
-// If there's a bonus, a finish has a paying line for each time that it was played beyond those that
-// had been paid. The save gains an entry for each line.
+// If there's a bonus, a finish with no id has a paying line for each time that it was played beyond
+// those that had been paid. The save gains an entry for each line.
 pub spec fn are_paid_once(
   lines: [Adjustment],
   saved: [Level],
@@ -31,27 +36,102 @@ pub spec fn are_paid_once(
   }
 }
 
+pub spec fn is_copy_of(finish: IdentifiedFinish, play: PlayKey) -> Bool {
+  finish.id == play.id and finish.level.id == play.level
+}
+
+pub spec fn pays_for(bonus: FinishBonus, play: PlayKey) -> Bool {
+  bonus.id == play.id and bonus.finish.id == play.level
+}
+
+pub spec fn times_play_is_paid(play: PlayKey, lines: [Adjustment]) -> Int {
+  lines.count(line => line is :finish_paid(paid) and pays_for(paid, play))
+}
+
+// If there's a bonus, every play is kept, and has one paying line unless it was saved.
+pub spec fn are_plays_paid_once(
+  lines: [Adjustment],
+  saved: [PlayKey],
+  reported: [IdentifiedFinish],
+  kept: [PlayKey],
+  bonus: Coins,
+) -> Bool {
+  every play: PlayKey {
+    kept.has(play)
+        == (saved.has(play) or (bonus > 0 and reported.any(finish => is_copy_of(finish, play))))
+      and times_play_is_paid(play, lines)
+        == if kept.has(play) and not saved.has(play) { 1 } else { 0 }
+  }
+}
+
+// A play's line shows the copy with the most stars, and then the highest score.
+pub spec fn are_best_copies_shown(lines: [Adjustment], reported: [IdentifiedFinish]) -> Bool {
+  every line in lines {
+    if line is :finish_paid(paid) and paid.id is not none { shows_best_copy(paid, reported) }
+  }
+}
+
+spec fn shows_best_copy(paid: FinishBonus, reported: [IdentifiedFinish]) -> Bool {
+  (any other in reported { paid.id == other.id and paid.finish == other.level })
+    and every other in reported {
+      if paid.id == other.id and paid.finish.id == other.level.id {
+        other.level.stars < paid.finish.stars
+          or (other.level.stars == paid.finish.stars and other.level.score <= paid.finish.score)
+      }
+    }
+}
+
 pub spec fn are_paid_in_full(lines: [Adjustment], bonus: Coins) -> Bool {
   every line in lines {
     if line is :finish_paid(paid) { paid.coins == bonus }
   }
 }
 
-// Returns the finishes that have been paid for, sorted, and a line for each that's paid now.
-pub fn pay(saved: [Level], finishes: [Level], bonus: Coins) -> (List<Level>, List<Adjustment>) {
-  claim result.0.is_sorted()
-  claim are_paid_once(result.1, saved, finishes, result.0, bonus)
-  claim are_paid_in_full(result.1, bonus)
-  claim 0 <= total(result.1) <= finishes.size * bonus
-  claim every line in result.1 { line is :finish_paid(_) }
+// Returns the finishes with no id and the plays that have been paid for, both sorted, and a line
+// for each that's paid now, in order of level, stars and score.
+pub fn pay(
+  saved: [Level],
+  finishes: [Level],
+  saved_plays: [PlayKey],
+  identified: [IdentifiedFinish],
+  bonus: Coins,
+) -> (List<Level>, List<PlayKey>, List<Adjustment>) {
+  claim result.0.is_sorted() and once.is_rising(result.1)
+  claim are_paid_once(result.2, saved, finishes, result.0, bonus)
+  claim are_plays_paid_once(result.2, saved_plays, identified, result.1, bonus)
+  claim are_best_copies_shown(result.2, identified)
+  claim are_paid_in_full(result.2, bonus)
+  claim 0 <= total(result.2) <= (finishes.size + identified.size) * bonus
+  claim every line in result.2 { line is :finish_paid(_) }
 
   // With no bonus nothing is paid, so there's nothing more for the save to remember.
-  if bonus == 0 { return (saved.sorted(), []) }
+  if bonus == 0 {
+    return (saved.sorted(), Set.of(saved_plays).keys().sorted(), [])
+  }
 
   unpaid = once.surplus(finishes, saved)
-  lines = unpaid.map(finish => Adjustment.finish_paid(FinishBonus { finish, coins: bonus }))
+  (plays, fresh) = sift_plays(saved_plays, identified)
+  var bonuses = unpaid.map(finish => FinishBonus { finish, coins: bonus })
+    + fresh.map(play => FinishBonus { finish: play.level, coins: bonus, id: play.id })
+  bonuses.sort_with((a, b) => a.finish < b.finish)
+  lines = bonuses.map(paid => Adjustment.finish_paid(paid))
   prove total(lines) == lines.size * bonus
-  ((saved + unpaid).sorted(), lines)
+  ((saved + unpaid).sorted(), plays, lines)
+}
+
+// Returns every play, sorted, and the best copy of each that wasn't saved.
+fn sift_plays(
+  saved: [PlayKey],
+  reported: [IdentifiedFinish],
+) -> (List<PlayKey>, List<IdentifiedFinish>) {
+  var seen = Set.of(saved), fresh = List<IdentifiedFinish>()
+
+  // A play's best copy sorts last, and so is the one that's met first.
+  for finish in reverse reported.sorted() {
+    if seen.add(PlayKey { id: finish.id, level: finish.level.id }) { fresh.push(finish) }
+  }
+
+  (seen.keys().sorted(), fresh)
 }
 
 pub proof fn others_pay_no_finish(above: [Adjustment], own: [Adjustment], below: [Adjustment]) {

@@ -41,8 +41,8 @@ pub fn pool(first: History, second: History) -> History {
     result.finishes.has(finish) == (first.finishes.has(finish) or second.finishes.has(finish))
   }
 
-  // A finish has no id, so one that both devices send is the same play, but equal ones in one
-  // history are replays.
+  // With no id, a finish that both devices send is the same play, but equal ones in one history are
+  // replays.
   claim every finish: Level {
     result.finishes.count_of(finish)
       == max(first.finishes.count_of(finish), second.finishes.count_of(finish))
@@ -57,15 +57,20 @@ pub fn pool(first: History, second: History) -> History {
   claim is_permutation(result.spends, first.spends + second.spends)
   claim is_permutation(result.unlocks, first.unlocks + second.unlocks)
   claim is_permutation(result.uses, first.uses + second.uses)
+  claim is_permutation(
+    result.identified_finishes,
+    first.identified_finishes + second.identified_finishes,
+  )
 
   History {
-    finishes: overlay(first.all_finishes().sorted(), second.all_finishes().sorted()),
+    finishes: overlay(first.finishes.sorted(), second.finishes.sorted()),
     verified_purchases: combine(first.verified_purchases, second.verified_purchases),
     check_ins: combine(first.check_ins, second.check_ins),
     claims: combine(first.claims, second.claims),
     spends: combine(first.spends, second.spends),
     unlocks: combine(first.unlocks, second.unlocks),
     uses: combine(first.uses, second.uses),
+    identified_finishes: combine(first.identified_finishes, second.identified_finishes),
   }
 }
 
@@ -130,6 +135,7 @@ pub proof fn pool_is_symmetric(a: History, b: History) {
   sorting_hides_the_order(a.spends, b.spends)
   sorting_hides_the_order(a.unlocks, b.unlocks)
   sorting_hides_the_order(a.uses, b.uses)
+  sorting_hides_the_order(a.identified_finishes, b.identified_finishes)
 }
 
 proof fn sorting_hides_the_order<T: Copy + Ordered>(a: [T], b: [T]) {

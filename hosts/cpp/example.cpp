@@ -27,23 +27,24 @@ int main() {
   };
 
   const History phone{
-      .finishes = {{"forest-1", 3, 950}, {"forest-2", 1, 400}},
       .verified_purchases = {{"store-7041", "small-pack", 100, {{"hint", 2}}}},
       .check_ins = {monday + 1, monday + 3},
       .claims = {"forest-cleared"},
       .spends = {{"phone-1", "hint-bundle", 280, {{"hint", 10}}}},
       .unlocks = {{"night-theme", 60}},
       .uses = {{"phone-2", "hint"}, {"phone-3", "undo"}},
+      .identified_finishes = {{"phone-4", {"forest-1", 3, 950}}, {"phone-5", {"forest-2", 1, 400}}},
   };
 
   const History tablet{
-      // The replay of forest-1 doesn't beat the best, and still earns the bonus.
-      .finishes = {{"forest-2", 2, 350}, {"forest-1", 1, 500}},
       .check_ins = {monday + 2, monday + 3},
       .claims = {"forest-cleared"},
       .spends = {{"tablet-1", "extra-moves", 90}},
       .unlocks = {{"night-theme", 60}},
       .uses = {{"tablet-2", "hint"}, {"tablet-3", "undo"}},
+      // The replay of forest-1 doesn't beat the best, and still earns the bonus.
+      .identified_finishes = {{"tablet-4", {"forest-2", 2, 350}},
+                              {"tablet-5", {"forest-1", 1, 500}}},
   };
 
   try {

@@ -52,6 +52,7 @@ History play(int count) {
   for (int i = 0; i < count; i++) {
     const Id id = Id(2000, 'x') + std::to_string(i);
     history.finishes.push_back({id, 3, i});
+    history.identified_finishes.push_back({id, {id, 3, i}});
     history.verified_purchases.push_back({id, "pack", 10, {{id, 2}}});
     history.check_ins.push_back(i);
     history.claims.push_back(id);

@@ -22,7 +22,8 @@ class Lender {
             .unlocks = list<savemerge_TextList>(save.unlocks),
             .stock = list<savemerge_BoosterCountList>(save.stock),
             .uses = list<savemerge_BoosterUseList>(save.uses),
-            .paid_finishes = list<savemerge_LevelList>(save.paid_finishes)};
+            .paid_finishes = list<savemerge_LevelList>(save.paid_finishes),
+            .paid_plays = list<savemerge_PlayKeyList>(save.paid_plays)};
   }
 
   savemerge_History lend(const History& history) {
@@ -32,7 +33,9 @@ class Lender {
             .claims = list<savemerge_TextList>(history.claims),
             .spends = list<savemerge_SpendList>(history.spends),
             .unlocks = list<savemerge_UnlockList>(history.unlocks),
-            .uses = list<savemerge_BoosterUseList>(history.uses)};
+            .uses = list<savemerge_BoosterUseList>(history.uses),
+            .identified_finishes =
+                list<savemerge_IdentifiedFinishList>(history.identified_finishes)};
   }
 
   savemerge_Rules lend(const Rules& rules) {
@@ -62,6 +65,14 @@ class Lender {
 
   static savemerge_Level lend(const Level& level) {
     return {.id = lend(level.id), .stars = level.stars, .score = level.score};
+  }
+
+  static savemerge_IdentifiedFinish lend(const IdentifiedFinish& finish) {
+    return {.id = lend(finish.id), .level = lend(finish.level)};
+  }
+
+  static savemerge_PlayKey lend(const PlayKey& play) {
+    return {.id = lend(play.id), .level = lend(play.level)};
   }
 
   savemerge_Purchase lend(const Purchase& purchase) {
@@ -148,6 +159,7 @@ std::string own(const savemerge_Text& text) { return {text.data, text.data + tex
 Level own(const savemerge_Level& level) { return {own(level.id), level.stars, level.score}; }
 BoosterCount own(const savemerge_BoosterCount& entry) { return {own(entry.booster), entry.count}; }
 BoosterUse own(const savemerge_BoosterUse& use) { return {own(use.id), own(use.booster)}; }
+PlayKey own(const savemerge_PlayKey& play) { return {own(play.id), own(play.level)}; }
 Spend own(const savemerge_Spend& spend);
 Purchase own(const savemerge_Purchase& purchase);
 
@@ -179,7 +191,8 @@ Save own(const savemerge_Save& save) {
           .unlocks = own_all(save.unlocks),
           .stock = own_all(save.stock),
           .uses = own_all(save.uses),
-          .paid_finishes = own_all(save.paid_finishes)};
+          .paid_finishes = own_all(save.paid_finishes),
+          .paid_plays = own_all(save.paid_plays)};
 }
 
 Adjustment describe(Heap& heap, const savemerge_Adjustment& line) {

@@ -45,6 +45,21 @@ struct Level {
   bool operator==(const Level&) const = default;
 };
 
+// A finish with an id, which has to be unique over all the player's devices. Those with the same id
+// and level are copies of one play, whatever their stars and scores.
+struct IdentifiedFinish {
+  Id id;
+  Level level;
+  bool operator==(const IdentifiedFinish&) const = default;
+};
+
+// What tells one play from another: a finish's id, and the id of its level.
+struct PlayKey {
+  Id id;
+  Id level;
+  bool operator==(const PlayKey&) const = default;
+};
+
 // If copies of a new purchase or spend differ in boosters, it brings the most of each.
 struct Purchase {
   Id transaction;
@@ -89,17 +104,19 @@ struct Save {
   std::vector<BoosterCount> stock{};
   std::vector<BoosterUse> uses{};
   std::vector<Level> paid_finishes{};  // Keep its repeats, since each one was a payment.
+  std::vector<PlayKey> paid_plays{};   // The paid finishes that have an id.
   bool operator==(const Save&) const = default;
 };
 
 struct History {
-  std::vector<Level> finishes{};  // List each once for each time that it was played.
+  std::vector<Level> finishes{};  // Those with no id, once for each time that one was played.
   std::vector<Purchase> verified_purchases{};
   std::vector<Day> check_ins{};
   std::vector<Id> claims{};
   std::vector<Spend> spends{};
   std::vector<Unlock> unlocks{};
   std::vector<BoosterUse> uses{};
+  std::vector<IdentifiedFinish> identified_finishes{};  // Don't list these in `finishes` too.
 };
 
 struct Gift {};

@@ -15,6 +15,7 @@ History play(int first, int end) {
   for (int i = end - 1; i >= first; i--) {
     const Id id = std::to_string(i);
     history.finishes.push_back({id, 3, i});
+    history.identified_finishes.push_back({id, {id, 3, i}});
     history.verified_purchases.push_back({id, "pack", 10, {{id, 2}}});
     history.check_ins.push_back(i);
     history.claims.push_back(id);
@@ -54,13 +55,14 @@ int main(int argc, char** argv) {
   const Adjustment& last = merged.adjustments.back();
   const bool is_right = std::ssize(merged.save.levels) == total &&
                         std::ssize(merged.save.paid_finishes) == total &&
+                        std::ssize(merged.save.paid_plays) == total &&
                         std::ssize(merged.save.purchases) == total &&
                         std::ssize(merged.save.rewards) == total &&
                         std::ssize(merged.save.stock) == total + 1 &&
                         merged.save.stock.back() == BoosterCount{"hint", total} &&
                         merged.save.streak == Streak{total, total} && merged.save.coins == 0 &&
                         last.kind == Adjustment::Kind::overspending_forgiven &&
-                        last.coins == Coins{total} * (20 + 4 + 3 - 10 - 2 - 1 - 5) &&
+                        last.coins == Coins{total} * (20 + 4 + 3 - 10 - 2 - 1 - 5 - 5) &&
                         merge(merged.save, tablet, phone, rules).save == merged.save;
   if (!is_right) std::fputs("the merged save is wrong\n", stderr);
   return is_right ? 0 : 1;

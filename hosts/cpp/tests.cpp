@@ -3,6 +3,7 @@
 #include <optional>
 #include <thread>
 #include <tuple>
+#include <type_traits>
 
 #include "check.hpp"
 #include "savemerge.hpp"
@@ -310,6 +311,29 @@ void the_finish_bonus_crosses_whole() {
   check_finish_bonus_crosses(Id(2 << 20, 'x'), 1);
 }
 
+void check_finish_ids_cross(const Id& id) {
+  const Rules paying{.calendar = {1, 1}, .finish_bonus = 10};
+  const Id a = id + "a", b = id + "b";
+  const Level top{id, 3, 950};
+  const Merged first = merge({}, {.identified_finishes = {{a, top}}}, {}, paying);
+  CHECK(first.save == Save{.coins = 10, .levels = {top}, .paid_plays = {{a, id}}});
+
+  const Merged second = merge(first.save, {}, {.identified_finishes = {{b, top}, {a, top}}}, paying);
+  CHECK(lines_of(second) == Lines{{Kind::finish_paid, id, 10}});
+  CHECK(second.save == Save{.coins = 20, .levels = {top}, .paid_plays = {{a, id}, {b, id}}});
+}
+
+void the_ids_of_finishes_cross_whole() {
+  check_finish_ids_cross("夜");
+  check_finish_ids_cross(Id("x\0", 2));
+  check_finish_ids_cross(Id(2 << 20, 'x'));
+  CHECK(thrown<std::invalid_argument>({}, {.identified_finishes = {{"", {"a", 1, 1}}}}, rules));
+}
+
+// A server that gives no ids still keeps its finishes in lists of Level.
+static_assert(std::is_same_v<decltype(History::finishes), std::vector<Level>>);
+static_assert(std::is_same_v<decltype(Save::paid_finishes), std::vector<Level>>);
+
 // A server that logs a kind as a number gets the ones that it did before there were newer kinds.
 static_assert(int(Kind::overspending_forgiven) == 16);
 static_assert(int(Kind::overuse_forgiven) == 21);
@@ -420,6 +444,7 @@ int main() {
   days_cross_whole();
   boosters_cross_whole();
   the_finish_bonus_crosses_whole();
+  the_ids_of_finishes_cross_whole();
   swapping_or_resending_changes_nothing();
   a_new_player_has_nothing();
   a_refused_merge_says_why();
