@@ -4,6 +4,7 @@
 import ../savemerge { Merged, Rules, Save, merge }
 import ../parts/adjustments { Adjustment, FinishBonus, Improvement, StreakChange }
 import ../parts/boosters { BoosterCount }
+import ../parts/finishes { IdentifiedFinish, PlayKey }
 import ../parts/histories { History }
 import ../parts/levels { Level }
 import ../parts/purchases { Purchase }
@@ -30,6 +31,8 @@ fn Bundle.counts(self) -> List<BoosterCount> {
 
 type Action =
   | finish(Name, Small, Small)
+  // A finish that has an id, which comes first.
+  | play(Name, Name, Small, Small)
   | buy(Name, Bundle)
   | check_in(Weekday)
   | take_reward(Offer)
@@ -124,6 +127,10 @@ fn history(actions: [Action]) -> History {
   for action in actions {
     match action {
       :finish(name, stars, score) => played.finishes.push(Level { id: name.name, stars, score })
+      :play(id, name, stars, score) => played.identified_finishes.push(IdentifiedFinish {
+        id: id.name,
+        level: Level { id: name.name, stars, score },
+      })
       :buy(name, bundle) => played.verified_purchases.push(pack(name, bundle.counts()))
       :check_in(day) => played.check_ins.push(day)
       :take_reward(offer) => played.claims.push("r{offer}")
@@ -137,7 +144,7 @@ fn history(actions: [Action]) -> History {
   played
 }
 
-// The play of both devices, without the tablet's copies of the phone's finishes.
+// The play of both devices, without the tablet's copies of the phone's finishes that have no id.
 fn joined(phone: [Action], tablet: [Action]) -> List<Action> {
   var rest = copy tablet
   for action in phone {
@@ -168,8 +175,9 @@ fn model(shared: Save, actions: [Action], rules: Rules) -> (Save, Int, List<Move
   var save = shared, balance: Int = shared.coins, moves = List<Move>()
   for action in actions {
     match action {
-      :finish(name, stars, score) => if save.levels.find_where(level => level.id == name.name)
-          is some(at) {
+      :finish(name, stars, score) | :play(_, name, stars, score) => if save.levels.find_where(
+        level => level.id == name.name
+      ) is some(at) {
         if stars > save.levels[at].stars { save.levels[at].stars = stars }
         if score > save.levels[at].score { save.levels[at].score = score }
       } else {
@@ -241,6 +249,14 @@ fn model(shared: Save, actions: [Action], rules: Rules) -> (Save, Int, List<Move
     }
   }
 
+  for finish in history(actions).identified_finishes {
+    play = PlayKey { id: finish.id, level: finish.level.id }
+    if rules.finish_bonus > 0 and not save.paid_plays.has(play) {
+      save.paid_plays.push(play)
+      balance += rules.finish_bonus
+    }
+  }
+
   save.streak = Streak {
     current: run_ending(save.days, if save.days.has(today) { today } else { today - 1 }),
     longest: save.days.map(day => run_ending(save.days, day)).max() else 0,
@@ -297,6 +313,7 @@ fn in_order(take save: Save) -> Save {
   save.unlocks.sort()
   save.uses.sort()
   save.paid_finishes.sort()
+  save.paid_plays.sort()
   save
 }
 
@@ -448,24 +465,47 @@ test "each finish that the model pays has its line, straight after those about l
   phone: List<Action>,
   tablet: List<Action>,
   season: Season,
-  replays: [List<(Name, Small)>; 3],
+  replays: [List<(Name?, Name, Small)>; 3],
 ) {
   // The extra finishes make equal ones common, in the save and on both devices.
   rules = each(usual_rules, season.rules())
   shared = save_after(10, earlier + finishing(replays[0]))
   (first, second) = (phone + finishing(replays[1]), tablet + finishing(replays[2]))
-  var paid = model(shared, joined(first, second), rules).0.paid_finishes
-  for finish in shared.paid_finishes { _ = paid.remove(paid.find(finish) else panic("it's kept")) }
+  expected = model(shared, joined(first, second), rules).0
+  var paid = expected.paid_finishes.map(finish => FinishBonus { finish, coins: rules.finish_bonus })
+  for finish in shared.paid_finishes {
+    _ = paid.remove(paid.find_where(bonus => bonus.finish == finish) else panic("it's kept"))
+  }
+
+  for play in expected.paid_plays.filter(play => not shared.paid_plays.has(play)) {
+    copies = history(first + second).identified_finishes
+      .filter(sent => sent.id == play.id and sent.level.id == play.level)
+    best = copies.max_by(sent => (sent.level.stars, sent.level.score)) else panic("it was sent")
+    paid.push(FinishBonus { finish: best.level, coins: rules.finish_bonus, id: play.id })
+  }
 
   lines = merge(shared, history(first), history(second), rules).adjustments
   start = lines.count(line => line is :level_finished(_) | :level_improved(_))
   expect lines.count(line => line is :finish_paid(_)) == paid.size
-  expect lines[start..start + paid.size]
-    == paid.map(finish => Adjustment.finish_paid(FinishBonus { finish, coins: rules.finish_bonus }))
+
+  // Lines that tie read the same, so they may come in any order.
+  shown = lines[start..start + paid.size].filter_map(line => if line is :finish_paid(bonus) {
+    bonus
+  } else {
+    none
+  })
+
+  expect shown.map(bonus => bonus.finish) == paid.map(bonus => bonus.finish).sorted()
+  for bonus in paid {
+    expect shown.count(other => other == bonus) == paid.count(other => other == bonus)
+  }
 }
 
-fn finishing(replays: [(Name, Small)]) -> List<Action> {
-  replays.map(((name, score)) => Action.finish(name, 3, score))
+fn finishing(replays: [(Name?, Name, Small)]) -> List<Action> {
+  replays.map(((given, name, score)) => match given {
+    none => Action.finish(name, 3, score)
+    some(id) => Action.play(id, name, 3, score)
+  })
 }
 
 test "neither the device nor the order of its play matters" (
@@ -524,6 +564,7 @@ test "merges agree with the model as the rules change and old play is sent again
 fn what_it_counts(line: Adjustment) -> Text? {
   match line {
     :purchase_credited(purchase) => "purchase {purchase.transaction}"
+    :finish_paid(bonus) => "play {try bonus.id} of {bonus.finish.id}"
     :check_in_paid(bonus) => "day {bonus.day}"
     :reward_granted(reward) => "reward {reward.id}"
     :spend_charged(spend) => "spend {spend.id} on {spend.item}"
