@@ -120,6 +120,33 @@ test "a day that was paid is a repeat, even after the calendar has moved off it"
     == [:check_in_repeated(1), :check_in_repeated(10)]
 }
 
+test "a check-in from before flying west counts, and keeps the streak" {
+  eve: Day = 20_818  // 2026-12-31
+  shared = Save {
+    days: List.filled_by(6, i => Day(eve + 1 + i)),
+    streak: Streak { current: 6, longest: 6 },
+  }
+
+  west = Rules {
+    calendar: Calendar { earliest: eve, today: eve + 6 },
+    daily_bonus: 5,
+    rewards: [Reward { id: "week", goal: :streak(7), coins: 70 }],
+  }
+
+  landed = merge(shared, History { check_ins: [eve + 7, eve + 8] }, History {}, west)
+  expect landed.adjustments.map(line => line.explain()) == [
+    "Paid 5 coins for checking in on 2027-01-07.",
+    "Refused a check-in on 2027-01-08, which is too early or in the future.",
+    "Rebuilt the streak from 6 days (longest 6) to 6 days (longest 7).",
+    "Granted the reward week, worth 70 coins.",
+  ]
+  expect (landed.save.coins, landed.save.streak) == (75, Streak { current: 6, longest: 7 })
+
+  later = Rules { ..west, calendar: Calendar { earliest: eve, today: eve + 8 } }
+  save = merge(landed.save, History { check_ins: [eve + 8] }, History {}, later).save
+  expect (save.coins, save.streak) == (80, Streak { current: 8, longest: 8 })
+}
+
 test "days on different devices join into one streak" {
   shared = Save { days: [6, 7], streak: Streak { current: 2, longest: 2 } }
   save = merge(shared, History { check_ins: [8, 10] }, History { check_ins: [9, 10] }, rules).save
