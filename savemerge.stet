@@ -281,6 +281,17 @@ pub proof fn replays_are_paid(shared: Save, phone: History, tablet: History, rul
   }
 }
 
+// **Traveling.** A check-in is kept even if the player then syncs where the date is a day behind.
+pub proof fn flying_west_loses_no_day(shared: Save, phone: History, tablet: History, rules: Rules) {
+  claim if merge(shared, phone, tablet, rules) returns merged {
+    every day in phone.check_ins + tablet.check_ins {
+      if day >= rules.calendar.earliest and rules.calendar.today >= day - 1 {
+        merged.save.days.has(day)
+      }
+    }
+  }
+}
+
 fn apply(shared: Save, played: History, rules: Rules) -> Merged {
   claim if succeeds {
     result.is_faithful(shared, played, rules) and result.is_settled(shared)
