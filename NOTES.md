@@ -6,7 +6,8 @@ None.
 ## Rules that must always hold
 1. I never lose a level that I finished, or my best stars or score on it.
 2. I never lose a purchase that I paid for, and its coins arrive once.
-3. I get each one-time reward that I've earned, and each day's bonus, once and only once.
+3. I get each one-time reward that I've earned, and each day's bonus, once and only once, wherever
+   I sync.
 4. It makes no difference which of my devices is called the first.
 5. My coins never go below zero, and overspending that's forgiven has a line of its own.
 6. The explanation accounts for every coin that I gained or lost.
@@ -44,7 +45,7 @@ None.
 - Overuse that was charged isn't refunded when boosters arrive in a later merge.
 - A line's text writes a count of boosters with commas, as it does coins.
 - Only a check-in makes a day count, so a finish alone doesn't. A check-in that arrives late still
-  fills its gap in a streak, and one that was refused counts if it's sent again once it's allowed.
+  fills its gap in a streak.
 - Play is judged by the rules given to the merge, whenever it was played. That goes for a day's
   bonus, the finish bonus, a reward's coins and boosters, and the price of overuse.
 - The streak comes from the save's days alone. A saved streak that they don't bear out is replaced,

@@ -86,8 +86,8 @@ The server has to:
 | Levels | Each keeps its most stars and its highest score, even from different finishes. |
 | Finishes | Each earns the finish bonus once, on top of any reward. Those with the same id and level are one play, whose line shows the copy with the most stars, then the highest score. Equal finishes with no id count as often as the history that has more of them, less those that the save has paid for. |
 | Purchases | Each transaction is kept, and credited once. |
-| Check-ins | Each day earns the daily bonus once. A new one outside the rules' calendar is refused, since a device's clock may be wrong. |
-| Streak | It's rebuilt from all the days. The current one ends today or yesterday. |
+| Check-ins | Each day earns the daily bonus once. That includes the day after the calendar's `today`, since the player may have flown west. A new one that's later, or before `earliest`, is refused, since a device's clock may be wrong. The save doesn't keep a refused day, so it counts only if it's sent again once the calendar allows it. |
+| Streak | It's rebuilt from all the days. The current one ends today or yesterday, and the longest counts every saved day, even tomorrow. |
 | One-time rewards | Each is granted once, as soon as the merged progress meets its goal: a level, a total of stars or a streak. A gift is granted when a device claims it. |
 | Spends | Each is kept, and charged once, at the lowest price in the two histories. The same id and item mean the same spend. |
 | Unlocks | An item that's owned for good is charged once, at the lowest price in the two histories. |

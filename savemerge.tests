@@ -96,9 +96,9 @@ test "amounts too large for 64 bits are merged if they cancel out" {
 }
 
 test "a day and a reward that were refused are paid once, when later rules allow them" {
-  phone = History { check_ins: [10, 11], claims: ["gift"] }
+  phone = History { check_ins: [10, 12], claims: ["gift"] }
   later = Rules {
-    calendar: Calendar { earliest: 1, today: 11 },
+    calendar: Calendar { earliest: 1, today: 12 },
     daily_bonus: 500,
     rewards: [Reward { id: "gift", goal: :gift, coins: 30 }],
   }
@@ -113,7 +113,7 @@ test "a day that was paid is a repeat, even after the calendar has moved off it"
   phone = History { check_ins: [1, 10] }
   save = merge(Save {}, phone, History {}, rules).save
   after_midnight = Calendar { earliest: 2, today: 11 }
-  after_flying_west = Calendar { earliest: 0, today: 9 }
+  after_flying_west = Calendar { earliest: 0, today: each(8, 9) }
   later = Rules { ..rules, calendar: each(after_midnight, after_flying_west) }
   lines = merge(save, phone, History {}, later).adjustments
   expect lines.filter(line => line is not :streak_rebuilt(_))

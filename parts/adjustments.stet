@@ -25,7 +25,7 @@ pub type Adjustment =
   | check_in_paid(DailyBonus)
   // The day's bonus has been paid already, in the shared save or by another line.
   | check_in_repeated(Day)
-  // The day is new and outside the rules' calendar, so it earns no bonus and adds to no streak.
+  // The day is new, and too early or after tomorrow, so it earns no bonus and adds to no streak.
   | check_in_refused(Day)
   // The streak isn't what it was in the shared save.
   | streak_rebuilt(StreakChange)

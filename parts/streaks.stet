@@ -15,17 +15,18 @@ pub data Streak {
 pub data Calendar {
   // The day that the account was made, or a later one to limit how far back a device can claim.
   earliest: Day,
-  // Today, where the player is.
+  // Today, where the player is. A check-in on the next day is believed too, but none after that.
   today: Day,
 } where earliest <= today, "the earliest day can't be after today"
 
-fn Calendar.allows(self, day: Day) -> Bool { @earliest <= day <= @today }
+// A player who has flown west may have checked in on what's now tomorrow.
+fn Calendar.allows(self, day: Day) -> Bool { @earliest <= day <= Int(@today) + 1 }
 
-// The saved days are kept, and each check-in that's in the calendar is added.
+// The saved days are kept, and each check-in from the earliest day to tomorrow is added.
 pub spec fn are_kept(kept: [Day], saved: [Day], check_ins: [Day], calendar: Calendar) -> Bool {
   every day: Day {
     kept.has(day)
-      == (saved.has(day) or (check_ins.has(day) and calendar.earliest <= day <= calendar.today))
+      == (saved.has(day) or (check_ins.has(day) and calendar.earliest <= day <= calendar.today + 1))
   }
 }
 

@@ -12,13 +12,20 @@ test "each day's bonus is paid once" {
 }
 
 test "a check-in from a wrong clock is refused" {
-  (days, lines) = merge_days([], [20_818, 20_826, i32.max_value()], week, 5)
+  (days, lines) = merge_days([], [20_818, 20_827, i32.max_value()], week, 5)
   expect days == []
   expect lines.map(line => (line.coins(), line.explain())) == [
     (0, "Refused a check-in on 2026-12-31, which is too early or in the future."),
-    (0, "Refused a check-in on 2027-01-08, which is too early or in the future."),
+    (0, "Refused a check-in on 2027-01-09, which is too early or in the future."),
     (0, "Refused a check-in on day 2147483647, which is too early or in the future."),
   ]
+}
+
+test "tomorrow's check-in is paid, even at the end of time" {
+  today: Day = each(20_825, i32.max_value() - 1)
+  (days, lines) = merge_days([], [today + 1], Calendar { earliest: 0, today }, 5)
+  expect (days, lines.map(line => line.coins())) == ([today + 1], [5])
+  expect merge_days([], [i32.min_value()], Calendar { earliest: 0, today: today + 1 }, 5).0 == []
 }
 
 test "a saved day is kept even if it's outside the calendar" {

@@ -248,14 +248,14 @@ test "a refusal brings no boosters, and a use may share its id with a spend" {
     rewards: [Reward { id: "stars", goal: :total_stars(30), coins: 0, boosters: [hints(9)] }],
   }
 
-  phone = History { ..using("hint", ["u1"]), check_ins: [today + 1], claims: ["stars"] }
+  phone = History { ..using("hint", ["u1"]), check_ins: [today + 2], claims: ["stars"] }
   tablet = History {
     uses: using("hint", ["u1"]).uses + using("undo", ["u1"]).uses,
     spends: [Spend { id: "u1", item: "extra-moves", price: 4 }],
   }
 
   merged = merge(Save { coins: 10, stock: [hints(2), undos(1)] }, phone, tablet, offers)
-  expect merged.adjustments[..2] == [:check_in_refused(today + 1), :reward_unearned("stars")]
+  expect merged.adjustments[..2] == [:check_in_refused(today + 2), :reward_unearned("stars")]
   expect (merged.save.coins, merged.save.stock) == (6, [hints(1)])
 }
 

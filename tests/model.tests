@@ -16,7 +16,7 @@ import ../parts/streaks { Calendar, Streak }
 type Name = a | b | c
 type Item = hint | undo
 type Small = u8 where it <= 3
-type Weekday = i32 where 0 <= it <= 7
+type Weekday = i32 where 0 <= it <= 8
 type Offer = Int where 0 <= it <= 5
 
 // The boosters that something carries.
@@ -40,7 +40,7 @@ type Action =
   | unlock(Name, Small)
   | use(Name, Item)
 
-// Days 0 and 7 are outside the calendar, and the reward r5 isn't offered.
+// Day 7 is tomorrow, days 0 and 8 are refused, and the reward r5 isn't offered.
 const usual_rules = Rules {
   calendar: Calendar { earliest: 1, today: 6 },
   daily_bonus: 3,
@@ -195,7 +195,7 @@ fn model(shared: Save, actions: [Action], rules: Rules) -> (Save, Int, List<Move
         balance += purchase.coins
         moves += gained(purchase.boosters, "transaction", name.name)
       }
-      :check_in(day) => if earliest <= day <= today and not save.days.has(day) {
+      :check_in(day) => if earliest <= day <= today + 1 and not save.days.has(day) {
         save.days.push(day)
         balance += rules.daily_bonus
         moves += gained(rules.daily_boosters, "check-in", "1970-01-0{day + 1}")

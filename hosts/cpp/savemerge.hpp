@@ -132,7 +132,7 @@ struct Reward {
   std::vector<BoosterCount> boosters{};
 };
 
-// A check-in counts only if it's from `earliest` to `today`, inclusive.
+// A check-in counts only if it's from `earliest` to the day after `today`, inclusive.
 struct Calendar {
   Day earliest;
   Day today;

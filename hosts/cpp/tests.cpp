@@ -48,7 +48,7 @@ const History phone{
 const History tablet{
     .finishes = {{"b", 2, 200}},
     .verified_purchases = {{"t2", "pack", 30}},
-    .check_ins = {10, 11},
+    .check_ins = {10, 12},
     .claims = {"gift", "jackpot"},
     .unlocks = {{"夜", 45}},
 };
@@ -94,7 +94,7 @@ void every_kind_of_adjustment_comes_back() {
                        {Kind::purchase_repeated, "t2", 0},
                        {Kind::check_in_paid, "1970-01-11", 5},
                        {Kind::check_in_repeated, "1970-01-11", 0},
-                       {Kind::check_in_refused, "1970-01-12", 0},
+                       {Kind::check_in_refused, "1970-01-13", 0},
                        {Kind::streak_rebuilt, "", 0},
                        {Kind::reward_granted, "gift", 1},
                        {Kind::reward_granted, "level", 2},
