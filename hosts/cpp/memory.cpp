@@ -1,5 +1,5 @@
-// Tests that a merge frees all its memory however it ends, even if memory runs out. It replaces the
-// allocators of both C++ and the library, so it's a program of its own.
+// Tests how much memory a merge takes, and that it frees it all however it ends, even if memory runs
+// out. It replaces the allocators of both C++ and the library, so it's a program of its own.
 #include <climits>
 #include <new>
 
@@ -11,6 +11,7 @@ using namespace savemerge;
 namespace {
 
 long live_blocks = 0;
+std::size_t bytes_requested = 0;
 
 // The requests for memory are numbered from 0, and `count` of them are refused, from `first` on.
 struct Shortage {
@@ -19,7 +20,8 @@ struct Shortage {
   long requests = 0;
 } shortage;
 
-bool grant() {
+bool grant(std::size_t size) {
+  bytes_requested += size;
   const long since = shortage.requests++ - shortage.first;
   return since < 0 || since >= shortage.count;
 }
@@ -29,12 +31,15 @@ void* counted(void* block) {
   return block;
 }
 
-void* allocate(std::size_t size) { return grant() ? counted(std::malloc(size)) : nullptr; }
-void* allocate_zeros(std::size_t size) { return grant() ? counted(std::calloc(size, 1)) : nullptr; }
+void* allocate(std::size_t size) { return grant(size) ? counted(std::malloc(size)) : nullptr; }
+
+void* allocate_zeros(std::size_t size) {
+  return grant(size) ? counted(std::calloc(size, 1)) : nullptr;
+}
 
 void* resize(void* block, std::size_t size) {
   if (!block) return allocate(size);
-  return grant() ? std::realloc(block, size) : nullptr;
+  return grant(size) ? std::realloc(block, size) : nullptr;
 }
 
 void release(void* block) {
@@ -95,6 +100,19 @@ bool throws(const History& first, const History& second) {
   return false;
 }
 
+std::vector<BoosterCount> one_of_each(int count) {
+  std::vector<BoosterCount> boosters;
+  for (int i = 0; i < count; i++) boosters.push_back({std::to_string(i), 1});
+  return boosters;
+}
+
+void a_long_id_with_many_boosters_is_refused_cheaply() {
+  const History tampered{.spends = {{Id(80'000, 'x'), "hint", 0, one_of_each(8'000)}}};
+  bytes_requested = 0;
+  CHECK(throws<std::invalid_argument>(tampered, {}));
+  CHECK(bytes_requested < 2'000'000);
+}
+
 }  // namespace
 
 void* operator new(std::size_t size) {
@@ -122,4 +140,6 @@ int main() {
   History invalid = tablet;
   invalid.spends.back().price = -1;
   starve([&] { return throws<std::invalid_argument>(phone, invalid); });
+
+  a_long_id_with_many_boosters_is_refused_cheaply();
 }

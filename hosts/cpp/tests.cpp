@@ -401,6 +401,32 @@ void a_bad_booster_throws() {
   }
 }
 
+void only_a_history_is_limited_to_100_boosters_in_a_list() {
+  std::vector<BoosterCount> most;
+  for (int i = 100; i < 200; i++) most.push_back({std::to_string(i), 1});
+  CHECK(merge({}, {.spends = {{"s1", "pack", 0, most}}}, {}, rules).save.stock == most);
+  CHECK(merge({}, {}, {.verified_purchases = {{"t1", "pack", 0, most}}}, rules).save.stock == most);
+
+  using Invalid = std::invalid_argument;
+  std::vector<BoosterCount> more = most;
+  more.push_back({"200", 1});
+  CHECK(thrown<Invalid>({}, {.spends = {{"s1", "pack", 0, more}}}, rules));
+  CHECK(thrown<Invalid>({}, {.verified_purchases = {{"t1", "pack", 0, more}}}, rules));
+
+  const Save save{.purchases = {{"t1", "pack", 0, more}}, .spends = {{"s1", "pack", 0, more}}};
+  CHECK(merge(save, {}, {}, rules) == Merged{save, {}});
+
+  const Rules gift{.calendar = {1, 1}, .rewards = {{"r", Gift{}, 0, more}}};
+  CHECK(merge({}, {.claims = {"r"}}, {}, gift).save.stock == more);
+  const Rules daily{.calendar = {1, 1}, .daily_boosters = more};
+  CHECK(merge({}, {.check_ins = {1}}, {}, daily).save.stock == more);
+
+  // The limit is on each copy, so together they can bring more.
+  const Merged joined = merge({}, {.spends = {{"s1", "pack", 0, most}}},
+                              {.spends = {{"s1", "pack", 0, {more.back()}}}}, rules);
+  CHECK(joined.save.stock == more && joined.save.spends == save.spends);
+}
+
 void a_bad_value_throws_and_later_merges_work() {
   const Merged before = merge(shared, phone, tablet, rules);
   using Invalid = std::invalid_argument;
@@ -450,6 +476,7 @@ int main() {
   a_refused_merge_says_why();
   a_merge_that_is_refused_for_a_booster_names_it();
   a_bad_booster_throws();
+  only_a_history_is_limited_to_100_boosters_in_a_list();
   a_bad_value_throws_and_later_merges_work();
   threads_can_merge_and_fail_at_once();
 }
