@@ -2,6 +2,7 @@
 // out. It replaces the allocators of both C++ and the library, so it's a program of its own.
 #include <climits>
 #include <new>
+#include <utility>
 
 #include "check.hpp"
 #include "savemerge.hpp"
@@ -113,6 +114,57 @@ void a_long_id_with_many_boosters_is_refused_cheaply() {
   CHECK(bytes_requested < 2'000'000);
 }
 
+// A history with every kind of entry, and about how many bytes it takes to send.
+struct Upload {
+  History history;
+  std::size_t size = 0;
+};
+
+constexpr int id_fields = 13;
+
+// The id in field number `long_field` is long. Copies of an entry share their ids, but each lists
+// `boosters` that the others don't.
+Upload upload(int long_field, int copies, int boosters) {
+  Upload sent;
+  const auto id = [&](int field, int number = 0) {
+    const Id text = Id(field == long_field ? 10'000 : 1, 'x') + std::to_string(number);
+    sent.size += text.size() + 8;
+    return text;
+  };
+
+  for (int copy = 0; copy < copies; copy++) {
+    const auto counts = [&](int field) {
+      std::vector<BoosterCount> list;
+      for (int i = 0; i < boosters; i++) list.push_back({id(field, copy * boosters + i), 1});
+      return list;
+    };
+
+    History& history = sent.history;
+    history.finishes.push_back({id(0), 3, copy});
+    history.identified_finishes.push_back({id(1), {id(2), 3, copy}});
+    history.verified_purchases.push_back({id(3), id(4), 10, counts(5)});
+    history.check_ins.push_back(copy);
+    history.claims.push_back(id(6));
+    history.spends.push_back({id(7), id(8), 20, counts(9)});
+    history.unlocks.push_back({id(10), 4});
+    history.uses.push_back({id(11), id(12)});
+  }
+  return sent;
+}
+
+// It counts all the memory that's asked for, even if some is freed in between.
+void memory_grows_in_step_with_an_upload_of_any_shape() {
+  for (int long_field = 0; long_field < id_fields; long_field++) {
+    for (const auto& [copies, boosters] : {std::pair{1, 100}, {10, 100}, {1, 1'000}, {1'000, 1}}) {
+      const Upload sent = upload(long_field, copies, boosters);
+      bytes_requested = 0;
+      const bool is_refused = throws<std::invalid_argument>(sent.history, {});
+      CHECK(!is_refused || boosters > 100);
+      CHECK(bytes_requested <= 1'000 * sent.size);
+    }
+  }
+}
+
 }  // namespace
 
 void* operator new(std::size_t size) {
@@ -141,5 +193,6 @@ int main() {
   invalid.spends.back().price = -1;
   starve([&] { return throws<std::invalid_argument>(phone, invalid); });
 
+  memory_grows_in_step_with_an_upload_of_any_shape();
   a_long_id_with_many_boosters_is_refused_cheaply();
 }
