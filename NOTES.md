@@ -39,6 +39,8 @@ None.
   uses that share an id but differ in booster are each counted.
 - Once a spend or an unlock has been charged, a lower price in a later merge brings no refund.
 - A spend's lowest price and its most boosters may come from different copies.
+- The limit of 100 boosters is on each copy's list, and includes counts of 0. So the copies of a
+  purchase or a spend may together bring more.
 - The save keeps a purchase or a spend with the boosters that it brought. A copy with more in a later
   merge adds none.
 - A booster's price of 0 is still a price, so its overuse is charged 0 coins and not forgiven.

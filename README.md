@@ -55,7 +55,8 @@ or a negative price or count. It throws `MergeError` if:
 
 Boosters are optional, and example.cpp shows them. A purchase, a spend or a reward may carry
 `boosters`, the rules may have `daily_boosters` and `booster_prices`, and a history lists its `uses`.
-The save has the `stock`, and the `uses` that have been counted.
+The save has the `stock`, and the `uses` that have been counted. A purchase or a spend in a history
+may list at most 100 boosters, and more is a bad value. The save and the rules have no such limit.
 
 The rules' `finish_bonus` is optional too. It pays for each finish, even a replay, in a `finish_paid`
 line. Give each finish an id, and list it in a history's `identified_finishes`, as example.cpp does.
@@ -67,6 +68,7 @@ one on the other device, it looks like that one sent again. A finish with no id 
 that has an id. [NOTES.md](NOTES.md) has the details.
 
 The server has to:
+- cap the size of an upload, since a merge can take some hundreds of times as much memory (see below)
 - pass only the purchases that it has verified. While one is waiting to be verified, it mustn't store
   a merge that forgives overspending, or that forgives or charges for overuse. The player may have
   used that purchase's coins or boosters, and would get them again or pay for them twice. It should
@@ -96,8 +98,13 @@ The server has to:
 | Stock | Each booster's count changes by the sum of its lines, which go in order of booster: gains, uses, repeats and overuse. Uses that the stock and all the gains don't cover are charged at the rules' price, or forgiven if there's none. |
 | Coins | The shared balance changes by the sum of the lines. A shortfall is forgiven in the last line, and the player keeps what was bought. |
 
-Time and memory grow about in step with the input. A merge takes a microsecond or two for each line
-that it returns, and `dist/cpp/scale 1000` times one on your machine.
+Time and memory grow about in step with the input plus the explanation, which can be much the larger.
+A line takes about 700 bytes and a microsecond or two, and five more bytes for each byte of the ids
+that it quotes. `dist/cpp/scale 1000` times a merge on your machine.
+- Each booster that arrives has a line that quotes the id of what brought it. So an id in a history
+  can be quoted 100 times over, and **an upload of 1 MB can take about 500 MB to merge.**
+- Each new day has a line for each of the rules' `daily_boosters`, and each reward that's granted for
+  each of its boosters. Only the rules limit those, by their lists and their calendar.
 
 ## What's proved
 These hold for every valid input to the library's `merge`. The claims are in savemerge.stet and parts/,

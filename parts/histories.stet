@@ -8,6 +8,10 @@ import ./spending { Spend, Unlock }
 import ./stock { BoosterUse }
 import ./values { Day, Id }
 
+// Each booster that arrives has a line that quotes the id of its purchase or spend. With no limit,
+// one long id and one long list would take memory in proportion to their product.
+pub const max_boosters = 100
+
 // What one device did since it last got a save. The order of each list doesn't matter.
 pub data History {
   // The finishes that have no id. List each once for each time that it was played.
@@ -26,6 +30,8 @@ pub data History {
   // The finishes that have an id. Don't list them in `finishes` too.
   identified_finishes: List<IdentifiedFinish> = [],
 }
+  where verified_purchases.all(purchase => purchase.boosters.size <= max_boosters)
+    and spends.all(spend => spend.boosters.size <= max_boosters)
 
 // The level, stars and score of each finish, with or without an id.
 pub fn History.all_finishes(self) -> List<Level> {

@@ -108,6 +108,7 @@ struct Save {
   bool operator==(const Save&) const = default;
 };
 
+// A purchase or a spend here may list at most 100 boosters. The save and the rules have no limit.
 struct History {
   std::vector<Level> finishes{};  // Those with no id, once for each time that one was played.
   std::vector<Purchase> verified_purchases{};
