@@ -11,7 +11,7 @@ make -f hosts/cpp/Makefile
 dist/cpp/example
 ```
 That runs [example.cpp](hosts/cpp/example.cpp), which prints [this explanation](hosts/cpp/example.txt).
-Its tests are `dist/cpp/tests` and `dist/cpp/memory`.
+Its tests are `dist/cpp/tests`, `dist/cpp/bad_values` and `dist/cpp/memory`.
 
 ## Call it
 ```cpp

@@ -9,5 +9,6 @@ dist/test/cpp/example > dist/test/example.txt
 diff hosts/cpp/example.txt dist/test/example.txt
 
 dist/test/cpp/tests
+dist/test/cpp/bad_values
 dist/test/cpp/memory
 dist/test/cpp/scale 100000

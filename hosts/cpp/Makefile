@@ -7,7 +7,7 @@ CXXFLAGS ?= -O2 -Wall -Wextra
 
 objects = $(OUT)/savemerge.o $(OUT)/savemerge_rt.o $(OUT)/savemerge_try.o
 
-all: $(OUT)/example $(OUT)/tests $(OUT)/memory $(OUT)/scale
+all: $(OUT)/example $(OUT)/tests $(OUT)/bad_values $(OUT)/memory $(OUT)/scale
 
 $(OUT)/%: $(OUT)/%.o $(objects) $(LIB)/libsavemerge.a
 	$(CXX) $(LDFLAGS) $^ -pthread -o $@
