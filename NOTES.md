@@ -34,7 +34,8 @@ None.
   the balance and the stock can depend on which device syncs first, if they're merged one at a time.
 - A device is believed about its levels, prices and boosters. The server checks for tampering.
 - One bad entry refuses the whole merge. That includes a list that names a booster twice, even with a
-  count of 0, or on something that's saved, repeated or not earned.
+  count of 0, or on something that's saved, repeated or not earned. A bad value is reported ahead of
+  any other reason.
 - Spends that share an id but differ in item are different spends, and each is charged. Likewise,
   uses that share an id but differ in booster are each counted.
 - Once a spend or an unlock has been charged, a lower price in a later merge brings no refund.

@@ -45,8 +45,22 @@ Forgave 30 coins of overspending.
 ```
 [savemerge.hpp](hosts/cpp/savemerge.hpp) has the types. Each line also has a `kind`, a `subject`, its
 `coins`, and a `booster` with the `count` that it added to the stock. `merge` keeps no state, so
-threads can call it at once. It throws `std::invalid_argument` for a bad value, such as an empty id
-or a negative price or count. It throws `MergeError` if:
+threads can call it at once.
+
+It throws `std::invalid_argument` for a bad value. The message names the input, the field, its
+position in any list (from 0) and the rule, as in `in the second history, spends[1].price can't be
+negative`. If there are several, it names one. Only this message can change when the devices are swapped.
+
+| Value | What's checked |
+|-|-|
+| Every id, including an item, a product, a booster and a claim | It's UTF-8, and isn't empty. |
+| Every amount of coins, price, bonus and count of boosters | It's from 0 to 2^63 - 1. |
+| A goal's total of stars or days, and a saved streak's `current` and `longest` | It's from 0 to 2^56. |
+| The calendar | `earliest` isn't after `today`. |
+| The boosters of a purchase or a spend in a history | There are at most 100 in the list. |
+| A level's or a level goal's stars, a score and a day | Nothing, so any value of its C++ type is good. |
+
+It throws `MergeError` if:
 - one transaction is given with different products or coins
 - the rules list a reward twice
 - one list of counts or prices names a booster twice

@@ -8,6 +8,7 @@ part proofs/resending, proofs/restocking
 import ./parts/adjustments { Adjustment, total, total_of }
 import ./parts/boosters { BoosterCount }
 import ./parts/errors { MergeError }
+import ./parts/faults
 import ./parts/finishes { PlayKey }
 import ./parts/gains { Gain }
 import ./parts/histories { History, pool, pool_is_symmetric }

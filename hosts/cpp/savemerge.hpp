@@ -85,6 +85,7 @@ struct Unlock {
   Coins price;
 };
 
+// Each length is from 0 to 2^56.
 struct Streak {
   std::int64_t current = 0;
   std::int64_t longest = 0;
@@ -122,8 +123,8 @@ struct History {
 
 struct Gift {};
 struct LevelGoal { Id id; std::uint8_t stars; };
-struct TotalStarsGoal { std::int64_t stars; };
-struct StreakGoal { std::int64_t days; };
+struct TotalStarsGoal { std::int64_t stars; };  // From 0 to 2^56.
+struct StreakGoal { std::int64_t days; };       // From 0 to 2^56.
 using Goal = std::variant<Gift, LevelGoal, TotalStarsGoal, StreakGoal>;
 
 struct Reward {
@@ -135,7 +136,7 @@ struct Reward {
 
 // A check-in counts only if it's from `earliest` to the day after `today`, inclusive.
 struct Calendar {
-  Day earliest;
+  Day earliest;  // Not after `today`.
   Day today;
 };
 
@@ -207,8 +208,9 @@ struct MergeError : std::runtime_error {
 // Adds the play in two devices' histories to the last shared save. It keeps no state, so any number
 // of threads can call it at once.
 //
-// Throws std::invalid_argument for a value that its type rules out, such as a negative price,
-// MergeError for input that has no right answer, and std::bad_alloc if memory runs out.
+// Throws std::invalid_argument for a value that its type rules out, with a message such as "in the
+// second history, spends[1].price can't be negative". Throws MergeError for input that has no right
+// answer, and std::bad_alloc if memory runs out.
 Merged merge(const Save& shared, const History& first, const History& second, const Rules& rules);
 
 }  // namespace savemerge
