@@ -381,6 +381,15 @@ void a_merge_that_is_refused_for_a_booster_names_it() {
   CHECK(error->what() == std::string("the charge for overusing hint doesn't fit in 64 bits"));
 }
 
+void a_refusal_writes_out_a_zero_byte_but_a_line_keeps_it() {
+  const Id id("a\0b", 3);
+  const auto error = thrown<MergeError>({.stock = {{id, 1}, {id, 1}}}, {}, rules);
+  CHECK(error && error->kind == MergeError::Kind::repeated_booster);
+  CHECK(error->what() == std::string(R"(a list names the booster a\0b more than once)"));
+  CHECK(merge({}, {.claims = {id}}, {}, rules).adjustments.at(0).text ==
+        "Refused the reward " + id + ", which isn't in the rules.");
+}
+
 void a_bad_booster_throws() {
   using Invalid = std::invalid_argument;
   for (const BoosterCount& bad : {BoosterCount{"", 1}, {"hint", -1}, {"\xff", 1}}) {
@@ -475,6 +484,7 @@ int main() {
   a_new_player_has_nothing();
   a_refused_merge_says_why();
   a_merge_that_is_refused_for_a_booster_names_it();
+  a_refusal_writes_out_a_zero_byte_but_a_line_keeps_it();
   a_bad_booster_throws();
   only_a_history_is_limited_to_100_boosters_in_a_list();
   a_bad_value_throws_and_later_merges_work();
