@@ -17,6 +17,9 @@ pub type MergeError =
 
 // Says what's wrong, in English.
 export fn MergeError.explain(self) -> Text {
+  // C++ hands this on as a C string, which would end at a zero byte.
+  claim not result.bytes.has(0)
+
   match self {
     :conflicting_purchase(id) => "transaction {id} is given with different products or coins"
     :repeated_reward(id) => "the rules list the reward {id} more than once"
