@@ -67,6 +67,8 @@ It throws `MergeError` if:
 - a booster's final stock, or the charge for its overuse, doesn't fit in 64 bits
 - the balance or the shortfall doesn't fit in 64 bits
 
+Its message writes each zero byte in an id as `\0`. The explanation's lines quote ids as they are.
+
 Boosters are optional, and example.cpp shows them. A purchase, a spend or a reward may carry
 `boosters`, the rules may have `daily_boosters` and `booster_prices`, and a history lists its `uses`.
 The save has the `stock`, and the `uses` that have been counted. A purchase or a spend in a history

@@ -15,12 +15,12 @@ pub type MergeError =
   // The charge for overusing this booster doesn't fit in 64 bits.
   | overuse_too_costly(Id)
 
-// Says what's wrong, in English.
+// Says what's wrong, in English. Each zero byte in an id is written as \0.
 export fn MergeError.explain(self) -> Text {
   // C++ hands this on as a C string, which would end at a zero byte.
   claim not result.bytes.has(0)
 
-  match self {
+  sentence: Text = match self {
     :conflicting_purchase(id) => "transaction {id} is given with different products or coins"
     :repeated_reward(id) => "the rules list the reward {id} more than once"
     :too_many_coins => "the balance doesn't fit in 64 bits"
@@ -28,4 +28,6 @@ export fn MergeError.explain(self) -> Text {
     :too_many_boosters(id) => "the stock of {id} doesn't fit in 64 bits"
     :overuse_too_costly(id) => "the charge for overusing {id} doesn't fit in 64 bits"
   }
+
+  sentence.replace("\0", `\0`)
 }
