@@ -11,7 +11,7 @@ import ./parts/errors { MergeError }
 import ./parts/faults
 import ./parts/finishes { PlayKey }
 import ./parts/gains { Gain }
-import ./parts/histories { History, pool, pool_is_symmetric }
+import ./parts/histories { History, pool, pool_keeps_every_finish, pool_is_symmetric }
 import ./parts/levels { Level }
 import ./parts/once
 import ./parts/purchases { Purchase }
@@ -237,8 +237,8 @@ pub proof fn devices_can_be_swapped(shared: Save, phone: History, tablet: Histor
   pool_is_symmetric(phone, tablet)
 }
 
-// **Replays.** A finish on either device that the save has never paid for earns the whole bonus,
-// however poor it is, and each level still has the best that was reached anywhere.
+// **Replays.** A finish with no id that the save has never paid for earns the whole bonus, however
+// poor it is. Each level still has the best that was reached anywhere, by any copy of any finish.
 pub proof fn replays_are_paid(shared: Save, phone: History, tablet: History, rules: Rules) {
   claim if merge(shared, phone, tablet, rules) returns merged {
     every finish in phone.finishes + tablet.finishes {
@@ -253,15 +253,19 @@ pub proof fn replays_are_paid(shared: Save, phone: History, tablet: History, rul
   }
 
   claim if merge(shared, phone, tablet, rules) returns merged {
-    levels.are_best(merged.save.levels, shared.levels + phone.finishes + tablet.finishes)
+    levels.are_best(
+      merged.save.levels,
+      shared.levels + phone.all_finishes() + tablet.all_finishes(),
+    )
   }
 
   if merge(shared, phone, tablet, rules) returns merged {
     spec played = pool(phone, tablet).finishes
+    pool_keeps_every_finish(phone, tablet)
     levels.best_ignores_copies(
       merged.save.levels,
-      shared.levels + played,
-      shared.levels + phone.finishes + tablet.finishes,
+      shared.levels + pool(phone, tablet).all_finishes(),
+      shared.levels + phone.all_finishes() + tablet.all_finishes(),
     )
     prove every finish in phone.finishes + tablet.finishes {
       if rules.finish_bonus > 0 and not shared.paid_finishes.has(finish) {
@@ -278,6 +282,24 @@ pub proof fn replays_are_paid(shared: Save, phone: History, tablet: History, rul
           rules.finish_bonus,
         )
       }
+    }
+  }
+}
+
+// **Ties.** A finish with an id that the save hasn't paid for has one line, which pays the whole
+// bonus, whatever it ties with and however many copies the devices send.
+pub proof fn plays_are_paid_once(shared: Save, phone: History, tablet: History, rules: Rules) {
+  claim if merge(shared, phone, tablet, rules) returns merged {
+    every finish in phone.identified_finishes + tablet.identified_finishes {
+      spec play = PlayKey { id: finish.id, level: finish.level.id }
+      finishes.times_play_is_paid(play, merged.adjustments)
+        == if rules.finish_bonus > 0 and not shared.paid_plays.has(play) { 1 } else { 0 }
+    }
+  }
+
+  claim if merge(shared, phone, tablet, rules) returns merged {
+    every line in merged.adjustments {
+      if line is :finish_paid(_) { line.coins() == rules.finish_bonus }
     }
   }
 }
@@ -456,7 +478,8 @@ fn reconcile(shared: Save, played: History, rules: Rules) -> Merged {
     -most_charges(played) <= total(result.adjustments) <= most_income(played, rules)
   }
 
-  (best, level_lines) = levels.merge(shared.levels, played.all_finishes())
+  results = played.finishes + played.identified_finishes.map(finish => finish.level)
+  (best, level_lines) = levels.merge(shared.levels, results)
   (paid_finishes, paid_plays, finish_lines) = finishes.pay(
     shared.paid_finishes, played.finishes, shared.paid_plays, played.identified_finishes,
     rules.finish_bonus,
@@ -529,6 +552,9 @@ fn reconcile(shared: Save, played: History, rules: Rules) -> Merged {
   prove total(adjustments) == income + charges
   prove finishes.are_paid_once(
     adjustments, shared.paid_finishes, played.finishes, paid_finishes, rules.finish_bonus,
+  )
+  prove finishes.are_plays_paid_once(
+    adjustments, shared.paid_plays, played.identified_finishes, paid_plays, rules.finish_bonus,
   )
   prove purchases.are_credited_once(
     adjustments, shared.purchases, played.verified_purchases, bought,

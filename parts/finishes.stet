@@ -67,18 +67,19 @@ pub spec fn are_plays_paid_once(
 // A play's line shows the copy with the most stars, and then the highest score.
 pub spec fn are_best_copies_shown(lines: [Adjustment], reported: [IdentifiedFinish]) -> Bool {
   every line in lines {
-    if line is :finish_paid(paid) and paid.id is not none { shows_best_copy(paid, reported) }
+    if line is :finish_paid(paid) and paid.id is some(id) {
+      is_best_copy(id, paid.finish, reported)
+    }
   }
 }
 
-spec fn shows_best_copy(paid: FinishBonus, reported: [IdentifiedFinish]) -> Bool {
-  (any other in reported { paid.id == other.id and paid.finish == other.level })
-    and every other in reported {
-      if paid.id == other.id and paid.finish.id == other.level.id {
-        other.level.stars < paid.finish.stars
-          or (other.level.stars == paid.finish.stars and other.level.score <= paid.finish.score)
-      }
+spec fn is_best_copy(id: Id, best: Level, reported: [IdentifiedFinish]) -> Bool {
+  (any other in reported { other.id == id and other.level == best }) and every other in reported {
+    if other.id == id and other.level.id == best.id {
+      other.level.stars < best.stars
+        or (other.level.stars == best.stars and other.level.score <= best.score)
     }
+  }
 }
 
 pub spec fn are_paid_in_full(lines: [Adjustment], bonus: Coins) -> Bool {
@@ -111,12 +112,39 @@ pub fn pay(
 
   unpaid = once.surplus(finishes, saved)
   (plays, fresh) = sift_plays(saved_plays, identified)
-  var bonuses = unpaid.map(finish => FinishBonus { finish, coins: bonus })
-    + fresh.map(play => FinishBonus { finish: play.level, coins: bonus, id: play.id })
-  bonuses.sort_with((a, b) => a.finish < b.finish)
-  lines = bonuses.map(paid => Adjustment.finish_paid(paid))
+  anonymous = unpaid.map(finish => FinishBonus { finish, coins: bonus })
+  named = fresh.map(play => FinishBonus { finish: play.level, coins: bonus, id: play.id })
+  prove every finish: Level {
+    anonymous.count(paid => paid.id is none and paid.finish == finish) == unpaid.count_of(finish)
+      and named.count(paid => paid.id is none and paid.finish == finish) == 0
+  }
+
+  prove every play: PlayKey {
+    anonymous.count(paid => pays_for(paid, play)) == 0
+      and named.count(paid => pays_for(paid, play))
+        == fresh.count(finish => is_copy_of(finish, play))
+  }
+
+  lines = in_order(anonymous + named)
   prove total(lines) == lines.size * bonus
   ((saved + unpaid).sorted(), plays, lines)
+}
+
+// Returns a line for each bonus, in order of level, stars and score.
+fn in_order(take bonuses: List<FinishBonus>) -> List<Adjustment> {
+  claim result.size == (old bonuses).size
+  claim every line in result { line is :finish_paid(paid) and (old bonuses).has(paid) }
+  claim every finish: Level {
+    times_paid(finish, result)
+      == (old bonuses).count(paid => paid.id is none and paid.finish == finish)
+  }
+
+  claim every play: PlayKey {
+    times_play_is_paid(play, result) == (old bonuses).count(paid => pays_for(paid, play))
+  }
+
+  bonuses.sort_with((a, b) => a.finish < b.finish)
+  bonuses.map(paid => Adjustment.finish_paid(paid))
 }
 
 // Returns every play, sorted, and the best copy of each that wasn't saved.
@@ -124,10 +152,36 @@ fn sift_plays(
   saved: [PlayKey],
   reported: [IdentifiedFinish],
 ) -> (List<PlayKey>, List<IdentifiedFinish>) {
+  claim once.is_rising(result.0)
+  claim every play: PlayKey {
+    result.0.has(play) == (saved.has(play) or reported.any(finish => is_copy_of(finish, play)))
+  }
+
+  claim every play: PlayKey {
+    result.1.count(finish => is_copy_of(finish, play))
+      == if result.0.has(play) and not saved.has(play) { 1 } else { 0 }
+  }
+
+  claim every finish in result.1 { is_best_copy(finish.id, finish.level, reported) }
+  claim result.1.size <= reported.size
+
   var seen = Set.of(saved), fresh = List<IdentifiedFinish>()
 
   // A play's best copy sorts last, and so is the one that's met first.
-  for finish in reverse reported.sorted() {
+  copies = reported.sorted()
+  for at, finish in reverse copies {
+    invariant every play: PlayKey {
+      seen.has(play) == (saved.has(play) or copies[at..].any(done => is_copy_of(done, play)))
+    }
+
+    invariant every play: PlayKey {
+      fresh.count(done => is_copy_of(done, play))
+        == if seen.has(play) and not saved.has(play) { 1 } else { 0 }
+    }
+
+    invariant every done in fresh { is_best_copy(done.id, done.level, copies) }
+    invariant fresh.size <= copies.size - at
+
     if seen.add(PlayKey { id: finish.id, level: finish.level.id }) { fresh.push(finish) }
   }
 
@@ -138,6 +192,10 @@ pub proof fn others_pay_no_finish(above: [Adjustment], own: [Adjustment], below:
   require every line in above + below { line is not :finish_paid(_) }
   claim every finish: Level {
     times_paid(finish, above + own + below) == times_paid(finish, own)
+  }
+
+  claim every play: PlayKey {
+    times_play_is_paid(play, above + own + below) == times_play_is_paid(play, own)
   }
 }
 
@@ -165,13 +223,36 @@ pub proof fn known_finishes_are_not_paid(
 ) {
   require are_paid_once(lines, saved, finishes, kept, bonus)
   require every finish: Level { saved.count_of(finish) >= finishes.count_of(finish) }
-  claim every line in lines { line is not :finish_paid(_) }
+  claim every line in lines {
+    if line is :finish_paid(paid) { paid.id is not none }
+  }
+
+  each_line_is_counted(lines)
+}
+
+pub proof fn known_plays_are_not_paid(
+  lines: [Adjustment],
+  saved: [PlayKey],
+  reported: [IdentifiedFinish],
+  kept: [PlayKey],
+  bonus: Coins,
+) {
+  require are_plays_paid_once(lines, saved, reported, kept, bonus)
+  require every finish in reported { saved.has(PlayKey { id: finish.id, level: finish.level.id }) }
+  claim every line in lines {
+    if line is :finish_paid(paid) { paid.id is none }
+  }
 
   each_line_is_counted(lines)
 }
 
 pub proof fn each_line_is_counted(lines: [Adjustment]) {
   claim every line in lines {
-    if line is :finish_paid(paid) { times_paid(paid.finish, lines) > 0 }
+    if line is :finish_paid(paid) {
+      match paid.id {
+        none => times_paid(paid.finish, lines) > 0
+        some(id) => times_play_is_paid(PlayKey { id, level: paid.finish.id }, lines) > 0
+      }
+    }
   }
 }

@@ -34,7 +34,7 @@ pub data History {
     and spends.all(spend => spend.boosters.size <= max_boosters)
 
 // The level, stars and score of each finish, with or without an id.
-pub fn History.all_finishes(self) -> List<Level> {
+pub spec fn History.all_finishes(self) -> [Level] {
   @finishes + @identified_finishes.map(finish => finish.level)
 }
 
@@ -122,6 +122,15 @@ fn overlay(first: [Level], second: [Level]) -> List<Level> {
   }
 
   all
+}
+
+pub proof fn pool_keeps_every_finish(a: History, b: History) {
+  claim if pool(a, b) returns ab {
+    every finish: Level {
+      ab.all_finishes().has(finish)
+        == (a.all_finishes().has(finish) or b.all_finishes().has(finish))
+    }
+  }
 }
 
 pub proof fn pool_is_symmetric(a: History, b: History) {

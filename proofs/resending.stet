@@ -15,6 +15,7 @@ spec fn remembers(later: Save, earlier: Save) -> Bool {
     and (every spend in earlier.spends { later.spends.has(spend) })
     and (every item in earlier.unlocks { later.unlocks.has(item) })
     and (every use in earlier.uses { later.uses.has(use) })
+    and (every play in earlier.paid_plays { later.paid_plays.has(play) })
     and (every finish: Level {
       later.paid_finishes.count_of(finish) >= earlier.paid_finishes.count_of(finish)
     })
@@ -59,8 +60,8 @@ pub proof fn nothing_counts_twice(earlier: Sync, later: Sync) {
   }
 }
 
-// **No finish is paid twice.** Equal finishes can only be told apart by counting. So two merges
-// together never pay for a finish more often than one of their histories lists it.
+// **No finish is paid twice.** Equal finishes with no id can only be told apart by counting. So two
+// merges together never pay for one more often than one of their histories lists it.
 pub proof fn no_finish_is_paid_twice(earlier: Sync, later: Sync, finish: Level) {
   claim if earlier.run() returns before {
     if later.run() returns after {
@@ -90,6 +91,8 @@ proof fn what_is_remembered_is_not_new(before: Merged, after: Merged, earlier: S
 spec fn count_the_same(line: Adjustment, other: Adjustment) -> Bool {
   match (line, other) {
     (:purchase_credited(a), :purchase_credited(b)) => a.transaction == b.transaction
+    (:finish_paid(a), :finish_paid(b)) =>
+      a.id is not none and a.id == b.id and a.finish.id == b.finish.id
     (:check_in_paid(a), :check_in_paid(b)) => a.day == b.day
     (:reward_granted(a), :reward_granted(b)) => a.id == b.id
     (:spend_charged(a), :spend_charged(b)) => a.id == b.id and a.item == b.item
@@ -104,6 +107,7 @@ proof fn only_what_is_new_counts(merged: Merged, shared: Save, played: History, 
   claim every line in merged.adjustments { counts_what_is_new(line, shared, merged.save) }
 
   spec lines = merged.adjustments
+  finishes.each_line_is_counted(lines)
   prove every line in lines { counts_what_is_new(line, shared, merged.save) } by {
     match line {
       :purchase_credited(purchase) => {
@@ -123,6 +127,12 @@ spec fn counts_what_is_new(line: Adjustment, before: Save, after: Save) -> Bool 
   match line {
     :purchase_credited(purchase) => purchases.has_transaction(after.purchases, purchase.transaction)
       and not purchases.has_transaction(before.purchases, purchase.transaction)
+    :finish_paid(bonus) => if bonus.id is some(id) {
+      after.paid_plays.has(PlayKey { id, level: bonus.finish.id })
+        and not before.paid_plays.has(PlayKey { id, level: bonus.finish.id })
+    } else {
+      true
+    }
     :check_in_paid(bonus) => after.days.has(bonus.day) and not before.days.has(bonus.day)
     :reward_granted(reward) => after.rewards.has(reward.id) and not before.rewards.has(reward.id)
     :spend_charged(spend) =>
@@ -161,6 +171,10 @@ pub proof fn resending_costs_nothing(sync: Sync, later: Save, later_rules: Rules
         if sync.rules.finish_bonus > 0 {
           finishes.known_finishes_are_not_paid(
             again.adjustments, later.paid_finishes, played.finishes, again.save.paid_finishes,
+            later_rules.finish_bonus,
+          )
+          finishes.known_plays_are_not_paid(
+            again.adjustments, later.paid_plays, played.identified_finishes, again.save.paid_plays,
             later_rules.finish_bonus,
           )
         }
@@ -315,8 +329,9 @@ proof fn replay_adds_nothing(
   // Each list is sorted and has the same members as before, so it's the same list.
   spec a = merged.save
   spec b = again.save
-  levels.best_is_kept(a.levels, b.levels, shared.levels, played.finishes)
+  levels.best_is_kept(a.levels, b.levels, shared.levels, played.all_finishes())
   levels.same_counts_are_equal(a.paid_finishes, b.paid_finishes)
+  once.same_entries_are_equal(a.paid_plays, b.paid_plays)
   finishes.each_line_is_counted(again.adjustments)
   known_purchases_are_not_credited(again, a, played, rules)
   prove every purchase in b.purchases { a.purchases.has(purchase) }
