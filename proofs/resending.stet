@@ -230,6 +230,7 @@ proof fn known_play_is_free(merged: Merged, shared: Save, played: History, rules
     line.count() == 0 or (line is :booster_added(gain) and gain.source is :check_in(_) | :reward(_))
   }
 
+  // The prover can do without the first of these, but each kind of play needs the same argument.
   known_purchases_are_not_credited(merged, shared, played, rules)
   spending.known_spends_are_free(lines, shared.spends, played.spends, merged.save.spends)
   stock.known_uses_are_not_counted(lines, shared.uses, played.uses, merged.save.uses)
