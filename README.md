@@ -127,16 +127,18 @@ These hold for every valid input to the library's `merge`. The claims are in sav
 and those about one merge after another are in [proofs/resending.stet](proofs/resending.stet).
 
 Progress and coins:
-- No finished level is lost, and each has exactly the best stars and score that were reached.
+- No finished level is lost, and each has exactly the best stars and score that any copy of a finish reached.
 - A finish earns the whole finish bonus, however poor it is, unless it's taken for a repeat (see below).
   Each payment has one line and one entry in the save, and a bonus of 0 has neither.
-- Finishes that tie in level, stars and score are paid as often as the history with more of them
-  lists them, less the times that the save has already paid.
+- Finishes with the same id and level are paid once, whatever they tie with, unless the save has paid
+  for that play. The line shows the copy with the most stars, then the highest score.
+- Finishes with no id that tie in level, stars and score are paid as often as the history with more
+  of them lists them, less the times that the save has already paid for one with no id.
 - No verified purchase is lost. Each new one has one line that credits it, and a saved one has none.
 - The save has just the rewards that it had and those that are earned. Each new one has one line that
   grants it, and a saved one has none.
-- Likewise, each new day in the calendar, spend and unlocked item is kept, and has one line that pays
-  or charges for it.
+- Likewise, each new spend, unlocked item and check-in from `earliest` to the day after `today` is
+  kept, and has one line that charges or pays for it. No other day is added.
 - Each of those lines moves the right amount: the purchase's coins, the rules' bonus or reward, or
   the lowest price that either device gave for the spend or the unlocked item.
 - Coins never go below zero, and the lines add up to the change in the balance. A line about a repeat
@@ -154,10 +156,10 @@ Boosters:
   rules' price for each use, or forgiven if there's none.
 
 From one merge to the next, so long as each save comes whole from the one before:
-- No transaction, day, reward, spend, unlocked item or use counts twice, in coins or in boosters,
-  whatever the devices send and however the rules have changed.
-- A finish that's sent again isn't paid again. Two merges together never pay for it more often than
-  it's listed in the history that has most of it.
+- No transaction, day, reward, spend, unlocked item, use or finish with an id counts twice, in coins
+  or in boosters, whatever the devices send and however the rules, and so the date, have changed.
+- A finish with no id that's sent again isn't paid again. Two merges together never pay for it more
+  often than it's listed in the history that has most of it.
 - Sending the same histories again costs the player no coins or boosters. It can only bring what they
   haven't had yet: a day's bonus or a reward, with its boosters, or the finish bonus if that was 0
   the first time.
@@ -169,16 +171,16 @@ The merge as a whole:
 - The save's lists come back sorted, and the stock has no zero counts. Only `paid_finishes` can have
   two identical entries.
 - A merge is refused exactly when one of the five reasons for `MergeError` holds. Its error names a
-  reason that does, with any transaction, reward or booster at fault.
+  reason that does, with any transaction, reward or booster at fault. Its message has no zero byte.
 - It's never refused for its coins if two totals each fit in 64 bits: the balance plus all that the
   player could gain, and all that they could be charged, counting every use as overuse.
 - A merge never panics, unless memory runs out.
 
-**It isn't proved that every replay is paid, and some aren't.** The proofs know a finish only by its
-level, stars and score. So a real replay that ties with a paid finish, or with one on the other
-device, can be taken for a repeat, and then it earns nothing and has no line. The other way round, a
-finish that's sent again with other stars or points counts as new, as does a spend or a use with
-another id, item or booster. Nor can the proofs show that the server does its part, as listed above.
+**A replay with no id isn't always paid.** If it ties with a paid finish that had none, or with one on
+the other device, it can be taken for a repeat, and then it earns nothing and has no line. The other
+way round, one that's sent again with other stars or points counts as new, as does a finish with
+another id or level, and a spend or a use with another id, item or booster. Nor can the proofs show
+that the server does its part, as listed above.
 
 These are only tested, by examples and in part against a plain model on generated play and rules:
 - that each new or better level, changed streak, repeat and refusal has a line, with the right details
@@ -186,6 +188,9 @@ These are only tested, by examples and in part against a plain model on generate
   forgiven coins being last
 - handing the arguments and results between C++ and the library, including each line's `coins`,
   `booster` and `count`. The tests have ids of up to 2 MB, numbers of up to 64 bits and several threads.
+- that a bad value's message names the right place and rule, for each field that can be bad
+- that the memory for an upload stays within 1,000 times its size, for long ids, long lists and many
+  copies, under rules that give no boosters
 - that a merge frees its memory however it ends, and throws `std::bad_alloc` if there isn't enough
 
-Ids, ranges and UTF-8 are checked on every call.
+Ids, ranges, UTF-8 and the limit of 100 boosters are checked on every call.
