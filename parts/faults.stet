@@ -1,6 +1,5 @@
 // Says which rule a bad value breaks. A call that's given one stops before it begins, and doesn't
-// say which value it was. So the C++ layer then asks these about each value, and none means it's
-// good.
+// say which value it was. So the C++ layer asks these about each value. A good one gives none.
 
 import ./histories { max_boosters }
 import ./values { Coins, Count, Day, Id }

@@ -107,7 +107,7 @@ class Spoiler {
 
   void spoil(Place at, Id& id) {
     expect(at, id, "", "can't be empty");
-    // A stray byte, a character that's cut off, an overlong one, a surrogate and one that's too high.
+    // A stray byte, a character that's cut off, an overlong one, a surrogate and one too high.
     for (const char* bad : {"\xff", "\xe5\xa4", "\xc0\x80", "\xed\xa0\x80", "\xf4\x90\x80\x80"}) {
       expect(at, id, id + bad, "isn't UTF-8");
     }
@@ -127,7 +127,9 @@ class Spoiler {
 
   template <class Item>
   void spoil(Place at, std::vector<Item>& list) {
-    for (std::size_t i = 0; i < list.size(); i++) spoil(at + "[" + std::to_string(i) + "]", list[i]);
+    for (std::size_t i = 0; i < list.size(); i++) {
+      spoil(at + "[" + std::to_string(i) + "]", list[i]);
+    }
   }
 
   template <class Carrier>

@@ -1,5 +1,5 @@
-// Tests how much memory a merge takes, and that it frees it all however it ends, even if memory runs
-// out. It replaces the allocators of both C++ and the library, so it's a program of its own.
+// Tests how much memory a merge takes, and that it frees it all however it ends, even if memory
+// runs out. It replaces the allocators of both C++ and the library, so it's its own program.
 #include <climits>
 #include <new>
 #include <utility>

@@ -1,4 +1,5 @@
-// Converts between the C++ types and the generated C interface. All the rules are in the library.
+// Converts between the C++ types and the generated C interface, and says where a bad value is. All
+// the rules are in the library.
 #include "savemerge.hpp"
 
 #include <initializer_list>
@@ -303,7 +304,8 @@ class Inspector {
   }
 
   static Fault in(const Id& id) {
-    return broken(savemerge_id_fault({reinterpret_cast<const std::uint8_t*>(id.data()), id.size()}));
+    const auto* bytes = reinterpret_cast<const std::uint8_t*>(id.data());
+    return broken(savemerge_id_fault({bytes, id.size()}));
   }
 
   static Fault in_coins(Coins coins) { return broken(savemerge_coins_fault(coins)); }

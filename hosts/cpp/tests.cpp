@@ -318,7 +318,8 @@ void check_finish_ids_cross(const Id& id) {
   const Merged first = merge({}, {.identified_finishes = {{a, top}}}, {}, paying);
   CHECK(first.save == Save{.coins = 10, .levels = {top}, .paid_plays = {{a, id}}});
 
-  const Merged second = merge(first.save, {}, {.identified_finishes = {{b, top}, {a, top}}}, paying);
+  const Merged second =
+      merge(first.save, {}, {.identified_finishes = {{b, top}, {a, top}}}, paying);
   CHECK(lines_of(second) == Lines{{Kind::finish_paid, id, 10}});
   CHECK(second.save == Save{.coins = 20, .levels = {top}, .paid_plays = {{a, id}, {b, id}}});
 }
