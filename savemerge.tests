@@ -184,3 +184,66 @@ test "the same level on both devices counts once toward a total of stars" {
   played = History { finishes: [Level { id: "1", stars: 3, score: 1 }] }
   expect merge(Save {}, played, played, offers).save.rewards == []
 }
+
+// A day of January 2027.
+fn january(date: u8) -> Day { 20_818 + Day(date) }
+
+fn up_to_january(date: u8) -> Calendar { Calendar { earliest: january(1), today: january(date) } }
+
+test "a day that was paid early joins the current streak when it comes, and isn't paid again" {
+  undo = BoosterCount { booster: "undo", count: 1 }
+  sixth = Rules { calendar: up_to_january(6), daily_bonus: 5, daily_boosters: [undo] }
+  played = History { check_ins: [january(7)] }
+  early = merge(Save {}, played, History {}, sixth).save
+  expect (early.coins, early.stock, early.streak) == (5, [undo], Streak { current: 0, longest: 1 })
+
+  merged = merge(early, History {}, played, Rules { ..sixth, calendar: up_to_january(7) })
+  expect (merged.save.coins, merged.save.stock) == (5, [undo])
+  expect merged.adjustments.map(line => line.explain()) == [
+    "Didn't pay again for checking in on 2027-01-07.",
+    "Rebuilt the streak from 0 days (longest 1) to 1 day (longest 1).",
+  ]
+}
+
+test "a late check-in fills its gap in a streak, and a finish alone adds no day" {
+  shared = Save { days: [january(4), january(6)], streak: Streak { current: 1, longest: 1 } }
+  top = Level { id: "forest-1", stars: 3, score: 950 }
+  phone = History { identified_finishes: [finishes.IdentifiedFinish { id: "p1", level: top }] }
+  tablet = History { check_ins: [january(5)] }
+  merged = merge(shared, phone, tablet, Rules { calendar: up_to_january(7), daily_bonus: 5 })
+  expect (merged.save.coins, merged.save.days) == (5, [january(4), january(5), january(6)])
+  expect merged.adjustments.map(line => line.explain()) == [
+    "Finished level forest-1 with 3 stars and 950 points.",
+    "Paid 5 coins for checking in on 2027-01-05.",
+    "Rebuilt the streak from 1 day (longest 1) to 3 days (longest 3).",
+  ]
+}
+
+test "a reward that's added to the rules goes to a player who met its goal earlier" {
+  shared = Save {
+    days: [january(1), january(2), january(3)],
+    streak: Streak { current: 0, longest: 3 },
+  }
+
+  two_hints = BoosterCount { booster: "hint", count: 2 }
+  added = Reward { id: "three-days", goal: :streak(3), coins: 30, boosters: [two_hints] }
+  offers = Rules { calendar: up_to_january(7), rewards: [added] }
+  merged = merge(shared, History {}, History {}, offers)
+  expect (merged.save.coins, merged.save.stock) == (30, [two_hints])
+  expect merged.adjustments.map(line => line.explain())
+    == ["Granted the reward three-days, worth 30 coins.", "Added 2 x hint (reward three-days)."]
+}
+
+fn unlocking(item: Id, price: Coins) -> History {
+  History { unlocks: [spending.Unlock { item, price }] }
+}
+
+test "an item that's unlocked for less in a later merge brings no refund" {
+  save = merge(Save { coins: 100 }, unlocking("night", 80), History {}, rules).save
+  expect save.coins == 20
+
+  merged = merge(save, History {}, unlocking("night", 60), rules)
+  expect merged.save == save
+  expect merged.adjustments.map(line => line.explain())
+    == ["Didn't charge 60 coins to unlock night again."]
+}

@@ -8,6 +8,7 @@ import ../parts/levels { Level }
 import ../parts/purchases { Purchase }
 import ../parts/rewards { LevelGoal, Reward }
 import ../parts/spending { Spend }
+import ../parts/stock { BoosterPrice, BoosterUse }
 import ../parts/streaks { Calendar }
 import ../parts/values { Coins, Id }
 
@@ -229,6 +230,24 @@ test "a finish with an id that was merged with no bonus is paid once when there 
   expect paid.coins == 10
   expect merge(paid, History {}, topping(["p1"]), Rules { ..rules, finish_bonus: each(0, 10, 25) })
     == Merged { save: paid, adjustments: [] }
+}
+
+test "replays pay for overuse, which isn't refunded when the boosters arrive later" {
+  offers = Rules { ..rules, booster_prices: [BoosterPrice { booster: "hint", price: 15 }] }
+  tablet = History { uses: [BoosterUse { id: "u1", booster: "hint" }] }
+  merged = merge(Save { levels: [top] }, topping(["p1", "p2"]), tablet, offers)
+  expect texts(merged) == [
+    top_is_paid,
+    top_is_paid,
+    "Used hint (use u1).",
+    "Charged 15 coins for overusing hint by 1.",
+  ]
+  expect merged.save.coins == 5
+
+  five_hints = BoosterCount { booster: "hint", count: 5 }
+  pack = Purchase { transaction: "t1", product: "pack", coins: 0, boosters: [five_hints] }
+  later = merge(merged.save, History { verified_purchases: [pack] }, tablet, offers).save
+  expect (later.coins, later.stock) == (5, [five_hints])
 }
 
 // There are few ids, levels and results, so ties and copies are common.

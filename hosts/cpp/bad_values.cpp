@@ -47,6 +47,15 @@ std::vector<BoosterCount> boosters(int count) {
   return list;
 }
 
+void counts_of_0_are_part_of_a_list_that_is_too_long() {
+  History tampered{.spends = {{"s1", "pack", 0, boosters(101)}}};
+  for (BoosterCount& entry : tampered.spends[0].boosters) entry.count = 0;
+  check_message({.first = tampered},
+                "in the first history, spends[0].boosters can't list more than 100 boosters");
+  check_message({.second = tampered},
+                "in the second history, spends[0].boosters can't list more than 100 boosters");
+}
+
 // Has two or more of everything. Many values are only just good, and none of them may be blamed.
 Input full_input() {
   const Id a("\0", 1), b = "\U0010ffff";
@@ -235,6 +244,7 @@ void one_of_several_bad_values_is_named_ahead_of_any_refusal() {
 
 int main() {
   a_message_names_the_input_the_field_and_the_rule();
+  counts_of_0_are_part_of_a_list_that_is_too_long();
   Spoiler().spoil_all();
   one_of_several_bad_values_is_named_ahead_of_any_refusal();
 }
