@@ -3,7 +3,8 @@
 // The C++ interface relies on this, to report any panic as a bad argument.
 must not panic
 
-part proofs/resending, proofs/restocking
+part types, specification
+part proofs/one_merge, proofs/resending, proofs/restocking
 
 import ./parts/adjustments { Adjustment, total, total_of }
 import ./parts/boosters { BoosterCount }
@@ -21,61 +22,6 @@ import ./parts/stock { BoosterPrice, BoosterUse }
 import ./parts/streaks { Calendar, Streak }
 import ./parts/values { Coins, Day, Id }
 import ./parts/wallet
-
-// A player's progress. A new player's is empty. A merge accepts its lists in any order, and returns
-// them sorted. Only `paid_finishes` can have repeats.
-pub data Save {
-  coins: Coins = 0,
-  levels: List<Level> = [],
-  purchases: List<Purchase> = [],
-  // Every day that the player has checked in on.
-  days: List<Day> = [],
-  // Each merge works this out again from `days`.
-  streak: Streak = Streak {},
-  // The one-time rewards that have been granted.
-  rewards: List<Id> = [],
-  // The spends that have been charged, so that a history that's sent again isn't charged again.
-  spends: List<Spend> = [],
-  // The items that were unlocked with coins.
-  unlocks: List<Id> = [],
-  // The boosters that the player holds. A merge leaves out those whose count is 0.
-  stock: List<BoosterCount> = [],
-  // The uses that have been counted, so that a history that's sent again isn't counted again.
-  uses: List<BoosterUse> = [],
-  // The finishes with no id that have earned a bonus, so that a history that's sent again isn't
-  // paid again. A finish is listed once for each time that it was paid.
-  paid_finishes: List<Level> = [],
-  // Likewise for the finishes that have an id, each of which is paid once.
-  paid_plays: List<PlayKey> = [],
-}
-
-// Each list is in rising order, so nothing is in it twice but a finish that was paid twice.
-spec fn Save.is_tidy(self) -> Bool {
-  once.is_rising(@levels.map(level => level.id))
-    and once.is_rising(@purchases.map(purchase => purchase.transaction))
-    and once.is_rising(@days)
-    and once.is_rising(@rewards)
-    and once.is_rising(@spends)
-    and once.is_rising(@unlocks)
-    and stock.is_tidy(@stock)
-    and once.is_rising(@uses)
-    and @paid_finishes.is_sorted()
-    and once.is_rising(@paid_plays)
-}
-
-pub data Rules {
-  calendar: Calendar,
-  daily_bonus: Coins = 0,
-  rewards: List<Reward> = [],
-  // The boosters that come with each day's bonus.
-  daily_boosters: List<BoosterCount> = [],
-  // Overuse of a booster that isn't listed is forgiven.
-  booster_prices: List<BoosterPrice> = [],
-  // What each finish of a level earns, even if it's a replay.
-  finish_bonus: Coins = 0,
-}
-
-pub data Merged { save: Save, adjustments: List<Adjustment> }
 
 // Adds the play in two devices' histories to the last shared save.
 export fn merge(shared: Save, first: History, second: History, rules: Rules) -> Merged
@@ -110,209 +56,6 @@ export fn merge(shared: Save, first: History, second: History, rules: Rules) -> 
   claim if fails MergeError.too_many_coins { is_beyond_real_play(shared, played, rules) }
 
   apply(shared, pool(first, second), rules)
-}
-
-spec fn is_ambiguous(shared: Save, played: History, rules: Rules) -> Bool {
-  is_progress_ambiguous(shared, played, rules) or not are_boosters_distinct(shared, played, rules)
-}
-
-spec fn is_progress_ambiguous(shared: Save, played: History, rules: Rules) -> Bool {
-  purchases.have_conflict(shared.purchases + played.verified_purchases)
-    or not rules.rewards.all_distinct(reward => reward.id)
-}
-
-spec fn names_ambiguity(error: MergeError, shared: Save, played: History, rules: Rules) -> Bool {
-  match error {
-    :conflicting_purchase(id) =>
-      purchases.conflict_over(id, shared.purchases + played.verified_purchases)
-    :repeated_reward(id) => rules.rewards.count(reward => reward.id == id) > 1
-    :repeated_booster(id) => is_named_twice(id, shared, played, rules)
-    :too_many_coins | :too_many_boosters(_) | :overuse_too_costly(_) => false
-  }
-}
-
-spec fn are_boosters_distinct(shared: Save, played: History, rules: Rules) -> Bool {
-  boosters.is_distinct(shared.stock)
-    and (every purchase in shared.purchases + played.verified_purchases {
-      boosters.is_distinct(purchase.boosters)
-    })
-    and (every spend in shared.spends + played.spends { boosters.is_distinct(spend.boosters) })
-    and (every reward in rules.rewards { boosters.is_distinct(reward.boosters) })
-    and boosters.is_distinct(rules.daily_boosters)
-    and rules.booster_prices.all_distinct(entry => entry.booster)
-}
-
-spec fn is_named_twice(id: Id, shared: Save, played: History, rules: Rules) -> Bool {
-  boosters.names_twice(shared.stock, id)
-    or (any purchase in shared.purchases + played.verified_purchases {
-      boosters.names_twice(purchase.boosters, id)
-    })
-    or (any spend in shared.spends + played.spends { boosters.names_twice(spend.boosters, id) })
-    or (any reward in rules.rewards { boosters.names_twice(reward.boosters, id) })
-    or boosters.names_twice(rules.daily_boosters, id)
-    or rules.booster_prices.count(entry => entry.booster == id) > 1
-}
-
-// Whether all that the player could gain, or all that they could be charged, is over 64 bits.
-spec fn is_beyond_real_play(shared: Save, played: History, rules: Rules) -> Bool {
-  shared.coins + most_income(played, rules) > Int.max_value()
-    or most_charges(played) + most_overuse(played, rules) > Int.max_value()
-}
-
-spec fn most_income(played: History, rules: Rules) -> Int {
-  played.verified_purchases.sum(purchase => purchase.coins)
-    + (played.finishes.size + played.identified_finishes.size) * rules.finish_bonus
-    + played.check_ins.size * rules.daily_bonus
-    + rules.rewards.sum(reward => reward.coins)
-}
-
-spec fn most_charges(played: History) -> Int {
-  played.spends.sum(spend => spend.price) + played.unlocks.sum(unlock => unlock.price)
-}
-
-spec fn most_overuse(played: History, rules: Rules) -> Int {
-  played.uses.sum(use => stock.price_of(rules.booster_prices, use.booster))
-}
-
-// What every merge promises of the progress and its lines, given the play of both devices.
-spec fn Merged.is_faithful(self, shared: Save, played: History, rules: Rules) -> Bool {
-  levels.are_best(@save.levels, shared.levels + played.all_finishes())
-    and finishes.are_paid_once(
-      @adjustments, shared.paid_finishes, played.finishes, @save.paid_finishes, rules.finish_bonus,
-    )
-    and finishes.are_plays_paid_once(
-      @adjustments, shared.paid_plays, played.identified_finishes, @save.paid_plays,
-      rules.finish_bonus,
-    )
-    and finishes.are_best_copies_shown(@adjustments, played.identified_finishes)
-    and finishes.are_paid_in_full(@adjustments, rules.finish_bonus)
-    and purchases.are_kept(@save.purchases, shared.purchases + played.verified_purchases)
-    and purchases.are_credited_once(
-      @adjustments, shared.purchases, played.verified_purchases, @save.purchases,
-    )
-    and purchases.are_credited_in_full(@adjustments, played.verified_purchases)
-    and streaks.are_kept(@save.days, shared.days, played.check_ins, rules.calendar)
-    and streaks.are_paid_once(@adjustments, shared.days, @save.days)
-    and streaks.are_paid_in_full(@adjustments, rules.daily_bonus)
-    and streaks.is_streak_of(@save.streak, @save.days, rules.calendar.today)
-    and rewards.are_earned(
-      @save.rewards, shared.rewards, played.claims, rules.rewards, @save.levels,
-      @save.streak.longest,
-    )
-    and rewards.are_granted_once(@adjustments, shared.rewards, @save.rewards)
-    and rewards.are_granted_as_offered(@adjustments, rules.rewards)
-    and spending.are_charged_once(@adjustments, shared.spends, played.spends, @save.spends)
-    and spending.are_charged_cheapest(@adjustments, played.spends)
-    and spending.are_charged_with_most_boosters(@adjustments, played.spends)
-    and spending.are_unlocked_once(@adjustments, shared.unlocks, played.unlocks, @save.unlocks)
-    and spending.are_unlocked_cheapest(@adjustments, played.unlocks)
-    and streaks.are_refusals_true(@adjustments, @save.days)
-    and rewards.are_refusals_true(@adjustments, @save.rewards)
-}
-
-// What every merge promises of the boosters and their lines.
-spec fn Merged.is_stocked(self, shared: Save, played: History, rules: Rules) -> Bool {
-  gains.are_added_once(@adjustments, @adjustments, rules.daily_boosters)
-    and stock.are_counted_once(@adjustments, shared.uses, played.uses, @save.uses)
-    and stock.is_overuse_exact(@adjustments, @save.stock, rules.booster_prices)
-    and stock.adds_up(@adjustments, shared.stock, @save.stock)
-}
-
-spec fn Merged.is_settled(self, shared: Save) -> Bool {
-  @save.coins == shared.coins + total(@adjustments)
-    and wallet.is_forgiveness_exact(@adjustments, @save.coins)
-}
-
-// **Swapping.** The save and the explanation, or the refusal, are the same whichever device is
-// first.
-pub proof fn devices_can_be_swapped(shared: Save, phone: History, tablet: History, rules: Rules) {
-  claim if merge(shared, phone, tablet, rules) returns merged {
-    merge(shared, tablet, phone, rules) == merged
-  }
-
-  claim if merge(shared, phone, tablet, rules) fails error {
-    merge(shared, tablet, phone, rules) fails error
-  }
-
-  pool_is_symmetric(phone, tablet)
-}
-
-// **Replays.** A finish with no id that the save has never paid for earns the whole bonus, however
-// poor it is. Each level still has the best that was reached anywhere, by any copy of any finish.
-pub proof fn replays_are_paid(shared: Save, phone: History, tablet: History, rules: Rules) {
-  claim if merge(shared, phone, tablet, rules) returns merged {
-    every finish in phone.finishes + tablet.finishes {
-      if rules.finish_bonus > 0 and not shared.paid_finishes.has(finish) {
-        any line in merged.adjustments {
-          line is :finish_paid(paid)
-            and paid.finish == finish
-            and line.coins() == rules.finish_bonus
-        }
-      }
-    }
-  }
-
-  claim if merge(shared, phone, tablet, rules) returns merged {
-    levels.are_best(
-      merged.save.levels,
-      shared.levels + phone.all_finishes() + tablet.all_finishes(),
-    )
-  }
-
-  if merge(shared, phone, tablet, rules) returns merged {
-    spec played = pool(phone, tablet).finishes
-    pool_keeps_every_finish(phone, tablet)
-    levels.best_ignores_copies(
-      merged.save.levels,
-      shared.levels + pool(phone, tablet).all_finishes(),
-      shared.levels + phone.all_finishes() + tablet.all_finishes(),
-    )
-    prove every finish in phone.finishes + tablet.finishes {
-      if rules.finish_bonus > 0 and not shared.paid_finishes.has(finish) {
-        any line in merged.adjustments {
-          line is :finish_paid(paid)
-            and paid.finish == finish
-            and line.coins() == rules.finish_bonus
-        }
-      }
-    } by {
-      if rules.finish_bonus > 0 and not shared.paid_finishes.has(finish) {
-        finishes.a_new_finish_is_paid(
-          finish, merged.adjustments, shared.paid_finishes, played, merged.save.paid_finishes,
-          rules.finish_bonus,
-        )
-      }
-    }
-  }
-}
-
-// **Ties.** A finish with an id that the save hasn't paid for has one line, which pays the whole
-// bonus, whatever it ties with and however many copies the devices send.
-pub proof fn plays_are_paid_once(shared: Save, phone: History, tablet: History, rules: Rules) {
-  claim if merge(shared, phone, tablet, rules) returns merged {
-    every finish in phone.identified_finishes + tablet.identified_finishes {
-      spec play = PlayKey { id: finish.id, level: finish.level.id }
-      finishes.times_play_is_paid(play, merged.adjustments)
-        == if rules.finish_bonus > 0 and not shared.paid_plays.has(play) { 1 } else { 0 }
-    }
-  }
-
-  claim if merge(shared, phone, tablet, rules) returns merged {
-    every line in merged.adjustments {
-      if line is :finish_paid(_) { line.coins() == rules.finish_bonus }
-    }
-  }
-}
-
-// **Traveling.** A check-in is kept even if the player then syncs where the date is a day behind.
-pub proof fn flying_west_loses_no_day(shared: Save, phone: History, tablet: History, rules: Rules) {
-  claim if merge(shared, phone, tablet, rules) returns merged {
-    every day in phone.check_ins + tablet.check_ins {
-      if day >= rules.calendar.earliest and rules.calendar.today >= day - 1 {
-        merged.save.days.has(day)
-      }
-    }
-  }
 }
 
 fn apply(shared: Save, played: History, rules: Rules) -> Merged {
