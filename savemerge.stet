@@ -4,7 +4,7 @@
 must not panic
 
 part types, specification
-part proofs/one_merge, proofs/resending, proofs/restocking
+part proofs/joining, proofs/one_merge, proofs/resending
 
 import ./parts/adjustments { Adjustment, total, total_of }
 import ./parts/boosters { BoosterCount }
@@ -195,7 +195,7 @@ fn tally(shared: Save, played: History, rules: Rules) -> Tally {
     stock.full_cost(result.moves, rules.booster_prices) <= most_overuse(played, rules)
   }
 
-  progress = reconcile(shared, played, rules)
+  progress = merge_progress(shared, played, rules)
   if find_repeated_booster(shared, played, rules) is some(id) {
     fail MergeError.repeated_booster(id)
   }
@@ -206,7 +206,7 @@ fn tally(shared: Save, played: History, rules: Rules) -> Tally {
 }
 
 // Merges everything but the boosters and the balance, which are worked out from its lines.
-fn reconcile(shared: Save, played: History, rules: Rules) -> Merged {
+fn merge_progress(shared: Save, played: History, rules: Rules) -> Merged {
   claim fails == is_progress_ambiguous(shared, played, rules)
   claim if fails error { names_ambiguity(error, shared, played, rules) }
   claim if succeeds {
@@ -236,77 +236,6 @@ fn reconcile(shared: Save, played: History, rules: Rules) -> Merged {
   (spends, spend_lines) = spending.merge_spends(shared.spends, played.spends)
   (unlocks, unlock_lines) = spending.merge_unlocks(shared.unlocks, played.unlocks)
 
-  // Each part has lines of its own kinds, so joining them leaves what it counted unchanged.
-  spec before_purchases = level_lines + finish_lines
-  spec before_rewards = before_purchases + purchase_lines + day_lines + streak_lines
-  spec after_rewards = spend_lines + unlock_lines
-  proof finishes.others_pay_no_finish(
-    level_lines,
-    finish_lines,
-    purchase_lines + day_lines + streak_lines + reward_lines + after_rewards,
-  )
-  proof purchases.others_credit_nothing(
-    before_purchases,
-    purchase_lines,
-    day_lines + streak_lines + reward_lines + after_rewards,
-    shared.purchases,
-    played.verified_purchases,
-    bought,
-  )
-  proof streaks.others_pay_no_day(
-    before_purchases + purchase_lines,
-    day_lines,
-    streak_lines + reward_lines + after_rewards,
-    shared.days,
-    days,
-  )
-  proof rewards.others_grant_nothing(
-    before_rewards, reward_lines, after_rewards, shared.rewards, granted,
-  )
-  proof spending.others_charge_no_spend(
-    before_rewards + reward_lines,
-    spend_lines,
-    unlock_lines,
-    shared.spends,
-    played.spends,
-    spends,
-  )
-  proof spending.others_charge_no_unlock(
-    before_rewards + reward_lines + spend_lines,
-    unlock_lines,
-    [],
-    shared.unlocks,
-    played.unlocks,
-    unlocks,
-  )
-
-  prove total(level_lines) == 0 and total(streak_lines) == 0
-  spec income = total(finish_lines) + total(purchase_lines) + total(day_lines) + total(reward_lines)
-  spec charges = total(spend_lines) + total(unlock_lines)
-
-  adjustments = level_lines
-    + finish_lines
-    + purchase_lines
-    + day_lines
-    + streak_lines
-    + reward_lines
-    + spend_lines
-    + unlock_lines
-  prove total(adjustments) == income + charges
-  prove finishes.are_paid_once(
-    adjustments, shared.paid_finishes, played.finishes, paid_finishes, rules.finish_bonus,
-  )
-  prove finishes.are_plays_paid_once(
-    adjustments, shared.paid_plays, played.identified_finishes, paid_plays, rules.finish_bonus,
-  )
-  prove purchases.are_credited_once(
-    adjustments, shared.purchases, played.verified_purchases, bought,
-  )
-  prove streaks.are_paid_once(adjustments, shared.days, days)
-  prove rewards.are_granted_once(adjustments, shared.rewards, granted)
-  prove spending.are_charged_once(adjustments, shared.spends, played.spends, spends)
-  prove spending.are_unlocked_once(adjustments, shared.unlocks, played.unlocks, unlocks)
-
   save = Save {
     coins: shared.coins,
     levels: best,
@@ -320,6 +249,18 @@ fn reconcile(shared: Save, played: History, rules: Rules) -> Merged {
     paid_plays,
   }
 
+  proof joining_keeps_each_count(
+    level_lines, finish_lines, purchase_lines, day_lines, streak_lines, reward_lines, spend_lines,
+    unlock_lines, save, shared, played, rules,
+  )
+  adjustments = level_lines
+    + finish_lines
+    + purchase_lines
+    + day_lines
+    + streak_lines
+    + reward_lines
+    + spend_lines
+    + unlock_lines
   Merged { save, adjustments }
 }
 
