@@ -35,18 +35,17 @@ export fn merge(shared: Save, first: History, second: History, rules: Rules) -> 
   claim if succeeds { result.is_stocked(shared, played, rules) }
   claim if succeeds { result.save.is_tidy() }
 
+  // These lines decide whether the stock and the balance fit.
+  spec progress_lines = merge_progress(shared, played, rules).adjustments
+  spec moves = list_booster_moves(progress_lines, shared, played, rules).1
+  spec booster_lines = stock.settle(shared.stock, moves, rules.booster_prices).1
+
   // A merge is refused just when it has no right answer, and the reason that it gives is true.
   claim if is_ambiguous(shared, played, rules) {
     fails error and names_ambiguity(error, shared, played, rules)
-  } else if not stock.fits(shared.stock, tally(shared, played, rules).moves, rules.booster_prices) {
-    fails error
-      and stock.names_misfit(
-        error,
-        shared.stock,
-        tally(shared, played, rules).moves,
-        rules.booster_prices,
-      )
-  } else if wallet.fits(shared.coins, restock(shared, played, rules).adjustments) {
+  } else if not stock.fits(shared.stock, moves, rules.booster_prices) {
+    fails error and stock.names_misfit(error, shared.stock, moves, rules.booster_prices)
+  } else if wallet.fits(shared.coins, progress_lines + booster_lines) {
     succeeds
   } else {
     fails MergeError.too_many_coins
@@ -55,154 +54,38 @@ export fn merge(shared: Save, first: History, second: History, rules: Rules) -> 
   // A real player's balance or amount of play never stops them from syncing.
   claim if fails MergeError.too_many_coins { is_beyond_real_play(shared, played, rules) }
 
-  apply(shared, pool(first, second), rules)
-}
-
-fn apply(shared: Save, played: History, rules: Rules) -> Merged {
-  claim if succeeds {
-    result.is_faithful(shared, played, rules) and result.is_settled(shared)
-  }
-
-  claim if succeeds { result.is_stocked(shared, played, rules) }
-  claim if succeeds { result.save.is_tidy() }
-  claim if is_ambiguous(shared, played, rules) {
-    fails error and names_ambiguity(error, shared, played, rules)
-  } else if not stock.fits(shared.stock, tally(shared, played, rules).moves, rules.booster_prices) {
-    fails error
-      and stock.names_misfit(
-        error,
-        shared.stock,
-        tally(shared, played, rules).moves,
-        rules.booster_prices,
-      )
-  } else if wallet.fits(shared.coins, restock(shared, played, rules).adjustments) {
-    succeeds
-  } else {
-    fails MergeError.too_many_coins
-  }
-
-  claim if fails MergeError.too_many_coins { is_beyond_real_play(shared, played, rules) }
-
   // The proof about retrying needs these, to talk about the lines of a merge that was refused.
-  claim if not is_ambiguous(shared, played, rules) { tally(shared, played, rules) returns _ }
-  claim if fails MergeError.too_many_coins { restock(shared, played, rules) returns _ }
+  claim if not is_ambiguous(shared, played, rules) {
+    merge_progress(shared, played, rules) returns _
+      and list_booster_moves(progress_lines, shared, played, rules) returns _
+  }
 
-  Merged { save, adjustments } = restock(shared, played, rules)
-  (coins, forgiveness) = wallet.settle(shared.coins, adjustments)
-  proof later_lines_keep_faith(
-    Merged { save, adjustments },
-    Save { ..save, coins },
-    forgiveness,
-    shared,
-    played,
-    rules,
-  )
-  proof forgiveness_keeps_the_stock(
-    Merged { save, adjustments },
-    forgiveness,
-    shared,
-    played,
-    rules,
-  )
-  Merged { save: Save { ..save, coins }, adjustments: adjustments + forgiveness }
+  claim if fails MergeError.too_many_coins {
+    stock.settle(shared.stock, moves, rules.booster_prices) returns _
+  }
+
+  merge_pooled(shared, pool(first, second), rules)
 }
 
-// Merges everything but the balance, which stays as it was until the lines are settled.
-fn restock(shared: Save, played: History, rules: Rules) -> Merged {
-  claim if is_ambiguous(shared, played, rules) {
-    fails error and names_ambiguity(error, shared, played, rules)
-  } else if not stock.fits(shared.stock, tally(shared, played, rules).moves, rules.booster_prices) {
-    fails error
-      and stock.names_misfit(
-        error,
-        shared.stock,
-        tally(shared, played, rules).moves,
-        rules.booster_prices,
-      )
-  } else {
-    succeeds
-  }
-
-  claim if not is_ambiguous(shared, played, rules) { tally(shared, played, rules) returns _ }
-  claim if succeeds {
-    result.is_faithful(shared, played, rules) and result.save.is_tidy()
-  }
-
-  claim if succeeds { result.is_stocked(shared, played, rules) }
-  claim if succeeds {
-    every line in result.adjustments { line is not :overspending_forgiven(_) }
-  }
-
-  claim if succeeds {
-    -most_charges(played) - most_overuse(played, rules)
-      <= total(result.adjustments)
-      <= most_income(played, rules)
-  }
-
-  Tally { progress, uses, moves } = tally(shared, played, rules)
-  (held, booster_lines) = stock.settle(shared.stock, moves, rules.booster_prices)
-  proof settling_stocks_the_save(
-    Tally { progress, uses, moves },
-    held,
-    booster_lines,
-    shared,
-    played,
-    rules,
-  )
-  proof later_lines_keep_faith(
-    progress,
-    Save { ..progress.save, stock: held, uses },
-    booster_lines,
-    shared,
-    played,
-    rules,
-  )
-
-  Merged { save, adjustments } = take progress
-  Merged { save: Save { ..save, stock: held, uses }, adjustments: adjustments + booster_lines }
-}
-
-// The merged progress, every use, and the lines that gain or use a booster.
-data Tally { progress: Merged, uses: List<BoosterUse>, moves: List<Adjustment> }
-
-spec fn Tally.is_right(self, shared: Save, played: History, rules: Rules) -> Bool {
-  gains.are_added_once(@moves, @progress.adjustments, rules.daily_boosters)
-    and stock.are_counted_once(@moves, shared.uses, played.uses, @uses)
-    and (every line in @moves { stock.is_move(line) })
-    and (every line in @progress.adjustments { is_progress(line) })
-}
-
-spec fn is_progress(line: Adjustment) -> Bool {
-  not stock.is_move(line) and not stock.is_overuse(line) and line is not :overspending_forgiven(_)
-}
-
-fn tally(shared: Save, played: History, rules: Rules) -> Tally {
-  claim fails == is_ambiguous(shared, played, rules)
-  claim if fails error { names_ambiguity(error, shared, played, rules) }
-  claim if succeeds {
-    result.progress.is_faithful(shared, played, rules) and result.progress.save.is_tidy()
-  }
-
-  claim if succeeds {
-    result.is_right(shared, played, rules) and once.is_rising(result.uses)
-  }
-
-  claim if succeeds {
-    -most_charges(played) <= total(result.progress.adjustments) <= most_income(played, rules)
-  }
-
-  claim if succeeds {
-    stock.full_cost(result.moves, rules.booster_prices) <= most_overuse(played, rules)
-  }
-
+// Merges the progress, and then works out the stock and the balance from the lines so far. It's
+// given one history, which is how the proof about swapping knows that it can't favor either device.
+fn merge_pooled(shared: Save, played: History, rules: Rules) -> Merged {
   progress = merge_progress(shared, played, rules)
   if find_repeated_booster(shared, played, rules) is some(id) {
     fail MergeError.repeated_booster(id)
   }
 
-  gain_lines = gains.collect(progress.adjustments, rules.daily_boosters)
-  (uses, use_lines) = stock.merge_uses(shared.uses, played.uses)
-  Tally { progress, uses, moves: gain_lines + use_lines }
+  (uses, moves) = list_booster_moves(progress.adjustments, shared, played, rules)
+  (held, booster_lines) = stock.settle(shared.stock, moves, rules.booster_prices)
+  proof booster_lines_can_follow(progress, uses, moves, held, booster_lines, shared, played, rules)
+  stocked = Merged {
+    save: Save { ..progress.save, stock: held, uses },
+    adjustments: progress.adjustments + booster_lines,
+  }
+
+  (coins, forgiveness) = wallet.settle(shared.coins, stocked.adjustments)
+  proof forgiveness_can_follow(stocked, coins, forgiveness, shared, played, rules)
+  Merged { save: Save { ..stocked.save, coins }, adjustments: stocked.adjustments + forgiveness }
 }
 
 // Merges everything but the boosters and the balance, which are worked out from its lines.
@@ -262,6 +145,24 @@ fn merge_progress(shared: Save, played: History, rules: Rules) -> Merged {
     + spend_lines
     + unlock_lines
   Merged { save, adjustments }
+}
+
+// Returns every use, and a line for each booster that `progress` brings or that was used.
+fn list_booster_moves(
+  progress: [Adjustment],
+  shared: Save,
+  played: History,
+  rules: Rules,
+) -> (List<BoosterUse>, List<Adjustment>) {
+  claim once.is_rising(result.0)
+  claim gains.are_added_once(result.1, progress, rules.daily_boosters)
+  claim stock.are_counted_once(result.1, shared.uses, played.uses, result.0)
+  claim stock.full_cost(result.1, rules.booster_prices) <= most_overuse(played, rules)
+  claim every line in result.1 { stock.is_move(line) }
+
+  gain_lines = gains.collect(progress, rules.daily_boosters)
+  (uses, use_lines) = stock.merge_uses(shared.uses, played.uses)
+  (uses, gain_lines + use_lines)
 }
 
 // Returns a booster that one list of counts or prices names twice, if there is one.

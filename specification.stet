@@ -52,6 +52,11 @@ spec fn Merged.is_settled(self, shared: Save) -> Bool {
     and wallet.is_forgiveness_exact(@adjustments, @save.coins)
 }
 
+// Whether the line is about something other than boosters or forgiven coins.
+spec fn is_progress(line: Adjustment) -> Bool {
+  not stock.is_move(line) and not stock.is_overuse(line) and line is not :overspending_forgiven(_)
+}
+
 // Each list is in rising order, so nothing is in it twice but a finish that was paid twice.
 spec fn Save.is_tidy(self) -> Bool {
   once.is_rising(@levels.map(level => level.id))

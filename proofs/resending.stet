@@ -275,19 +275,22 @@ pub proof fn retrying_changes_nothing(sync: Sync) {
   if sync.run() returns merged {
     spec played = pool(sync.first, sync.second)
     replay_is_not_ambiguous(merged, sync.shared, played, sync.rules)
-    if tally(merged.save, played, sync.rules) returns counted {
-      replay_adds_nothing(merged, counted.progress, sync.shared, played, sync.rules)
-      replay_moves_no_booster(
-        counted.moves, counted.progress.adjustments, merged.save.uses, played.uses, counted.uses,
-        sync.rules,
-      )
-      stock.repeats_fit(merged.save.stock, counted.moves, sync.rules.booster_prices)
-    }
-
-    if restock(merged.save, played, sync.rules) returns unsettled {
-      replay_adds_nothing(merged, unsettled, sync.shared, played, sync.rules)
-      replay_keeps_the_stock(unsettled, merged.save, played, sync.rules)
-      prove total(unsettled.adjustments) == 0
+    if merge_progress(merged.save, played, sync.rules) returns progress {
+      replay_adds_nothing(merged, progress, sync.shared, played, sync.rules)
+      if list_booster_moves(progress.adjustments, merged.save, played, sync.rules) returns (
+        uses,
+        moves,
+      ) {
+        replay_moves_no_booster(
+          moves, progress.adjustments, merged.save.uses, played.uses, uses, sync.rules,
+        )
+        stock.repeats_fit(merged.save.stock, moves, sync.rules.booster_prices)
+        prove total(progress.adjustments) == 0
+        if stock.settle(merged.save.stock, moves, sync.rules.booster_prices) returns (_, lines) {
+          prove every line in lines { line is not :use_counted(_) }
+          prove total(lines) == 0
+        }
+      }
     }
 
     if merge(merged.save, sync.first, sync.second, sync.rules) returns again {
