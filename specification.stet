@@ -6,10 +6,10 @@ part of savemerge
 // What every merge promises of the progress and its lines, given the play of both devices.
 spec fn Merged.is_faithful(self, shared: Save, played: History, rules: Rules) -> Bool {
   levels.are_best(@save.levels, shared.levels + played.all_finishes())
-    and finishes.are_paid_once(
+    and finishes.are_anonymous_paid_once(
       @adjustments, shared.paid_finishes, played.finishes, @save.paid_finishes, rules.finish_bonus,
     )
-    and finishes.are_plays_paid_once(
+    and finishes.are_identified_paid_once(
       @adjustments, shared.paid_plays, played.identified_finishes, @save.paid_plays,
       rules.finish_bonus,
     )

@@ -1,4 +1,8 @@
 // Pays the bonus for each finish, replays too, and never again for one that's sent again.
+//
+// A finish is *anonymous* if it has no id. A history lists those in `finishes`, the save keeps them
+// in `paid_finishes`, and equal ones are told apart by counting. Otherwise it's *identified*. Those
+// are in `identified_finishes`, and the save keeps their keys in `paid_plays`.
 
 import ./adjustments { Adjustment, FinishBonus, total }
 import ./levels { Level }
@@ -16,13 +20,13 @@ IdentifiedFinish is Ordered
 PlayKey is Ordered
 
 // How many of these lines pay for this finish, with no id.
-pub spec fn times_paid(finish: Level, lines: [Adjustment]) -> Int {
+pub spec fn times_anonymous_is_paid(finish: Level, lines: [Adjustment]) -> Int {
   lines.count(line => line is :finish_paid(paid) and paid.id is none and paid.finish == finish)
 }
 
 // If there's a bonus, a finish with no id has a paying line for each time that it was played beyond
 // those that had been paid. The save gains an entry for each line.
-pub spec fn are_paid_once(
+pub spec fn are_anonymous_paid_once(
   lines: [Adjustment],
   saved: [Level],
   finishes: [Level],
@@ -30,7 +34,7 @@ pub spec fn are_paid_once(
   bonus: Coins,
 ) -> Bool {
   every finish: Level {
-    times_paid(finish, lines) == kept.count_of(finish) - saved.count_of(finish)
+    times_anonymous_is_paid(finish, lines) == kept.count_of(finish) - saved.count_of(finish)
       and kept.count_of(finish)
         == max(saved.count_of(finish), if bonus > 0 { finishes.count_of(finish) } else { 0 })
   }
@@ -44,12 +48,12 @@ pub spec fn pays_for(bonus: FinishBonus, play: PlayKey) -> Bool {
   bonus.id == play.id and bonus.finish.id == play.level
 }
 
-pub spec fn times_play_is_paid(play: PlayKey, lines: [Adjustment]) -> Int {
+pub spec fn times_identified_is_paid(play: PlayKey, lines: [Adjustment]) -> Int {
   lines.count(line => line is :finish_paid(paid) and pays_for(paid, play))
 }
 
 // If there's a bonus, every play is kept, and has one paying line unless it was saved.
-pub spec fn are_plays_paid_once(
+pub spec fn are_identified_paid_once(
   lines: [Adjustment],
   saved: [PlayKey],
   reported: [IdentifiedFinish],
@@ -59,7 +63,7 @@ pub spec fn are_plays_paid_once(
   every play: PlayKey {
     kept.has(play)
         == (saved.has(play) or (bonus > 0 and reported.any(finish => is_copy_of(finish, play))))
-      and times_play_is_paid(play, lines)
+      and times_identified_is_paid(play, lines)
         == if kept.has(play) and not saved.has(play) { 1 } else { 0 }
   }
 }
@@ -98,8 +102,8 @@ pub fn pay(
   bonus: Coins,
 ) -> (List<Level>, List<PlayKey>, List<Adjustment>) {
   claim result.0.is_sorted() and once.is_rising(result.1)
-  claim are_paid_once(result.2, saved, finishes, result.0, bonus)
-  claim are_plays_paid_once(result.2, saved_plays, identified, result.1, bonus)
+  claim are_anonymous_paid_once(result.2, saved, finishes, result.0, bonus)
+  claim are_identified_paid_once(result.2, saved_plays, identified, result.1, bonus)
   claim are_best_copies_shown(result.2, identified)
   claim are_paid_in_full(result.2, bonus)
   claim 0 <= total(result.2) <= (finishes.size + identified.size) * bonus
@@ -111,7 +115,7 @@ pub fn pay(
   }
 
   unpaid = once.surplus(finishes, saved)
-  (plays, fresh) = sift_plays(saved_plays, identified)
+  (plays, fresh) = sift_identified(saved_plays, identified)
   anonymous = unpaid.map(finish => FinishBonus { finish, coins: bonus })
   named = fresh.map(play => FinishBonus { finish: play.level, coins: bonus, id: play.id })
   prove every finish: Level {
@@ -135,12 +139,12 @@ fn in_order(take bonuses: List<FinishBonus>) -> List<Adjustment> {
   claim result.size == (old bonuses).size
   claim every line in result { line is :finish_paid(paid) and (old bonuses).has(paid) }
   claim every finish: Level {
-    times_paid(finish, result)
+    times_anonymous_is_paid(finish, result)
       == (old bonuses).count(paid => paid.id is none and paid.finish == finish)
   }
 
   claim every play: PlayKey {
-    times_play_is_paid(play, result) == (old bonuses).count(paid => pays_for(paid, play))
+    times_identified_is_paid(play, result) == (old bonuses).count(paid => pays_for(paid, play))
   }
 
   bonuses.sort_with((a, b) => a.finish < b.finish)
@@ -148,7 +152,7 @@ fn in_order(take bonuses: List<FinishBonus>) -> List<Adjustment> {
 }
 
 // Returns every play, sorted, and the best copy of each that wasn't saved.
-fn sift_plays(
+fn sift_identified(
   saved: [PlayKey],
   reported: [IdentifiedFinish],
 ) -> (List<PlayKey>, List<IdentifiedFinish>) {
@@ -191,15 +195,15 @@ fn sift_plays(
 pub proof fn others_pay_no_finish(above: [Adjustment], own: [Adjustment], below: [Adjustment]) {
   require every line in above + below { line is not :finish_paid(_) }
   claim every finish: Level {
-    times_paid(finish, above + own + below) == times_paid(finish, own)
+    times_anonymous_is_paid(finish, above + own + below) == times_anonymous_is_paid(finish, own)
   }
 
   claim every play: PlayKey {
-    times_play_is_paid(play, above + own + below) == times_play_is_paid(play, own)
+    times_identified_is_paid(play, above + own + below) == times_identified_is_paid(play, own)
   }
 }
 
-pub proof fn a_new_finish_is_paid(
+pub proof fn new_anonymous_is_paid(
   finish: Level,
   lines: [Adjustment],
   saved: [Level],
@@ -207,21 +211,22 @@ pub proof fn a_new_finish_is_paid(
   kept: [Level],
   bonus: Coins,
 ) {
-  require are_paid_once(lines, saved, finishes, kept, bonus), are_paid_in_full(lines, bonus)
+  require are_anonymous_paid_once(lines, saved, finishes, kept, bonus),
+    are_paid_in_full(lines, bonus)
   require bonus > 0, finishes.has(finish), not saved.has(finish)
   claim any line in lines {
     line is :finish_paid(paid) and paid.finish == finish and line.coins() == bonus
   }
 }
 
-pub proof fn known_finishes_are_not_paid(
+pub proof fn known_anonymous_are_not_paid(
   lines: [Adjustment],
   saved: [Level],
   finishes: [Level],
   kept: [Level],
   bonus: Coins,
 ) {
-  require are_paid_once(lines, saved, finishes, kept, bonus)
+  require are_anonymous_paid_once(lines, saved, finishes, kept, bonus)
   require every finish: Level { saved.count_of(finish) >= finishes.count_of(finish) }
   claim every line in lines {
     if line is :finish_paid(paid) { paid.id is not none }
@@ -230,14 +235,14 @@ pub proof fn known_finishes_are_not_paid(
   each_line_is_counted(lines)
 }
 
-pub proof fn known_plays_are_not_paid(
+pub proof fn known_identified_are_not_paid(
   lines: [Adjustment],
   saved: [PlayKey],
   reported: [IdentifiedFinish],
   kept: [PlayKey],
   bonus: Coins,
 ) {
-  require are_plays_paid_once(lines, saved, reported, kept, bonus)
+  require are_identified_paid_once(lines, saved, reported, kept, bonus)
   require every finish in reported { saved.has(PlayKey { id: finish.id, level: finish.level.id }) }
   claim every line in lines {
     if line is :finish_paid(paid) { paid.id is none }
@@ -250,8 +255,8 @@ pub proof fn each_line_is_counted(lines: [Adjustment]) {
   claim every line in lines {
     if line is :finish_paid(paid) {
       match paid.id {
-        none => times_paid(paid.finish, lines) > 0
-        some(id) => times_play_is_paid(PlayKey { id, level: paid.finish.id }, lines) > 0
+        none => times_anonymous_is_paid(paid.finish, lines) > 0
+        some(id) => times_identified_is_paid(PlayKey { id, level: paid.finish.id }, lines) > 0
       }
     }
   }

@@ -38,10 +38,10 @@ proof fn joining_keeps_each_count(
   require every line in spend_lines { line is :spend_charged(_) | :spend_repeated(_) }
   require every line in unlock_lines { line is :unlock_charged(_) | :unlock_repeated(_) }
 
-  require finishes.are_paid_once(
+  require finishes.are_anonymous_paid_once(
     finish_lines, shared.paid_finishes, played.finishes, save.paid_finishes, rules.finish_bonus,
   )
-  require finishes.are_plays_paid_once(
+  require finishes.are_identified_paid_once(
     finish_lines, shared.paid_plays, played.identified_finishes, save.paid_plays,
     rules.finish_bonus,
   )
@@ -53,10 +53,10 @@ proof fn joining_keeps_each_count(
   require spending.are_charged_once(spend_lines, shared.spends, played.spends, save.spends)
   require spending.are_unlocked_once(unlock_lines, shared.unlocks, played.unlocks, save.unlocks)
 
-  claim finishes.are_paid_once(
+  claim finishes.are_anonymous_paid_once(
     lines, shared.paid_finishes, played.finishes, save.paid_finishes, rules.finish_bonus,
   )
-  claim finishes.are_plays_paid_once(
+  claim finishes.are_identified_paid_once(
     lines, shared.paid_plays, played.identified_finishes, save.paid_plays, rules.finish_bonus,
   )
   claim purchases.are_credited_once(

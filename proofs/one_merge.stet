@@ -16,9 +16,33 @@ pub proof fn devices_can_be_swapped(shared: Save, phone: History, tablet: Histor
   pool_is_symmetric(phone, tablet)
 }
 
-// **Replays.** A finish with no id that the save has never paid for earns the whole bonus, however
-// poor it is. Each level still has the best that was reached anywhere, by any copy of any finish.
-pub proof fn replays_are_paid(shared: Save, phone: History, tablet: History, rules: Rules) {
+// **Best results.** Each level has the best that was reached anywhere, by any copy of any finish.
+pub proof fn best_results_are_kept(shared: Save, phone: History, tablet: History, rules: Rules) {
+  claim if merge(shared, phone, tablet, rules) returns merged {
+    levels.are_best(
+      merged.save.levels,
+      shared.levels + phone.all_finishes() + tablet.all_finishes(),
+    )
+  }
+
+  if merge(shared, phone, tablet, rules) returns merged {
+    pool_keeps_every_finish(phone, tablet)
+    levels.best_ignores_copies(
+      merged.save.levels,
+      shared.levels + pool(phone, tablet).all_finishes(),
+      shared.levels + phone.all_finishes() + tablet.all_finishes(),
+    )
+  }
+}
+
+// **Finishes with no id.** One that the save has never paid for earns the whole bonus, however
+// poor it is.
+pub proof fn new_anonymous_finishes_are_paid(
+  shared: Save,
+  phone: History,
+  tablet: History,
+  rules: Rules,
+) {
   claim if merge(shared, phone, tablet, rules) returns merged {
     every finish in phone.finishes + tablet.finishes {
       if rules.finish_bonus > 0 and not shared.paid_finishes.has(finish) {
@@ -31,21 +55,8 @@ pub proof fn replays_are_paid(shared: Save, phone: History, tablet: History, rul
     }
   }
 
-  claim if merge(shared, phone, tablet, rules) returns merged {
-    levels.are_best(
-      merged.save.levels,
-      shared.levels + phone.all_finishes() + tablet.all_finishes(),
-    )
-  }
-
   if merge(shared, phone, tablet, rules) returns merged {
     spec played = pool(phone, tablet).finishes
-    pool_keeps_every_finish(phone, tablet)
-    levels.best_ignores_copies(
-      merged.save.levels,
-      shared.levels + pool(phone, tablet).all_finishes(),
-      shared.levels + phone.all_finishes() + tablet.all_finishes(),
-    )
     prove every finish in phone.finishes + tablet.finishes {
       if rules.finish_bonus > 0 and not shared.paid_finishes.has(finish) {
         any line in merged.adjustments {
@@ -56,7 +67,7 @@ pub proof fn replays_are_paid(shared: Save, phone: History, tablet: History, rul
       }
     } by {
       if rules.finish_bonus > 0 and not shared.paid_finishes.has(finish) {
-        finishes.a_new_finish_is_paid(
+        finishes.new_anonymous_is_paid(
           finish, merged.adjustments, shared.paid_finishes, played, merged.save.paid_finishes,
           rules.finish_bonus,
         )
@@ -65,13 +76,18 @@ pub proof fn replays_are_paid(shared: Save, phone: History, tablet: History, rul
   }
 }
 
-// **Ties.** A finish with an id that the save hasn't paid for has one line, which pays the whole
+// **Finishes with an id.** One that the save hasn't paid for has one line, which pays the whole
 // bonus, whatever it ties with and however many copies the devices send.
-pub proof fn plays_are_paid_once(shared: Save, phone: History, tablet: History, rules: Rules) {
+pub proof fn identified_finishes_are_paid_once(
+  shared: Save,
+  phone: History,
+  tablet: History,
+  rules: Rules,
+) {
   claim if merge(shared, phone, tablet, rules) returns merged {
     every finish in phone.identified_finishes + tablet.identified_finishes {
       spec play = PlayKey { id: finish.id, level: finish.level.id }
-      finishes.times_play_is_paid(play, merged.adjustments)
+      finishes.times_identified_is_paid(play, merged.adjustments)
         == if rules.finish_bonus > 0 and not shared.paid_plays.has(play) { 1 } else { 0 }
     }
   }

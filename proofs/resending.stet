@@ -60,14 +60,14 @@ pub proof fn nothing_counts_twice(earlier: Sync, later: Sync) {
   }
 }
 
-// **No finish is paid twice.** Equal finishes with no id can only be told apart by counting. So two
+// **No finish with no id is paid twice.** Equal ones can only be told apart by counting. So two
 // merges together never pay for one more often than one of their histories lists it.
-pub proof fn no_finish_is_paid_twice(earlier: Sync, later: Sync, finish: Level) {
+pub proof fn no_anonymous_finish_is_paid_twice(earlier: Sync, later: Sync, finish: Level) {
   claim if earlier.run() returns before {
     if later.run() returns after {
       if remembers(later.shared, before.save) {
-        finishes.times_paid(finish, before.adjustments)
-            + finishes.times_paid(finish, after.adjustments)
+        finishes.times_anonymous_is_paid(finish, before.adjustments)
+            + finishes.times_anonymous_is_paid(finish, after.adjustments)
           <= max(earlier.times_listed(finish), later.times_listed(finish))
       }
     }
@@ -169,11 +169,11 @@ pub proof fn resending_costs_nothing(sync: Sync, later: Save, later_rules: Rules
         merged_play_is_known(merged, later, sync.shared, played, sync.rules)
         known_play_is_free(again, later, played, later_rules)
         if sync.rules.finish_bonus > 0 {
-          finishes.known_finishes_are_not_paid(
+          finishes.known_anonymous_are_not_paid(
             again.adjustments, later.paid_finishes, played.finishes, again.save.paid_finishes,
             later_rules.finish_bonus,
           )
-          finishes.known_plays_are_not_paid(
+          finishes.known_identified_are_not_paid(
             again.adjustments, later.paid_plays, played.identified_finishes, again.save.paid_plays,
             later_rules.finish_bonus,
           )
