@@ -106,10 +106,11 @@ fn merge_progress(shared: Save, played: History, rules: Rules) -> Merged {
 
   results = played.finishes + played.identified_finishes.map(finish => finish.level)
   (best, level_lines) = levels.merge(shared.levels, results)
-  (paid_finishes, paid_plays, finish_lines) = finishes.pay(
-    shared.paid_finishes, played.finishes, shared.paid_plays, played.identified_finishes,
-    rules.finish_bonus,
-  )
+  (paid_finishes, anonymous) =
+    finishes.pay_anonymous(shared.paid_finishes, played.finishes, rules.finish_bonus)
+  (paid_plays, identified) =
+    finishes.pay_identified(shared.paid_plays, played.identified_finishes, rules.finish_bonus)
+  finish_lines = finishes.list_payments(anonymous, identified)
   (bought, purchase_lines) = purchases.merge(shared.purchases, played.verified_purchases)
   (days, day_lines) =
     streaks.merge_days(shared.days, played.check_ins, rules.calendar, rules.daily_bonus)

@@ -29,14 +29,14 @@ pub spec fn times_anonymous_is_paid(finish: Level, lines: [Adjustment]) -> Int {
 pub spec fn are_anonymous_paid_once(
   lines: [Adjustment],
   saved: [Level],
-  finishes: [Level],
+  reported: [Level],
   kept: [Level],
   bonus: Coins,
 ) -> Bool {
   every finish: Level {
     times_anonymous_is_paid(finish, lines) == kept.count_of(finish) - saved.count_of(finish)
       and kept.count_of(finish)
-        == max(saved.count_of(finish), if bonus > 0 { finishes.count_of(finish) } else { 0 })
+        == max(saved.count_of(finish), if bonus > 0 { reported.count_of(finish) } else { 0 })
   }
 }
 
@@ -92,63 +92,59 @@ pub spec fn are_paid_in_full(lines: [Adjustment], bonus: Coins) -> Bool {
   }
 }
 
-// Returns the finishes with no id and the plays that have been paid for, both sorted, and a line
-// for each that's paid now, in order of level, stars and score.
-pub fn pay(
-  saved: [Level],
-  finishes: [Level],
-  saved_plays: [PlayKey],
-  identified: [IdentifiedFinish],
-  bonus: Coins,
-) -> (List<Level>, List<PlayKey>, List<Adjustment>) {
-  claim result.0.is_sorted() and once.is_rising(result.1)
-  claim are_anonymous_paid_once(result.2, saved, finishes, result.0, bonus)
-  claim are_identified_paid_once(result.2, saved_plays, identified, result.1, bonus)
-  claim are_best_copies_shown(result.2, identified)
-  claim are_paid_in_full(result.2, bonus)
-  claim 0 <= total(result.2) <= (finishes.size + identified.size) * bonus
-  claim every line in result.2 { line is :finish_paid(_) }
-
-  // With no bonus nothing is paid, so there's nothing more for the save to remember.
-  if bonus == 0 {
-    return (saved.sorted(), Set.of(saved_plays).keys().sorted(), [])
-  }
-
-  unpaid = once.surplus(finishes, saved)
-  (plays, fresh) = sift_identified(saved_plays, identified)
-  anonymous = unpaid.map(finish => FinishBonus { finish, coins: bonus })
-  named = fresh.map(play => FinishBonus { finish: play.level, coins: bonus, id: play.id })
-  prove every finish: Level {
-    anonymous.count(paid => paid.id is none and paid.finish == finish) == unpaid.count_of(finish)
-      and named.count(paid => paid.id is none and paid.finish == finish) == 0
-  }
-
-  prove every play: PlayKey {
-    anonymous.count(paid => pays_for(paid, play)) == 0
-      and named.count(paid => pays_for(paid, play))
-        == fresh.count(finish => is_copy_of(finish, play))
-  }
-
-  lines = in_order(anonymous + named)
-  prove total(lines) == lines.size * bonus
-  ((saved + unpaid).sorted(), plays, lines)
+// A line for each of these payments.
+pub spec fn as_lines(payments: [FinishBonus]) -> [Adjustment] {
+  payments.map(paid => Adjustment.finish_paid(paid))
 }
 
-// Returns a line for each bonus, in order of level, stars and score.
-fn in_order(take bonuses: List<FinishBonus>) -> List<Adjustment> {
-  claim result.size == (old bonuses).size
-  claim every line in result { line is :finish_paid(paid) and (old bonuses).has(paid) }
-  claim every finish: Level {
-    times_anonymous_is_paid(finish, result)
-      == (old bonuses).count(paid => paid.id is none and paid.finish == finish)
+// Returns the anonymous finishes that have been paid for, sorted, and the payments that are new.
+pub fn pay_anonymous(
+  saved: [Level],
+  reported: [Level],
+  bonus: Coins,
+) -> (List<Level>, List<FinishBonus>) {
+  claim result.0.is_sorted()
+  claim are_anonymous_paid_once(as_lines(result.1), saved, reported, result.0, bonus)
+  claim every paid in result.1 { paid.id is none and paid.coins == bonus }
+  claim result.1.size <= reported.size
+
+  // With no bonus nothing is paid, so there's nothing more for the save to remember.
+  if bonus == 0 { return (saved.sorted(), []) }
+
+  unpaid = once.surplus(reported, saved)
+  payments = unpaid.map(finish => FinishBonus { finish, coins: bonus })
+  prove every finish: Level {
+    times_anonymous_is_paid(finish, as_lines(payments)) == unpaid.count_of(finish)
   }
 
-  claim every play: PlayKey {
-    times_identified_is_paid(play, result) == (old bonuses).count(paid => pays_for(paid, play))
+  ((saved + unpaid).sorted(), payments)
+}
+
+// Returns the keys of the identified finishes that have been paid for, sorted, and the payments
+// that are new.
+pub fn pay_identified(
+  saved: [PlayKey],
+  reported: [IdentifiedFinish],
+  bonus: Coins,
+) -> (List<PlayKey>, List<FinishBonus>) {
+  claim once.is_rising(result.0)
+  claim are_identified_paid_once(as_lines(result.1), saved, reported, result.0, bonus)
+  claim every paid in result.1 {
+    paid.id is some(id) and is_best_copy(id, paid.finish, reported) and paid.coins == bonus
   }
 
-  bonuses.sort_with((a, b) => a.finish < b.finish)
-  bonuses.map(paid => Adjustment.finish_paid(paid))
+  claim result.1.size <= reported.size
+
+  if bonus == 0 { return (Set.of(saved).keys().sorted(), []) }
+
+  (kept, unpaid) = sift_identified(saved, reported)
+  payments = unpaid.map(finish => FinishBonus { finish: finish.level, coins: bonus, id: finish.id })
+  prove every play: PlayKey {
+    times_identified_is_paid(play, as_lines(payments))
+      == unpaid.count(finish => is_copy_of(finish, play))
+  }
+
+  (kept, payments)
 }
 
 // Returns every play, sorted, and the best copy of each that wasn't saved.
@@ -192,6 +188,35 @@ fn sift_identified(
   (seen.keys().sorted(), fresh)
 }
 
+// Returns a line for each payment of either kind, in order of level, stars and score.
+pub fn list_payments(
+  take anonymous: List<FinishBonus>,
+  take identified: List<FinishBonus>,
+) -> List<Adjustment> {
+  spec both = old anonymous + old identified
+
+  proved require every paid in anonymous { paid.id is none }
+  proved require every paid in identified { paid.id is not none }
+  claim every line in result { line is :finish_paid(paid) and both.has(paid) }
+  claim every finish: Level {
+    times_anonymous_is_paid(finish, result)
+      == times_anonymous_is_paid(finish, as_lines(old anonymous))
+  }
+
+  claim every play: PlayKey {
+    times_identified_is_paid(play, result)
+      == times_identified_is_paid(play, as_lines(old identified))
+  }
+
+  claim every bonus: Coins {
+    if both.all(paid => paid.coins == bonus) { total(result) == both.size * bonus }
+  }
+
+  var payments = anonymous + identified
+  payments.sort_with((a, b) => a.finish < b.finish)
+  payments.map(paid => Adjustment.finish_paid(paid))
+}
+
 pub proof fn others_pay_no_finish(above: [Adjustment], own: [Adjustment], below: [Adjustment]) {
   require every line in above + below { line is not :finish_paid(_) }
   claim every finish: Level {
@@ -207,13 +232,13 @@ pub proof fn new_anonymous_is_paid(
   finish: Level,
   lines: [Adjustment],
   saved: [Level],
-  finishes: [Level],
+  reported: [Level],
   kept: [Level],
   bonus: Coins,
 ) {
-  require are_anonymous_paid_once(lines, saved, finishes, kept, bonus),
+  require are_anonymous_paid_once(lines, saved, reported, kept, bonus),
     are_paid_in_full(lines, bonus)
-  require bonus > 0, finishes.has(finish), not saved.has(finish)
+  require bonus > 0, reported.has(finish), not saved.has(finish)
   claim any line in lines {
     line is :finish_paid(paid) and paid.finish == finish and line.coins() == bonus
   }
@@ -222,12 +247,12 @@ pub proof fn new_anonymous_is_paid(
 pub proof fn known_anonymous_are_not_paid(
   lines: [Adjustment],
   saved: [Level],
-  finishes: [Level],
+  reported: [Level],
   kept: [Level],
   bonus: Coins,
 ) {
-  require are_anonymous_paid_once(lines, saved, finishes, kept, bonus)
-  require every finish: Level { saved.count_of(finish) >= finishes.count_of(finish) }
+  require are_anonymous_paid_once(lines, saved, reported, kept, bonus)
+  require every finish: Level { saved.count_of(finish) >= reported.count_of(finish) }
   claim every line in lines {
     if line is :finish_paid(paid) { paid.id is not none }
   }
