@@ -1,6 +1,8 @@
 // Finds the boosters that arrive from the lines that pay for them, so a repeat or a refusal brings
 // none.
 
+part proofs/gains
+
 import ./adjustments { Adjustment }
 import ./boosters { BoosterCount }
 import ./values { Count, Day, Id }
@@ -77,17 +79,4 @@ fn added(counts: [BoosterCount], source: Source) -> List<Adjustment> {
     count: entry.count,
     source,
   }))
-}
-
-pub proof fn each_gain_was_brought(
-  gained: [Adjustment],
-  lines: [Adjustment],
-  daily: [BoosterCount],
-) {
-  require are_added_once(gained, lines, daily)
-  claim every line in gained {
-    if line is :booster_added(gain) {
-      any cause in lines { times_brought(gain, cause, daily) > 0 }
-    }
-  }
 }

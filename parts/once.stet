@@ -1,5 +1,7 @@
 // Tells the entries that count from those that have been counted already.
 
+part proofs/once
+
 import ./values { Id }
 
 pub data Sifted<T: Owned> {
@@ -107,13 +109,4 @@ pub fn find_repeat(ids: [Id]) -> Id? {
   }
 
   none
-}
-
-pub proof fn same_entries_are_equal<T: Exact + Ordered>(a: [T], b: [T]) {
-  require is_rising(a), is_rising(b)
-  require every entry in a { b.has(entry) }
-  require every entry in b { a.has(entry) }
-  claim identical(a, b)
-
-  same_members_sorted(a, b, (x, y) => x < y)
 }

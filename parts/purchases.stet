@@ -1,5 +1,7 @@
 // Keeps what the player paid real money for.
 
+part proofs/purchases
+
 import ./adjustments { Adjustment, total }
 import ./boosters { BoosterCount }
 import ./errors { MergeError }
@@ -191,20 +193,4 @@ fn with_most_boosters(purchase: Purchase, copies: [Purchase]) -> Purchase {
   claim has_most_boosters(result, copies)
 
   Purchase { ..purchase, boosters: boosters.most_of_each(copies.flat_map(other => other.boosters)) }
-}
-
-// The prover only sees that lists of boosters have one order if it's asked in a lemma.
-pub proof fn purchases_are_sortable(purchases: [Purchase]) { claim once.are_sortable(purchases) }
-
-pub proof fn others_credit_nothing(
-  above: [Adjustment],
-  own: [Adjustment],
-  below: [Adjustment],
-  saved: [Purchase],
-  verified: [Purchase],
-  kept: [Purchase],
-) {
-  require are_credited_once(own, saved, verified, kept)
-  require every line in above + below { line is not :purchase_credited(_) }
-  claim are_credited_once(above + own + below, saved, verified, kept)
 }

@@ -1,5 +1,7 @@
 // Grants each one-time reward once, by what the merged progress has earned.
 
+part proofs/rewards
+
 import ./adjustments { Adjustment, total }
 import ./boosters { BoosterCount }
 import ./errors { MergeError }
@@ -153,16 +155,6 @@ pub fn merge(
   (granted.keys().sorted(), lines + declined)
 }
 
-proof fn distinct_rewards_have_one_line(earned: [Reward]) {
-  require earned.all_distinct(reward => reward.id)
-  claim every id: Id {
-    earned
-        .map(reward => Adjustment.reward_granted(reward))
-        .count(line => line is :reward_granted(reward) and reward.id == id)
-      == if earned.any(reward => reward.id == id) { 1 } else { 0 }
-  }
-}
-
 // Explains each claim, apart from the first for a reward that's granted now.
 fn decline(claims: [Id], had: Set<Id>, granted: Set<Id>, offered: Set<Id>) -> List<Adjustment> {
   claim every line in result {
@@ -183,16 +175,4 @@ fn decline(claims: [Id], had: Set<Id>, granted: Set<Id>, offered: Set<Id>) -> Li
   }
 
   lines
-}
-
-pub proof fn others_grant_nothing(
-  above: [Adjustment],
-  own: [Adjustment],
-  below: [Adjustment],
-  before: [Id],
-  after: [Id],
-) {
-  require are_granted_once(own, before, after)
-  require every line in above + below { line is not :reward_granted(_) }
-  claim are_granted_once(above + own + below, before, after)
 }

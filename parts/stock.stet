@@ -1,6 +1,6 @@
 // Works out the stock of boosters from the lines of the explanation, as the wallet does for coins.
 
-part stock_proofs
+part proofs/stock
 
 import ./adjustments { Adjustment, OveruseCharge, total, total_of }
 import ./boosters { BoosterCount }

@@ -1,5 +1,7 @@
 // Rebuilds the daily streak from the days that were played, and pays each day's bonus.
 
+part proofs/streaks
+
 import ./adjustments { Adjustment, DailyBonus, StreakChange, total }
 import ./once
 import ./values { Coins, Day }
@@ -128,16 +130,4 @@ pub fn rebuild(saved: Streak, days: [Day], today: Day) -> (Streak, List<Adjustme
 
   if streak == saved { return (streak, []) }
   (streak, [:streak_rebuilt(StreakChange { before: saved, after: streak })])
-}
-
-pub proof fn others_pay_no_day(
-  above: [Adjustment],
-  own: [Adjustment],
-  below: [Adjustment],
-  before: [Day],
-  after: [Day],
-) {
-  require are_paid_once(own, before, after)
-  require every line in above + below { line is not :check_in_paid(_) }
-  claim are_paid_once(above + own + below, before, after)
 }
