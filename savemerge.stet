@@ -4,7 +4,7 @@
 must not panic
 
 part types, specification
-part proofs/joining, proofs/one_merge, proofs/resending
+part proofs/joining, proofs/one_merge, proofs/resending, proofs/retrying
 
 import ./parts/adjustments { Adjustment, total, total_of }
 import ./parts/boosters { BoosterCount }

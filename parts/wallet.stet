@@ -1,5 +1,7 @@
 // Works out the balance from the lines of the explanation, so that no coin can move without one.
 
+part proofs/wallet
+
 import ./adjustments { Adjustment, total }
 import ./errors { MergeError }
 import ./values { Coins }

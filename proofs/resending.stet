@@ -1,4 +1,4 @@
-// What holds from one merge to the next, which is why a server can retry and a device can resend.
+// What holds from one merge to the next, which is why a device can send its play again.
 
 part of savemerge
 
@@ -58,24 +58,6 @@ pub proof fn nothing_counts_twice(earlier: Sync, later: Sync) {
       }
     }
   }
-}
-
-// **No finish with no id is paid twice.** Equal ones can only be told apart by counting. So two
-// merges together never pay for one more often than one of their histories lists it.
-pub proof fn no_anonymous_finish_is_paid_twice(earlier: Sync, later: Sync, finish: Level) {
-  claim if earlier.run() returns before {
-    if later.run() returns after {
-      if remembers(later.shared, before.save) {
-        finishes.times_anonymous_is_paid(finish, before.adjustments)
-            + finishes.times_anonymous_is_paid(finish, after.adjustments)
-          <= max(earlier.times_listed(finish), later.times_listed(finish))
-      }
-    }
-  }
-}
-
-spec fn Sync.times_listed(self, finish: Level) -> Int {
-  max(@first.finishes.count_of(finish), @second.finishes.count_of(finish))
 }
 
 proof fn what_is_remembered_is_not_new(before: Merged, after: Merged, earlier: Save, later: Save) {
@@ -142,6 +124,24 @@ spec fn counts_what_is_new(line: Adjustment, before: Save, after: Save) -> Bool 
     :use_counted(use) => after.uses.has(use) and not before.uses.has(use)
     else => true
   }
+}
+
+// **No finish with no id is paid twice.** Equal ones can only be told apart by counting. So two
+// merges together never pay for one more often than one of their histories lists it.
+pub proof fn no_anonymous_finish_is_paid_twice(earlier: Sync, later: Sync, finish: Level) {
+  claim if earlier.run() returns before {
+    if later.run() returns after {
+      if remembers(later.shared, before.save) {
+        finishes.times_anonymous_is_paid(finish, before.adjustments)
+            + finishes.times_anonymous_is_paid(finish, after.adjustments)
+          <= max(earlier.times_listed(finish), later.times_listed(finish))
+      }
+    }
+  }
+}
+
+spec fn Sync.times_listed(self, finish: Level) -> Int {
+  max(@first.finishes.count_of(finish), @second.finishes.count_of(finish))
 }
 
 // **Resending.** Play that's sent again, to any later save and under any rules, costs nothing. It
@@ -250,162 +250,4 @@ proof fn known_purchases_are_not_credited(
   }
 
   claim every line in merged.adjustments { line is not :purchase_credited(_) }
-}
-
-proof fn income_needs_no_forgiveness(lines: [Adjustment], opening: Coins, closing: Coins) {
-  require every line in lines { line.coins() >= 0 }
-  require closing == opening + total(lines), wallet.is_forgiveness_exact(lines, closing)
-  claim closing >= opening and every line in lines { line is not :overspending_forgiven(_) }
-}
-
-// **Retrying.** Merging the same play into its own result, under the same rules, succeeds, gives
-// the same save and moves no coin or booster.
-pub proof fn retrying_changes_nothing(sync: Sync) {
-  claim if sync.run() returns merged {
-    merge(merged.save, sync.first, sync.second, sync.rules) succeeds
-  }
-
-  claim if sync.run() returns merged {
-    if merge(merged.save, sync.first, sync.second, sync.rules) returns again {
-      again.save == merged.save
-        and every line in again.adjustments { line.coins() == 0 and line.count() == 0 }
-    }
-  }
-
-  if sync.run() returns merged {
-    spec played = pool(sync.first, sync.second)
-    replay_is_not_ambiguous(merged, sync.shared, played, sync.rules)
-    if merge_progress(merged.save, played, sync.rules) returns progress {
-      replay_adds_nothing(merged, progress, sync.shared, played, sync.rules)
-      if list_booster_moves(progress.adjustments, merged.save, played, sync.rules) returns (
-        uses,
-        moves,
-      ) {
-        replay_moves_no_booster(
-          moves, progress.adjustments, merged.save.uses, played.uses, uses, sync.rules,
-        )
-        stock.repeats_fit(merged.save.stock, moves, sync.rules.booster_prices)
-        prove total(progress.adjustments) == 0
-        if stock.settle(merged.save.stock, moves, sync.rules.booster_prices) returns (_, lines) {
-          prove every line in lines { line is not :use_counted(_) }
-          prove total(lines) == 0
-        }
-      }
-    }
-
-    if merge(merged.save, sync.first, sync.second, sync.rules) returns again {
-      replay_adds_nothing(merged, again, sync.shared, played, sync.rules)
-      replay_keeps_the_stock(again, merged.save, played, sync.rules)
-      income_needs_no_forgiveness(again.adjustments, merged.save.coins, again.save.coins)
-    }
-  }
-}
-
-proof fn replay_is_not_ambiguous(merged: Merged, shared: Save, played: History, rules: Rules) {
-  require not is_ambiguous(shared, played, rules), merged.is_faithful(shared, played, rules)
-  require merged.save.is_tidy()
-  claim not is_ambiguous(merged.save, played, rules)
-
-  prove every purchase in merged.save.purchases { boosters.is_distinct(purchase.boosters) }
-  prove every spend in merged.save.spends { boosters.is_distinct(spend.boosters) }
-}
-
-proof fn replay_adds_nothing(
-  merged: Merged,
-  again: Merged,
-  shared: Save,
-  played: History,
-  rules: Rules,
-) {
-  require merged.is_faithful(shared, played, rules), merged.save.is_tidy()
-  require again.is_faithful(merged.save, played, rules), again.save.is_tidy()
-  claim identical(
-    Save {
-      ..again.save,
-      coins: merged.save.coins,
-      stock: merged.save.stock,
-      uses: merged.save.uses,
-    },
-    merged.save,
-  )
-  claim every line in again.adjustments { not pays_or_charges(line) }
-
-  // Each list is sorted and has the same members as before, so it's the same list.
-  spec a = merged.save
-  spec b = again.save
-  levels.best_is_kept(a.levels, b.levels, shared.levels, played.all_finishes())
-  levels.same_counts_are_equal(a.paid_finishes, b.paid_finishes)
-  once.same_entries_are_equal(a.paid_plays, b.paid_plays)
-  finishes.each_line_is_counted(again.adjustments)
-  known_purchases_are_not_credited(again, a, played, rules)
-  prove every purchase in b.purchases { a.purchases.has(purchase) }
-  prove every purchase in a.purchases { purchases.has_copy(b.purchases, purchase) }
-  prove every purchase in a.purchases { b.purchases.has(purchase) }
-  once.same_entries_are_equal(a.purchases, b.purchases)
-  once.same_entries_are_equal(a.days, b.days)
-  once.same_entries_are_equal(a.rewards, b.rewards)
-  spending.merged_spends_are_known(merged.adjustments, shared.spends, played.spends, a.spends)
-  spending.known_spends_are_free(again.adjustments, a.spends, played.spends, b.spends)
-  once.same_entries_are_equal(a.spends, b.spends)
-  once.same_entries_are_equal(a.unlocks, b.unlocks)
-  spending.known_unlocks_are_free(again.adjustments, a.unlocks, played.unlocks, b.unlocks)
-  prove every line in again.adjustments { line is not :check_in_paid(_) } by {
-    if line is :check_in_paid(bonus) {
-      prove again.adjustments.count(
-        other => other is :check_in_paid(paid) and paid.day == bonus.day
-      ) > 0
-    }
-  }
-
-  prove every line in again.adjustments { line is not :reward_granted(_) } by {
-    if line is :reward_granted(reward) {
-      prove again.adjustments.count(
-        other => other is :reward_granted(done) and done.id == reward.id
-      ) > 0
-    }
-  }
-}
-
-spec fn pays_or_charges(line: Adjustment) -> Bool {
-  line is :purchase_credited(_)
-    | :finish_paid(_)
-    | :check_in_paid(_)
-    | :reward_granted(_)
-    | :spend_charged(_)
-    | :unlock_charged(_)
-}
-
-proof fn replay_moves_no_booster(
-  moves: [Adjustment],
-  lines: [Adjustment],
-  saved: [BoosterUse],
-  reported: [BoosterUse],
-  kept: [BoosterUse],
-  rules: Rules,
-) {
-  require gains.are_added_once(moves, lines, rules.daily_boosters),
-    stock.are_counted_once(moves, saved, reported, kept)
-  require every line in lines { not pays_or_charges(line) }
-  require every use in reported { saved.has(use) }
-  claim every line in moves { line is not :booster_added(_) | :use_counted(_) }
-
-  gains.each_gain_was_brought(moves, lines, rules.daily_boosters)
-  stock.known_uses_are_not_counted(moves, saved, reported, kept)
-}
-
-proof fn replay_keeps_the_stock(again: Merged, shared: Save, played: History, rules: Rules) {
-  spec lines = again.adjustments
-
-  require again.is_stocked(shared, played, rules), again.save.is_tidy(), shared.is_tidy()
-  require every line in lines { not pays_or_charges(line) }
-  require every use in played.uses { shared.uses.has(use) }
-
-  claim identical(again.save.stock, shared.stock) and identical(again.save.uses, shared.uses)
-  claim every line in lines {
-    line.count() == 0 and (line.coins() == 0 or line is :overspending_forgiven(_))
-  }
-
-  replay_moves_no_booster(lines, lines, shared.uses, played.uses, again.save.uses, rules)
-  stock.same_counts_are_equal(again.save.stock, shared.stock)
-  once.same_entries_are_equal(again.save.uses, shared.uses)
 }
