@@ -169,11 +169,11 @@ pub proof fn resending_costs_nothing(sync: Sync, later: Save, later_rules: Rules
         merged_play_is_known(merged, later, sync.shared, played, sync.rules)
         known_play_is_free(again, later, played, later_rules)
         if sync.rules.finish_bonus > 0 {
-          finishes.known_anonymous_are_not_paid(
+          finishes.known_anonymous_finishes_are_not_paid(
             again.adjustments, later.paid_finishes, played.finishes, again.save.paid_finishes,
             later_rules.finish_bonus,
           )
-          finishes.known_identified_are_not_paid(
+          finishes.known_identified_finishes_are_not_paid(
             again.adjustments, later.paid_plays, played.identified_finishes, again.save.paid_plays,
             later_rules.finish_bonus,
           )
@@ -231,23 +231,11 @@ proof fn known_play_is_free(merged: Merged, shared: Save, played: History, rules
   }
 
   // The prover can do without the first of these, but each kind of play needs the same argument.
-  known_purchases_are_not_credited(merged, shared, played, rules)
-  spending.known_spends_are_free(lines, shared.spends, played.spends, merged.save.spends)
+  purchases.known_purchases_are_not_credited(
+    lines, shared.purchases, played.verified_purchases, merged.save.purchases,
+  )
+  spending.known_spends_are_not_charged(lines, shared.spends, played.spends, merged.save.spends)
   stock.known_uses_are_not_counted(lines, shared.uses, played.uses, merged.save.uses)
   stock.overuse_needs_a_use(lines, shared.stock, merged.save.stock, rules.booster_prices)
   gains.each_gain_was_brought(lines, lines, rules.daily_boosters)
-}
-
-proof fn known_purchases_are_not_credited(
-  merged: Merged,
-  shared: Save,
-  played: History,
-  rules: Rules,
-) {
-  require merged.is_faithful(shared, played, rules)
-  require every purchase in played.verified_purchases {
-    purchases.has_transaction(shared.purchases, purchase.transaction)
-  }
-
-  claim every line in merged.adjustments { line is not :purchase_credited(_) }
 }

@@ -81,33 +81,22 @@ proof fn retry_adds_nothing(
   levels.same_counts_are_equal(a.paid_finishes, b.paid_finishes)
   once.same_entries_are_equal(a.paid_plays, b.paid_plays)
   finishes.each_line_is_counted(again.adjustments)
-  known_purchases_are_not_credited(again, a, played, rules)
+  purchases.known_purchases_are_not_credited(
+    again.adjustments, a.purchases, played.verified_purchases, b.purchases,
+  )
   prove every purchase in b.purchases { a.purchases.has(purchase) }
   prove every purchase in a.purchases { purchases.has_copy(b.purchases, purchase) }
   prove every purchase in a.purchases { b.purchases.has(purchase) }
   once.same_entries_are_equal(a.purchases, b.purchases)
   once.same_entries_are_equal(a.days, b.days)
+  streaks.known_days_are_not_paid(again.adjustments, a.days, b.days)
   once.same_entries_are_equal(a.rewards, b.rewards)
+  rewards.known_rewards_are_not_granted(again.adjustments, a.rewards, b.rewards)
   spending.merged_spends_are_known(merged.adjustments, shared.spends, played.spends, a.spends)
-  spending.known_spends_are_free(again.adjustments, a.spends, played.spends, b.spends)
+  spending.known_spends_are_not_charged(again.adjustments, a.spends, played.spends, b.spends)
   once.same_entries_are_equal(a.spends, b.spends)
   once.same_entries_are_equal(a.unlocks, b.unlocks)
-  spending.known_unlocks_are_free(again.adjustments, a.unlocks, played.unlocks, b.unlocks)
-  prove every line in again.adjustments { line is not :check_in_paid(_) } by {
-    if line is :check_in_paid(bonus) {
-      prove again.adjustments.count(
-        other => other is :check_in_paid(paid) and paid.day == bonus.day
-      ) > 0
-    }
-  }
-
-  prove every line in again.adjustments { line is not :reward_granted(_) } by {
-    if line is :reward_granted(reward) {
-      prove again.adjustments.count(
-        other => other is :reward_granted(done) and done.id == reward.id
-      ) > 0
-    }
-  }
+  spending.known_unlocks_are_not_charged(again.adjustments, a.unlocks, played.unlocks, b.unlocks)
 }
 
 spec fn pays_or_charges(line: Adjustment) -> Bool {

@@ -29,7 +29,7 @@ pub proof fn new_anonymous_is_paid(
   }
 }
 
-pub proof fn known_anonymous_are_not_paid(
+pub proof fn known_anonymous_finishes_are_not_paid(
   lines: [Adjustment],
   saved: [Level],
   reported: [Level],
@@ -45,7 +45,7 @@ pub proof fn known_anonymous_are_not_paid(
   each_line_is_counted(lines)
 }
 
-pub proof fn known_identified_are_not_paid(
+pub proof fn known_identified_finishes_are_not_paid(
   lines: [Adjustment],
   saved: [PlayKey],
   reported: [IdentifiedFinish],

@@ -23,3 +23,15 @@ pub proof fn others_grant_nothing(
   require every line in above + below { line is not :reward_granted(_) }
   claim are_granted_once(above + own + below, before, after)
 }
+
+pub proof fn known_rewards_are_not_granted(lines: [Adjustment], before: [Id], after: [Id]) {
+  require are_granted_once(lines, before, after)
+  require every id in after { before.has(id) }
+  claim every line in lines { line is not :reward_granted(_) }
+
+  prove every line in lines { line is not :reward_granted(_) } by {
+    if line is :reward_granted(reward) {
+      prove lines.count(other => other is :reward_granted(done) and done.id == reward.id) > 0
+    }
+  }
+}

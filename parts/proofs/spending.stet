@@ -25,7 +25,7 @@ pub proof fn merged_spends_are_known(
   }
 }
 
-pub proof fn known_spends_are_free(
+pub proof fn known_spends_are_not_charged(
   lines: [Adjustment],
   saved: [Spend],
   reported: [Spend],
@@ -44,7 +44,7 @@ pub proof fn known_spends_are_free(
   }
 }
 
-pub proof fn known_unlocks_are_free(
+pub proof fn known_unlocks_are_not_charged(
   lines: [Adjustment],
   saved: [Id],
   reported: [Unlock],
