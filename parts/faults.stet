@@ -31,9 +31,9 @@ export fn earliest_fault(earliest: Day, today: Day) -> Str? {
   if earliest > today { "can't be after today" } else { none }
 }
 
-const too_many_boosters: Text = "can't list more than {max_boosters} boosters"
+const list_too_long: Text = "can't list more than {max_boosters} boosters"
 
 // For how many boosters a purchase or a spend lists, in a history.
 export fn booster_list_fault(size: Int) -> Str? {
-  if size > max_boosters { too_many_boosters } else { none }
+  if size > max_boosters { list_too_long } else { none }
 }

@@ -1,11 +1,10 @@
-// Converts between the C++ types and the generated C interface, and says where a bad value is. All
-// the rules are in the library.
+// Converts between the C++ types and the generated C interface. All the rules are in the library.
 #include "savemerge.hpp"
 
-#include <initializer_list>
 #include <memory>
 #include <new>
-#include <utility>
+
+#include "savemerge_inspector.hpp"
 
 namespace savemerge {
 namespace {
@@ -132,211 +131,7 @@ class Lender {
   std::vector<std::shared_ptr<void>> arrays_;
 };
 
-// Owns all that the library allocates for one merge.
-class Heap {
- public:
-  Heap() = default;
-  Heap(const Heap&) = delete;
-  Heap& operator=(const Heap&) = delete;
-  ~Heap() { savemerge_free_heap(&heap_); }
-
-  // Calls one of the savemerge_try_ functions, and throws if the call is stopped.
-  template <class Result, class Function, class... Arguments>
-  Result call(Function function, const Arguments&... arguments) {
-    Result result;
-    switch (function(&heap_, &arguments..., &result)) {
-      case savemerge_RETURNED: return result;
-      case savemerge_OUT_OF_MEMORY: throw std::bad_alloc();
-      // The library tests its arguments as a call begins, and panics if one breaks its type's rule.
-      case savemerge_PANICKED: throw std::invalid_argument(savemerge_stopped());
-      default: throw std::runtime_error(savemerge_stopped());
-    }
-  }
-
- private:
-  savemerge_Heap heap_{};
-};
-
-// Finds a value that the library won't take. A fault is the rest of a sentence about the value that
-// was searched, such as "[1].price can't be negative", and is empty if there's none. Naming every
-// field of a struct stops this from compiling if one is added.
-class Inspector {
- public:
-  using Fault = std::string;
-
-  static Fault inspect(const Save& shared, const History& first, const History& second,
-                       const Rules& rules) {
-    return first_of({{"in the save, ", in(shared)},
-                     {"in the first history, ", in(first)},
-                     {"in the second history, ", in(second)},
-                     {"in the rules, ", in(rules)}});
-  }
-
- private:
-  static Fault in(const Save& save) {
-    const auto& [coins, levels, purchases, any_days, streak, rewards, spends, unlocks, stock, uses,
-                 paid_finishes, paid_plays] = save;
-    return first_of({{"coins", in_coins(coins)},
-                     {"levels", in(levels)},
-                     {"purchases", in(purchases)},
-                     {"streak", in(streak)},
-                     {"rewards", in(rewards)},
-                     {"spends", in(spends)},
-                     {"unlocks", in(unlocks)},
-                     {"stock", in(stock)},
-                     {"uses", in(uses)},
-                     {"paid_finishes", in(paid_finishes)},
-                     {"paid_plays", in(paid_plays)}});
-  }
-
-  static Fault in(const History& history) {
-    const auto& [finishes, verified_purchases, any_check_ins, claims, spends, unlocks, uses,
-                 identified_finishes] = history;
-    const auto in_carrier = [](const auto& carrier) {
-      const Fault length = broken(savemerge_booster_list_fault(std::ssize(carrier.boosters)));
-      return first_of({{".boosters", length}, {"", in(carrier)}});
-    };
-
-    return first_of({{"finishes", in(finishes)},
-                     {"verified_purchases", in_each(verified_purchases, in_carrier)},
-                     {"claims", in(claims)},
-                     {"spends", in_each(spends, in_carrier)},
-                     {"unlocks", in(unlocks)},
-                     {"uses", in(uses)},
-                     {"identified_finishes", in(identified_finishes)}});
-  }
-
-  static Fault in(const Rules& rules) {
-    const auto& [calendar, daily_bonus, rewards, daily_boosters, booster_prices, finish_bonus] =
-        rules;
-    return first_of({{"calendar", in(calendar)},
-                     {"daily_bonus", in_coins(daily_bonus)},
-                     {"rewards", in(rewards)},
-                     {"daily_boosters", in(daily_boosters)},
-                     {"booster_prices", in(booster_prices)},
-                     {"finish_bonus", in_coins(finish_bonus)}});
-  }
-
-  static Fault in(const BoosterCount& entry) {
-    const auto& [booster, count] = entry;
-    return first_of({{".booster", in(booster)}, {".count", broken(savemerge_count_fault(count))}});
-  }
-
-  static Fault in(const BoosterUse& use) {
-    const auto& [id, booster] = use;
-    return first_of({{".id", in(id)}, {".booster", in(booster)}});
-  }
-
-  static Fault in(const BoosterPrice& entry) {
-    const auto& [booster, price] = entry;
-    return first_of({{".booster", in(booster)}, {".price", in_coins(price)}});
-  }
-
-  static Fault in(const Level& level) {
-    const auto& [id, any_stars, any_score] = level;
-    return first_of({{".id", in(id)}});
-  }
-
-  static Fault in(const IdentifiedFinish& finish) {
-    const auto& [id, level] = finish;
-    return first_of({{".id", in(id)}, {".level", in(level)}});
-  }
-
-  static Fault in(const PlayKey& play) {
-    const auto& [id, level] = play;
-    return first_of({{".id", in(id)}, {".level", in(level)}});
-  }
-
-  static Fault in(const Purchase& purchase) {
-    const auto& [transaction, product, coins, boosters] = purchase;
-    return first_of({{".transaction", in(transaction)},
-                     {".product", in(product)},
-                     {".coins", in_coins(coins)},
-                     {".boosters", in(boosters)}});
-  }
-
-  static Fault in(const Spend& spend) {
-    const auto& [id, item, price, boosters] = spend;
-    return first_of({{".id", in(id)},
-                     {".item", in(item)},
-                     {".price", in_coins(price)},
-                     {".boosters", in(boosters)}});
-  }
-
-  static Fault in(const Unlock& unlock) {
-    const auto& [item, price] = unlock;
-    return first_of({{".item", in(item)}, {".price", in_coins(price)}});
-  }
-
-  static Fault in(const Streak& streak) {
-    const auto& [current, longest] = streak;
-    return first_of({{".current", in_size(current)}, {".longest", in_size(longest)}});
-  }
-
-  static Fault in(const Calendar& calendar) {
-    const auto& [earliest, today] = calendar;
-    return first_of({{".earliest", broken(savemerge_earliest_fault(earliest, today))}});
-  }
-
-  static Fault in(const Gift&) { return {}; }
-
-  static Fault in(const LevelGoal& goal) {
-    const auto& [id, any_stars] = goal;
-    return first_of({{".id", in(id)}});
-  }
-
-  static Fault in(const TotalStarsGoal& goal) {
-    const auto& [stars] = goal;
-    return first_of({{".stars", in_size(stars)}});
-  }
-
-  static Fault in(const StreakGoal& goal) {
-    const auto& [days] = goal;
-    return first_of({{".days", in_size(days)}});
-  }
-
-  static Fault in(const Reward& reward) {
-    const auto& [id, goal, coins, boosters] = reward;
-    return first_of({{".id", in(id)},
-                     {".goal", std::visit([](const auto& kind) { return in(kind); }, goal)},
-                     {".coins", in_coins(coins)},
-                     {".boosters", in(boosters)}});
-  }
-
-  static Fault in(const Id& id) {
-    const auto* bytes = reinterpret_cast<const std::uint8_t*>(id.data());
-    return broken(savemerge_id_fault({bytes, id.size()}));
-  }
-
-  static Fault in_coins(Coins coins) { return broken(savemerge_coins_fault(coins)); }
-  static Fault in_size(std::int64_t size) { return broken(savemerge_size_fault(size)); }
-
-  template <class Item>
-  static Fault in(const std::vector<Item>& items) {
-    return in_each(items, [](const Item& item) { return in(item); });
-  }
-
-  template <class Item, class Search>
-  static Fault in_each(const std::vector<Item>& items, Search search) {
-    for (std::size_t i = 0; i < items.size(); i++) {
-      const Fault fault = search(items[i]);
-      if (!fault.empty()) return '[' + std::to_string(i) + ']' + fault;
-    }
-    return {};
-  }
-
-  static Fault first_of(std::initializer_list<std::pair<const char*, Fault>> fields) {
-    for (const auto& [name, fault] : fields) {
-      if (!fault.empty()) return name + fault;
-    }
-    return {};
-  }
-
-  static Fault broken(const savemerge_StrOrNone& rule) {
-    return rule.is_some ? ' ' + std::string(rule.value.data, rule.value.size) : Fault{};
-  }
-};
-
+// These make C++ copies of C values, which outlast the library's heap.
 Day own(Day day) { return day; }
 std::string own(const savemerge_Text& text) { return {text.data, text.data + text.size}; }
 Level own(const savemerge_Level& level) { return {own(level.id), level.stars, level.score}; }
@@ -378,6 +173,31 @@ Save own(const savemerge_Save& save) {
           .paid_plays = own_all(save.paid_plays)};
 }
 
+// Owns all that the library allocates for one merge.
+class Heap {
+ public:
+  Heap() = default;
+  Heap(const Heap&) = delete;
+  Heap& operator=(const Heap&) = delete;
+  ~Heap() { savemerge_free_heap(&heap_); }
+
+  // Calls one of the savemerge_try_ functions, and throws if the call is stopped.
+  template <class Result, class Function, class... Arguments>
+  Result call(Function function, const Arguments&... arguments) {
+    Result result;
+    switch (function(&heap_, &arguments..., &result)) {
+      case savemerge_RETURNED: return result;
+      case savemerge_OUT_OF_MEMORY: throw std::bad_alloc();
+      // The library tests its arguments as a call begins, and panics if one breaks its type's rule.
+      case savemerge_PANICKED: throw std::invalid_argument(savemerge_stopped());
+      default: throw std::runtime_error(savemerge_stopped());
+    }
+  }
+
+ private:
+  savemerge_Heap heap_{};
+};
+
 Adjustment describe(Heap& heap, const savemerge_Adjustment& line) {
   const auto summary = heap.call<savemerge_Summary>(savemerge_try_Adjustment_summary, line);
   return {.kind = Adjustment::Kind(line.kind),
@@ -400,7 +220,7 @@ Merged merge(const Save& shared, const History& first, const History& second, co
                                                      lender.lend(rules));
   } catch (const std::invalid_argument&) {
     // The library doesn't say which value it was. Searching only now costs a good merge nothing.
-    const Inspector::Fault fault = Inspector::inspect(shared, first, second, rules);
+    const std::string fault = detail::Inspector::inspect(shared, first, second, rules);
     if (fault.empty()) throw;
     throw std::invalid_argument(fault);
   }
