@@ -18,13 +18,9 @@ struct Input {
 };
 
 void check_message(const Input& input, const std::string& expected) {
-  std::string message = "no bad value";
-  try {
-    merge(input.save, input.first, input.second, input.rules);
-  } catch (const std::invalid_argument& error) {
-    message = error.what();
-  }
-
+  const auto error =
+      thrown<std::invalid_argument>(input.save, input.first, input.second, input.rules);
+  const std::string message = error ? error->what() : "no bad value";
   if (message != expected) {
     std::fprintf(stderr, "expected: %s\n     got: %s\n", expected.c_str(), message.c_str());
   }
@@ -41,15 +37,8 @@ void a_message_names_the_input_the_field_and_the_rule() {
 
 constexpr std::int64_t max_size = std::int64_t{1} << 56;
 
-std::vector<BoosterCount> boosters(int count) {
-  std::vector<BoosterCount> list;
-  for (int i = 0; i < count; i++) list.push_back({std::to_string(i), i});
-  return list;
-}
-
 void counts_of_0_are_part_of_a_list_that_is_too_long() {
-  History tampered{.spends = {{"s1", "pack", 0, boosters(101)}}};
-  for (BoosterCount& entry : tampered.spends[0].boosters) entry.count = 0;
+  const History tampered{.spends = {{"s1", "pack", 0, booster_list(101, 0)}}};
   check_message({.first = tampered},
                 "in the first history, spends[0].boosters can't list more than 100 boosters");
   check_message({.second = tampered},
@@ -61,34 +50,35 @@ Input full_input() {
   const Id a("\0", 1), b = "\U0010ffff";
   const std::vector<Level> levels{{a, 0, INT64_MIN}, {b, 255, INT64_MAX}};
   const std::vector<BoosterUse> uses{{a, a}, {b, b}};
+  const auto few = booster_list(2, 0), most = booster_list(100), more = booster_list(101);
   const History history{.finishes = levels,
-                        .verified_purchases = {{a, a, 0, boosters(100)}, {b, b, 1, boosters(2)}},
+                        .verified_purchases = {{a, a, 0, most}, {b, b, 1, few}},
                         .check_ins = {INT32_MIN, INT32_MAX},
                         .claims = {a, b},
-                        .spends = {{a, a, 0, boosters(100)}, {b, b, INT64_MAX, boosters(2)}},
+                        .spends = {{a, a, 0, most}, {b, b, INT64_MAX, few}},
                         .unlocks = {{a, 0}, {b, 1}},
                         .uses = uses,
                         .identified_finishes = {{a, levels[0]}, {b, levels[1]}}};
   return {.save = {.coins = 0,
                    .levels = levels,
-                   .purchases = {{a, a, 0, boosters(101)}, {b, b, 1, boosters(2)}},
+                   .purchases = {{a, a, 0, more}, {b, b, 1, few}},
                    .days = history.check_ins,
                    .streak = {0, max_size},
                    .rewards = {a, b},
-                   .spends = {{a, a, 0, boosters(101)}, {b, b, 1, boosters(2)}},
+                   .spends = {{a, a, 0, more}, {b, b, 1, few}},
                    .unlocks = {a, b},
-                   .stock = boosters(101),
+                   .stock = more,
                    .uses = uses,
                    .paid_finishes = levels,
                    .paid_plays = {{a, a}, {b, b}}},
           .first = history,
           .second = history,
           .rules = {.calendar = {-1, -1},
-                    .rewards = {{a, Gift{}, 0, boosters(101)},
-                                {b, LevelGoal{a, 255}, 1, boosters(2)},
+                    .rewards = {{a, Gift{}, 0, more},
+                                {b, LevelGoal{a, 255}, 1, few},
                                 {"c", TotalStarsGoal{max_size}, 1},
                                 {"d", StreakGoal{0}, 1}},
-                    .daily_boosters = boosters(101),
+                    .daily_boosters = more,
                     .booster_prices = {{a, 0}, {b, INT64_MAX}}}};
 }
 
@@ -144,7 +134,7 @@ class Spoiler {
   template <class Carrier>
   void lengthen(Place at, std::vector<Carrier>& list) {
     for (std::size_t i = 0; i < list.size(); i++) {
-      expect(at + "[" + std::to_string(i) + "].boosters", list[i].boosters, boosters(101),
+      expect(at + "[" + std::to_string(i) + "].boosters", list[i].boosters, booster_list(101),
              "can't list more than 100 boosters");
     }
   }

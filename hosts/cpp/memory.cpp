@@ -91,26 +91,10 @@ void starve(Function ends_as_expected) {
   }
 }
 
-template <class Error>
-bool throws(const History& first, const History& second) {
-  try {
-    merge({}, first, second, rules);
-  } catch (const Error&) {
-    return true;
-  }
-  return false;
-}
-
-std::vector<BoosterCount> one_of_each(int count) {
-  std::vector<BoosterCount> boosters;
-  for (int i = 0; i < count; i++) boosters.push_back({std::to_string(i), 1});
-  return boosters;
-}
-
 void a_long_id_with_many_boosters_is_refused_cheaply() {
-  const History tampered{.spends = {{Id(80'000, 'x'), "hint", 0, one_of_each(8'000)}}};
+  const History tampered{.spends = {{Id(80'000, 'x'), "hint", 0, booster_list(8'000)}}};
   bytes_requested = 0;
-  CHECK(throws<std::invalid_argument>(tampered, {}));
+  CHECK(thrown<std::invalid_argument>({}, tampered, {}, rules));
   CHECK(bytes_requested < 2'000'000);
 }
 
@@ -158,8 +142,8 @@ void memory_grows_in_step_with_an_upload_of_any_shape() {
     for (const auto& [copies, boosters] : {std::pair{1, 100}, {10, 100}, {1, 1'000}, {1'000, 1}}) {
       const Upload sent = upload(long_field, copies, boosters);
       bytes_requested = 0;
-      const bool is_refused = throws<std::invalid_argument>(sent.history, {});
-      CHECK(!is_refused || boosters > 100);
+      const auto refusal = thrown<std::invalid_argument>({}, sent.history, {}, rules);
+      CHECK(!refusal || boosters > 100);
       CHECK(bytes_requested <= 1'000 * sent.size);
     }
   }
@@ -183,15 +167,15 @@ int main() {
 
   History conflicting = tablet;
   conflicting.verified_purchases.back().coins++;
-  starve([&] { return throws<MergeError>(phone, conflicting); });
+  starve([&] { return thrown<MergeError>({}, phone, conflicting, rules); });
 
   History overflowing = tablet;
   overflowing.spends.back().boosters.back().count = INT64_MAX;
-  starve([&] { return throws<MergeError>(phone, overflowing); });
+  starve([&] { return thrown<MergeError>({}, phone, overflowing, rules); });
 
   History invalid = tablet;
   invalid.spends.back().price = -1;
-  starve([&] { return throws<std::invalid_argument>(phone, invalid); });
+  starve([&] { return thrown<std::invalid_argument>({}, phone, invalid, rules); });
 
   memory_grows_in_step_with_an_upload_of_any_shape();
   a_long_id_with_many_boosters_is_refused_cheaply();

@@ -1,6 +1,5 @@
 // Tests what crosses between C++ and the library. The rules themselves are tested in Stet.
 #include <limits>
-#include <optional>
 #include <thread>
 #include <tuple>
 #include <type_traits>
@@ -52,17 +51,6 @@ const History tablet{
     .claims = {"gift", "jackpot"},
     .unlocks = {{"夜", 45}},
 };
-
-// Returns the error that a merge throws, if it's of this type.
-template <class Error>
-std::optional<Error> thrown(const Save& save, const History& history, const Rules& rules) {
-  try {
-    merge(save, history, {}, rules);
-  } catch (const Error& error) {
-    return error;
-  }
-  return std::nullopt;
-}
 
 using Lines = std::vector<std::tuple<Kind, std::string, std::int64_t>>;
 
@@ -148,7 +136,8 @@ void check_ids_stay_apart(const Id& a, const Id& b) {
                                  {Kind::spend_repeated, b, 0},
                                  {Kind::unlock_repeated, b, 0}});
 
-  const auto error = thrown<MergeError>(merged.save, {.verified_purchases = {{b, a, 100}}}, offers);
+  const auto error =
+      thrown<MergeError>(merged.save, {.verified_purchases = {{b, a, 100}}}, {}, offers);
   CHECK(error && error->kind == MergeError::Kind::conflicting_purchase);
 }
 
@@ -328,7 +317,7 @@ void the_ids_of_finishes_cross_whole() {
   check_finish_ids_cross("夜");
   check_finish_ids_cross(Id("x\0", 2));
   check_finish_ids_cross(Id(2 << 20, 'x'));
-  CHECK(thrown<std::invalid_argument>({}, {.identified_finishes = {{"", {"a", 1, 1}}}}, rules));
+  CHECK(thrown<std::invalid_argument>({}, {.identified_finishes = {{"", {"a", 1, 1}}}}, {}, rules));
 }
 
 // A server that gives no ids still keeps its finishes in lists of Level.
@@ -349,34 +338,34 @@ void swapping_or_resending_changes_nothing() {
 void a_new_player_has_nothing() { CHECK(merge({}, {}, {}, rules) == Merged{}); }
 
 void a_refused_merge_says_why() {
-  auto error = thrown<MergeError>(shared, {.verified_purchases = {{"t1", "pack", 30}}}, rules);
+  auto error = thrown<MergeError>(shared, {.verified_purchases = {{"t1", "pack", 30}}}, {}, rules);
   CHECK(error && error->kind == MergeError::Kind::conflicting_purchase);
   CHECK(error->what() == std::string("transaction t1 is given with different products or coins"));
 
   Rules repeating = rules;
   repeating.rewards.push_back({"gift", Gift{}, 9});
-  error = thrown<MergeError>({}, {}, repeating);
+  error = thrown<MergeError>({}, {}, {}, repeating);
   CHECK(error && error->kind == MergeError::Kind::repeated_reward);
   CHECK(error->what() == std::string("the rules list the reward gift more than once"));
 
-  error = thrown<MergeError>({.coins = std::numeric_limits<Coins>::max()}, {.check_ins = {1}}, rules);
+  error = thrown<MergeError>({.coins = std::numeric_limits<Coins>::max()}, {.check_ins = {1}}, {}, rules);
   CHECK(error && error->kind == MergeError::Kind::too_many_coins);
   CHECK(error->what() == std::string("the balance doesn't fit in 64 bits"));
 }
 
 void a_merge_that_is_refused_for_a_booster_names_it() {
   const Rules repeating{.calendar = {1, 1}, .booster_prices = {{"hint", 1}, {"hint", 2}}};
-  auto error = thrown<MergeError>({}, {}, repeating);
+  auto error = thrown<MergeError>({}, {}, {}, repeating);
   CHECK(error && error->kind == MergeError::Kind::repeated_booster);
   CHECK(error->what() == std::string("a list names the booster hint more than once"));
 
   const std::int64_t most = std::numeric_limits<std::int64_t>::max();
   error = thrown<MergeError>({.stock = {{"hint", most}}},
-                             {.verified_purchases = {{"t1", "pack", 0, {{"hint", 1}}}}}, rules);
+                             {.verified_purchases = {{"t1", "pack", 0, {{"hint", 1}}}}}, {}, rules);
   CHECK(error && error->kind == MergeError::Kind::too_many_boosters);
   CHECK(error->what() == std::string("the stock of hint doesn't fit in 64 bits"));
 
-  error = thrown<MergeError>({}, {.uses = {{"u1", "hint"}, {"u2", "hint"}}},
+  error = thrown<MergeError>({}, {.uses = {{"u1", "hint"}, {"u2", "hint"}}}, {},
                              {.calendar = {1, 1}, .booster_prices = {{"hint", most}}});
   CHECK(error && error->kind == MergeError::Kind::overuse_too_costly);
   CHECK(error->what() == std::string("the charge for overusing hint doesn't fit in 64 bits"));
@@ -384,7 +373,7 @@ void a_merge_that_is_refused_for_a_booster_names_it() {
 
 void a_refusal_writes_out_a_zero_byte_but_a_line_keeps_it() {
   const Id id("a\0b", 3);
-  const auto error = thrown<MergeError>({.stock = {{id, 1}, {id, 1}}}, {}, rules);
+  const auto error = thrown<MergeError>({.stock = {{id, 1}, {id, 1}}}, {}, {}, rules);
   CHECK(error && error->kind == MergeError::Kind::repeated_booster);
   CHECK(error->what() == std::string(R"(a list names the booster a\0b more than once)"));
   CHECK(merge({}, {.claims = {id}}, {}, rules).adjustments.at(0).text ==
@@ -394,34 +383,31 @@ void a_refusal_writes_out_a_zero_byte_but_a_line_keeps_it() {
 void a_bad_booster_throws() {
   using Invalid = std::invalid_argument;
   for (const BoosterCount& bad : {BoosterCount{"", 1}, {"hint", -1}, {"\xff", 1}}) {
-    CHECK(thrown<Invalid>({.stock = {bad}}, {}, rules));
-    CHECK(thrown<Invalid>({.purchases = {{"t1", "pack", 0, {bad}}}}, {}, rules));
-    CHECK(thrown<Invalid>({.spends = {{"s1", "pack", 0, {bad}}}}, {}, rules));
-    CHECK(thrown<Invalid>({}, {.verified_purchases = {{"t1", "pack", 0, {bad}}}}, rules));
-    CHECK(thrown<Invalid>({}, {.spends = {{"s1", "pack", 0, {bad}}}}, rules));
-    CHECK(thrown<Invalid>({}, {}, {.calendar = {1, 2}, .rewards = {{"r", Gift{}, 0, {bad}}}}));
-    CHECK(thrown<Invalid>({}, {}, {.calendar = {1, 2}, .daily_boosters = {bad}}));
+    CHECK(thrown<Invalid>({.stock = {bad}}, {}, {}, rules));
+    CHECK(thrown<Invalid>({.purchases = {{"t1", "pack", 0, {bad}}}}, {}, {}, rules));
+    CHECK(thrown<Invalid>({.spends = {{"s1", "pack", 0, {bad}}}}, {}, {}, rules));
+    CHECK(thrown<Invalid>({}, {.verified_purchases = {{"t1", "pack", 0, {bad}}}}, {}, rules));
+    CHECK(thrown<Invalid>({}, {.spends = {{"s1", "pack", 0, {bad}}}}, {}, rules));
+    CHECK(thrown<Invalid>({}, {}, {}, {.calendar = {1, 2}, .rewards = {{"r", Gift{}, 0, {bad}}}}));
+    CHECK(thrown<Invalid>({}, {}, {}, {.calendar = {1, 2}, .daily_boosters = {bad}}));
     const BoosterPrice price{bad.booster, bad.count};
-    CHECK(thrown<Invalid>({}, {}, {.calendar = {1, 2}, .booster_prices = {price}}));
+    CHECK(thrown<Invalid>({}, {}, {}, {.calendar = {1, 2}, .booster_prices = {price}}));
   }
 
   for (const BoosterUse& bad : {BoosterUse{"", "hint"}, {"u1", ""}}) {
-    CHECK(thrown<Invalid>({.uses = {bad}}, {}, rules));
-    CHECK(thrown<Invalid>({}, {.uses = {bad}}, rules));
+    CHECK(thrown<Invalid>({.uses = {bad}}, {}, {}, rules));
+    CHECK(thrown<Invalid>({}, {.uses = {bad}}, {}, rules));
   }
 }
 
 void only_a_history_is_limited_to_100_boosters_in_a_list() {
-  std::vector<BoosterCount> most;
-  for (int i = 100; i < 200; i++) most.push_back({std::to_string(i), 1});
+  const std::vector<BoosterCount> most = booster_list(100), more = booster_list(101);
   CHECK(merge({}, {.spends = {{"s1", "pack", 0, most}}}, {}, rules).save.stock == most);
   CHECK(merge({}, {}, {.verified_purchases = {{"t1", "pack", 0, most}}}, rules).save.stock == most);
 
   using Invalid = std::invalid_argument;
-  std::vector<BoosterCount> more = most;
-  more.push_back({"200", 1});
-  CHECK(thrown<Invalid>({}, {.spends = {{"s1", "pack", 0, more}}}, rules));
-  CHECK(thrown<Invalid>({}, {.verified_purchases = {{"t1", "pack", 0, more}}}, rules));
+  CHECK(thrown<Invalid>({}, {.spends = {{"s1", "pack", 0, more}}}, {}, rules));
+  CHECK(thrown<Invalid>({}, {.verified_purchases = {{"t1", "pack", 0, more}}}, {}, rules));
 
   const Save save{.purchases = {{"t1", "pack", 0, more}}, .spends = {{"s1", "pack", 0, more}}};
   CHECK(merge(save, {}, {}, rules) == Merged{save, {}});
@@ -440,19 +426,19 @@ void only_a_history_is_limited_to_100_boosters_in_a_list() {
 void a_bad_value_throws_and_later_merges_work() {
   const Merged before = merge(shared, phone, tablet, rules);
   using Invalid = std::invalid_argument;
-  CHECK(thrown<Invalid>({.coins = -1}, {}, rules));
-  CHECK(thrown<Invalid>({.streak = {.current = -1}}, {}, rules));
-  CHECK(thrown<Invalid>({}, {.spends = {{"p1", "hint", -10}}}, rules));
-  CHECK(thrown<Invalid>({}, {.unlocks = {{"sea", -10}}}, rules));
-  CHECK(thrown<Invalid>({}, {.verified_purchases = {{"", "pack", 30}}}, rules));
-  CHECK(thrown<Invalid>({}, {.claims = {"not UTF-8: \xff"}}, rules));
-  CHECK(thrown<Invalid>({}, {.verified_purchases = {{"t1", "pack", -30}}}, rules));
-  CHECK(thrown<Invalid>({}, {}, {.calendar = {1, 2}, .daily_bonus = -1}));
-  CHECK(thrown<Invalid>({}, {}, {.calendar = {1, 2}, .finish_bonus = -1}));
-  CHECK(thrown<Invalid>({.paid_finishes = {{"", 1, 1}}}, {}, rules));
-  CHECK(thrown<Invalid>({}, {}, {.calendar = {1, 2}, .rewards = {{"r", Gift{}, -1}}}));
-  CHECK(thrown<Invalid>({}, {}, {.calendar = {.earliest = 2, .today = 1}}));
-  CHECK(thrown<Invalid>({}, {}, {.calendar = {1, 2}, .rewards = {{"r", StreakGoal{-1}, 1}}}));
+  CHECK(thrown<Invalid>({.coins = -1}, {}, {}, rules));
+  CHECK(thrown<Invalid>({.streak = {.current = -1}}, {}, {}, rules));
+  CHECK(thrown<Invalid>({}, {.spends = {{"p1", "hint", -10}}}, {}, rules));
+  CHECK(thrown<Invalid>({}, {.unlocks = {{"sea", -10}}}, {}, rules));
+  CHECK(thrown<Invalid>({}, {.verified_purchases = {{"", "pack", 30}}}, {}, rules));
+  CHECK(thrown<Invalid>({}, {.claims = {"not UTF-8: \xff"}}, {}, rules));
+  CHECK(thrown<Invalid>({}, {.verified_purchases = {{"t1", "pack", -30}}}, {}, rules));
+  CHECK(thrown<Invalid>({}, {}, {}, {.calendar = {1, 2}, .daily_bonus = -1}));
+  CHECK(thrown<Invalid>({}, {}, {}, {.calendar = {1, 2}, .finish_bonus = -1}));
+  CHECK(thrown<Invalid>({.paid_finishes = {{"", 1, 1}}}, {}, {}, rules));
+  CHECK(thrown<Invalid>({}, {}, {}, {.calendar = {1, 2}, .rewards = {{"r", Gift{}, -1}}}));
+  CHECK(thrown<Invalid>({}, {}, {}, {.calendar = {.earliest = 2, .today = 1}}));
+  CHECK(thrown<Invalid>({}, {}, {}, {.calendar = {1, 2}, .rewards = {{"r", StreakGoal{-1}, 1}}}));
   CHECK(merge(shared, phone, tablet, rules) == before);
 }
 
@@ -463,7 +449,7 @@ void threads_can_merge_and_fail_at_once() {
     threads.emplace_back([&] {
       for (int round = 0; round < 200; round++) {
         CHECK(merge(shared, phone, tablet, rules) == expected);
-        CHECK(thrown<std::invalid_argument>({.coins = -1}, phone, rules));
+        CHECK(thrown<std::invalid_argument>({.coins = -1}, phone, {}, rules));
       }
     });
   }
