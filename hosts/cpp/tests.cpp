@@ -1,5 +1,6 @@
 // Tests what crosses between C++ and the library. The rules themselves are tested in Stet.
 #include <limits>
+#include <set>
 #include <thread>
 #include <tuple>
 #include <type_traits>
@@ -12,6 +13,7 @@ using Kind = Adjustment::Kind;
 
 namespace {
 
+// Merging these four fills every field of the save, and gives every kind of line.
 const Rules rules{
     .calendar = {.earliest = 1, .today = 10},
     .daily_bonus = 5,
@@ -22,6 +24,8 @@ const Rules rules{
                 {"harder-level", LevelGoal{"b", 3}, 100},
                 {"longer-streak", StreakGoal{4}, 100},
                 {"more-stars", TotalStarsGoal{6}, 100}},
+    .booster_prices = {{"undo", 7}},
+    .finish_bonus = 2,
 };
 
 const Save shared{
@@ -33,15 +37,20 @@ const Save shared{
     .rewards = {"old"},
     .spends = {{"p1", "hint", 10}},
     .unlocks = {"sea"},
+    .stock = {{"hint", 1}},
+    .uses = {{"u1", "hint"}},
+    .paid_finishes = {{"a", 1, 900}},
+    .paid_plays = {{"f1", "a"}},
 };
 
 const History phone{
     .finishes = {{"a", 3, 100}},
-    .verified_purchases = {{"t2", "pack", 30}},
+    .verified_purchases = {{"t2", "pack", 30, {{"hint", 2}}}},
     .check_ins = {10},
     .claims = {"gift", "more-stars"},
     .spends = {{"p1", "hint", 10}, {"p2", "undo", 40}},
     .unlocks = {{"夜", 50}},
+    .uses = {{"u1", "hint"}, {"u2", "undo"}},
 };
 
 const History tablet{
@@ -50,6 +59,8 @@ const History tablet{
     .check_ins = {10, 12},
     .claims = {"gift", "jackpot"},
     .unlocks = {{"夜", 45}},
+    .uses = {{"u3", "shuffle"}},
+    .identified_finishes = {{"f2", {"b", 1, 50}}},
 };
 
 using Lines = std::vector<std::tuple<Kind, std::string, std::int64_t>>;
@@ -66,18 +77,28 @@ void every_field_of_the_save_comes_back() {
   CHECK(merge(shared, phone, tablet, rules).save ==
         Save{.coins = 0,
              .levels = {{"a", 3, 900}, {"b", 2, 200}},
-             .purchases = {{"t1", "no-ads", 0}, {"t2", "pack", 30}},
+             .purchases = {{"t1", "no-ads", 0}, {"t2", "pack", 30, {{"hint", 2}}}},
              .days = {1, 2, 3, 10},
              .streak = {.current = 1, .longest = 3},
              .rewards = {"gift", "level", "old", "stars", "streak"},
              .spends = {{"p1", "hint", 10}, {"p2", "undo", 40}},
-             .unlocks = {"sea", "夜"}});
+             .unlocks = {"sea", "夜"},
+             .stock = {{"hint", 3}},
+             .uses = {{"u1", "hint"}, {"u2", "undo"}, {"u3", "shuffle"}},
+             .paid_finishes = {{"a", 1, 900}, {"a", 3, 100}, {"b", 2, 200}},
+             .paid_plays = {{"f1", "a"}, {"f2", "b"}}});
+
+  // That merge forgives overspending, so it takes another to leave some coins.
+  CHECK(merge(shared, {}, {}, rules).save.coins == 24);
 }
 
 void every_kind_of_adjustment_comes_back() {
   const Lines lines = lines_of(merge(shared, phone, tablet, rules));
   CHECK(lines == Lines{{Kind::level_improved, "a", 0},
                        {Kind::level_finished, "b", 0},
+                       {Kind::finish_paid, "a", 2},
+                       {Kind::finish_paid, "b", 2},
+                       {Kind::finish_paid, "b", 2},
                        {Kind::purchase_credited, "t2", 30},
                        {Kind::purchase_repeated, "t2", 0},
                        {Kind::check_in_paid, "1970-01-11", 5},
@@ -95,7 +116,17 @@ void every_kind_of_adjustment_comes_back() {
                        {Kind::spend_repeated, "p1", 0},
                        {Kind::unlock_charged, "夜", -45},
                        {Kind::unlock_repeated, "夜", 0},
-                       {Kind::overspending_forgiven, "", 20}});
+                       {Kind::booster_added, "t2", 0},
+                       {Kind::use_repeated, "u1", 0},
+                       {Kind::use_counted, "u3", 0},
+                       {Kind::overuse_forgiven, "shuffle", 0},
+                       {Kind::use_counted, "u2", 0},
+                       {Kind::overuse_charged, "undo", -7},
+                       {Kind::overspending_forgiven, "", 21}});
+
+  std::set<Kind> kinds;
+  for (const auto& line : lines) kinds.insert(std::get<Kind>(line));
+  CHECK(std::ssize(kinds) == int(Kind::finish_paid) + 1);  // That's the last kind.
 }
 
 // Puts two ids, of which `a` sorts first, in every field that holds one.
