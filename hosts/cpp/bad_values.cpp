@@ -1,4 +1,4 @@
-// Tests that the message for a bad value says where it is, and which rule it breaks.
+// Tests which values are bad, and that the message for one says where it is and the rule it breaks.
 #include <cstdint>
 #include <type_traits>
 #include <utility>
@@ -20,11 +20,7 @@ struct Input {
 void check_message(const Input& input, const std::string& expected) {
   const auto error =
       thrown<std::invalid_argument>(input.save, input.first, input.second, input.rules);
-  const std::string message = error ? error->what() : "no bad value";
-  if (message != expected) {
-    std::fprintf(stderr, "expected: %s\n     got: %s\n", expected.c_str(), message.c_str());
-  }
-  CHECK(message == expected);
+  check_text(error ? error->what() : "no bad value", expected);
 }
 
 void a_message_names_the_input_the_field_and_the_rule() {
@@ -36,14 +32,6 @@ void a_message_names_the_input_the_field_and_the_rule() {
 }
 
 constexpr std::int64_t max_size = std::int64_t{1} << 56;
-
-void counts_of_0_are_part_of_a_list_that_is_too_long() {
-  const History tampered{.spends = {{"s1", "pack", 0, booster_list(101, 0)}}};
-  check_message({.first = tampered},
-                "in the first history, spends[0].boosters can't list more than 100 boosters");
-  check_message({.second = tampered},
-                "in the second history, spends[0].boosters can't list more than 100 boosters");
-}
 
 // Has two or more of everything. Many values are only just good, and none of them may be blamed.
 Input full_input() {
@@ -230,11 +218,46 @@ void one_of_several_bad_values_is_named_ahead_of_any_refusal() {
                 "in the second history, claims[1] can't be empty");
 }
 
+void only_a_history_is_limited_to_100_boosters_in_a_list() {
+  const Rules rules{.calendar = {1, 1}};
+  const std::vector<BoosterCount> most = booster_list(100), more = booster_list(101);
+  CHECK(merge({}, {.spends = {{"s1", "pack", 0, most}}}, {}, rules).save.stock == most);
+  CHECK(merge({}, {}, {.verified_purchases = {{"t1", "pack", 0, most}}}, rules).save.stock == most);
+
+  const std::string rule = ".boosters can't list more than 100 boosters";
+  check_message({.first = {.spends = {{"s1", "pack", 0, more}}}},
+                "in the first history, spends[0]" + rule);
+  check_message({.first = {.verified_purchases = {{"t1", "pack", 0, more}}}},
+                "in the first history, verified_purchases[0]" + rule);
+
+  const Save save{.purchases = {{"t1", "pack", 0, more}}, .spends = {{"s1", "pack", 0, more}}};
+  CHECK(merge(save, {}, {}, rules) == Merged{save, {}});
+
+  const Rules gift{.calendar = {1, 1}, .rewards = {{"r", Gift{}, 0, more}}};
+  CHECK(merge({}, {.claims = {"r"}}, {}, gift).save.stock == more);
+  const Rules daily{.calendar = {1, 1}, .daily_boosters = more};
+  CHECK(merge({}, {.check_ins = {1}}, {}, daily).save.stock == more);
+
+  // The limit is on each copy, so together they can bring more.
+  const Merged joined = merge({}, {.spends = {{"s1", "pack", 0, most}}},
+                              {.spends = {{"s1", "pack", 0, {more.back()}}}}, rules);
+  CHECK(joined.save.stock == more && joined.save.spends == save.spends);
+}
+
+void counts_of_0_are_part_of_a_list_that_is_too_long() {
+  const History tampered{.spends = {{"s1", "pack", 0, booster_list(101, 0)}}};
+  check_message({.first = tampered},
+                "in the first history, spends[0].boosters can't list more than 100 boosters");
+  check_message({.second = tampered},
+                "in the second history, spends[0].boosters can't list more than 100 boosters");
+}
+
 }  // namespace
 
 int main() {
   a_message_names_the_input_the_field_and_the_rule();
-  counts_of_0_are_part_of_a_list_that_is_too_long();
   Spoiler().spoil_all();
   one_of_several_bad_values_is_named_ahead_of_any_refusal();
+  only_a_history_is_limited_to_100_boosters_in_a_list();
+  counts_of_0_are_part_of_a_list_that_is_too_long();
 }

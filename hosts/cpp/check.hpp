@@ -18,6 +18,14 @@
 
 namespace savemerge {
 
+// Like CHECK, but shows both texts.
+inline void check_text(const std::string& text, const std::string& expected) {
+  if (text != expected) {
+    std::fprintf(stderr, "expected: %s\n     got: %s\n", expected.c_str(), text.c_str());
+  }
+  CHECK(text == expected);
+}
+
 // Returns the error that a merge throws, or nothing if it succeeds. Other errors pass up.
 template <class Error>
 std::optional<Error> thrown(const Save& shared, const History& first, const History& second,

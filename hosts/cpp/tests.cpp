@@ -1,4 +1,5 @@
-// Tests what crosses between C++ and the library. The rules themselves are tested in Stet.
+// Tests what crosses between C++ and the library. The rules themselves are tested in Stet, bad
+// values in bad_values.cpp, and memory in memory.cpp.
 #include <limits>
 #include <set>
 #include <thread>
@@ -12,6 +13,17 @@ using namespace savemerge;
 using Kind = Adjustment::Kind;
 
 namespace {
+
+// A server that gives no ids still keeps its finishes in lists of Level.
+static_assert(std::is_same_v<decltype(History::finishes), std::vector<Level>>);
+static_assert(std::is_same_v<decltype(Save::paid_finishes), std::vector<Level>>);
+
+// A server that logs a kind as a number gets the ones that it did before there were newer kinds.
+static_assert(int(Kind::overspending_forgiven) == 16);
+static_assert(int(Kind::overuse_forgiven) == 21);
+static_assert(int(MergeError::Kind::too_many_coins) == 2);
+
+// ---- A whole merge ----
 
 // Merging these four fills every field of the save, and gives every kind of line.
 const Rules rules{
@@ -129,6 +141,16 @@ void every_kind_of_adjustment_comes_back() {
   CHECK(std::ssize(kinds) == int(Kind::finish_paid) + 1);  // That's the last kind.
 }
 
+void swapping_or_resending_changes_nothing() {
+  const Merged merged = merge(shared, phone, tablet, rules);
+  CHECK(merge(shared, tablet, phone, rules) == merged);
+  CHECK(merge(merged.save, phone, tablet, rules).save == merged.save);
+}
+
+void a_new_player_has_nothing() { CHECK(merge({}, {}, {}, rules) == Merged{}); }
+
+// ---- Values that cross whole ----
+
 // Puts two ids, of which `a` sorts first, in every field that holds one.
 void check_ids_stay_apart(const Id& a, const Id& b) {
   const Rules offers{.calendar = {1, 1},
@@ -188,6 +210,12 @@ void ids_cross_whole() {
   check_ids_stay_apart("e\u0301", "\u00e9");
   check_ids_stay_apart("t", Id("t\0", 2));
   check_ids_stay_apart(Id("t\0a", 3), Id("t\0b", 3));
+}
+
+void a_line_keeps_a_zero_byte() {
+  const Id id("a\0b", 3);
+  CHECK(merge({}, {.claims = {id}}, {}, rules).adjustments.at(0).text ==
+        "Refused the reward " + id + ", which isn't in the rules.");
 }
 
 void check_amount_crosses(const Coins n) {
@@ -348,128 +376,63 @@ void the_ids_of_finishes_cross_whole() {
   check_finish_ids_cross("夜");
   check_finish_ids_cross(Id("x\0", 2));
   check_finish_ids_cross(Id(2 << 20, 'x'));
-  CHECK(thrown<std::invalid_argument>({}, {.identified_finishes = {{"", {"a", 1, 1}}}}, {}, rules));
 }
 
-// A server that gives no ids still keeps its finishes in lists of Level.
-static_assert(std::is_same_v<decltype(History::finishes), std::vector<Level>>);
-static_assert(std::is_same_v<decltype(Save::paid_finishes), std::vector<Level>>);
-
-// A server that logs a kind as a number gets the ones that it did before there were newer kinds.
-static_assert(int(Kind::overspending_forgiven) == 16);
-static_assert(int(Kind::overuse_forgiven) == 21);
-static_assert(int(MergeError::Kind::too_many_coins) == 2);
-
-void swapping_or_resending_changes_nothing() {
-  const Merged merged = merge(shared, phone, tablet, rules);
-  CHECK(merge(shared, tablet, phone, rules) == merged);
-  CHECK(merge(merged.save, phone, tablet, rules).save == merged.save);
-}
-
-void a_new_player_has_nothing() { CHECK(merge({}, {}, {}, rules) == Merged{}); }
+// ---- Merges that fail ----
 
 void a_refused_merge_says_why() {
-  auto error = thrown<MergeError>(shared, {.verified_purchases = {{"t1", "pack", 30}}}, {}, rules);
-  CHECK(error && error->kind == MergeError::Kind::conflicting_purchase);
-  CHECK(error->what() == std::string("transaction t1 is given with different products or coins"));
-
-  Rules repeating = rules;
-  repeating.rewards.push_back({"gift", Gift{}, 9});
-  error = thrown<MergeError>({}, {}, {}, repeating);
-  CHECK(error && error->kind == MergeError::Kind::repeated_reward);
-  CHECK(error->what() == std::string("the rules list the reward gift more than once"));
-
-  error = thrown<MergeError>({.coins = std::numeric_limits<Coins>::max()}, {.check_ins = {1}}, {}, rules);
-  CHECK(error && error->kind == MergeError::Kind::too_many_coins);
-  CHECK(error->what() == std::string("the balance doesn't fit in 64 bits"));
-}
-
-void a_merge_that_is_refused_for_a_booster_names_it() {
-  const Rules repeating{.calendar = {1, 1}, .booster_prices = {{"hint", 1}, {"hint", 2}}};
-  auto error = thrown<MergeError>({}, {}, {}, repeating);
-  CHECK(error && error->kind == MergeError::Kind::repeated_booster);
-  CHECK(error->what() == std::string("a list names the booster hint more than once"));
+  using Reason = MergeError::Kind;
+  struct Refusal {
+    Reason kind;
+    std::string message;
+    Save save{};
+    History history{};
+    Rules rules{.calendar = {1, 1}, .daily_bonus = 5};
+  };
 
   const std::int64_t most = std::numeric_limits<std::int64_t>::max();
-  error = thrown<MergeError>({.stock = {{"hint", most}}},
-                             {.verified_purchases = {{"t1", "pack", 0, {{"hint", 1}}}}}, {}, rules);
-  CHECK(error && error->kind == MergeError::Kind::too_many_boosters);
-  CHECK(error->what() == std::string("the stock of hint doesn't fit in 64 bits"));
+  const Id with_zero("a\0b", 3);
+  const Refusal refusals[] = {
+      {.kind = Reason::conflicting_purchase,
+       .message = "transaction t1 is given with different products or coins",
+       .save = shared,
+       .history = {.verified_purchases = {{"t1", "pack", 30}}}},
+      {.kind = Reason::repeated_reward,
+       .message = "the rules list the reward gift more than once",
+       .rules = {.calendar = {1, 1},
+                 .rewards = {{"gift", Gift{}, 1}, {"other", Gift{}, 1}, {"gift", Gift{}, 9}}}},
+      {.kind = Reason::too_many_coins,
+       .message = "the balance doesn't fit in 64 bits",
+       .save = {.coins = most},
+       .history = {.check_ins = {1}}},
+      {.kind = Reason::repeated_booster,
+       .message = "a list names the booster hint more than once",
+       .rules = {.calendar = {1, 1}, .booster_prices = {{"hint", 1}, {"hint", 2}}}},
+      {.kind = Reason::repeated_booster,
+       .message = R"(a list names the booster a\0b more than once)",
+       .save = {.stock = {{with_zero, 1}, {with_zero, 1}}}},
+      {.kind = Reason::too_many_boosters,
+       .message = "the stock of hint doesn't fit in 64 bits",
+       .save = {.stock = {{"hint", most}}},
+       .history = {.verified_purchases = {{"t1", "pack", 0, {{"hint", 1}}}}}},
+      {.kind = Reason::overuse_too_costly,
+       .message = "the charge for overusing hint doesn't fit in 64 bits",
+       .history = {.uses = {{"u1", "hint"}, {"u2", "hint"}}},
+       .rules = {.calendar = {1, 1}, .booster_prices = {{"hint", most}}}},
+  };
 
-  error = thrown<MergeError>({}, {.uses = {{"u1", "hint"}, {"u2", "hint"}}}, {},
-                             {.calendar = {1, 1}, .booster_prices = {{"hint", most}}});
-  CHECK(error && error->kind == MergeError::Kind::overuse_too_costly);
-  CHECK(error->what() == std::string("the charge for overusing hint doesn't fit in 64 bits"));
-}
-
-void a_refusal_writes_out_a_zero_byte_but_a_line_keeps_it() {
-  const Id id("a\0b", 3);
-  const auto error = thrown<MergeError>({.stock = {{id, 1}, {id, 1}}}, {}, {}, rules);
-  CHECK(error && error->kind == MergeError::Kind::repeated_booster);
-  CHECK(error->what() == std::string(R"(a list names the booster a\0b more than once)"));
-  CHECK(merge({}, {.claims = {id}}, {}, rules).adjustments.at(0).text ==
-        "Refused the reward " + id + ", which isn't in the rules.");
-}
-
-void a_bad_booster_throws() {
-  using Invalid = std::invalid_argument;
-  for (const BoosterCount& bad : {BoosterCount{"", 1}, {"hint", -1}, {"\xff", 1}}) {
-    CHECK(thrown<Invalid>({.stock = {bad}}, {}, {}, rules));
-    CHECK(thrown<Invalid>({.purchases = {{"t1", "pack", 0, {bad}}}}, {}, {}, rules));
-    CHECK(thrown<Invalid>({.spends = {{"s1", "pack", 0, {bad}}}}, {}, {}, rules));
-    CHECK(thrown<Invalid>({}, {.verified_purchases = {{"t1", "pack", 0, {bad}}}}, {}, rules));
-    CHECK(thrown<Invalid>({}, {.spends = {{"s1", "pack", 0, {bad}}}}, {}, rules));
-    CHECK(thrown<Invalid>({}, {}, {}, {.calendar = {1, 2}, .rewards = {{"r", Gift{}, 0, {bad}}}}));
-    CHECK(thrown<Invalid>({}, {}, {}, {.calendar = {1, 2}, .daily_boosters = {bad}}));
-    const BoosterPrice price{bad.booster, bad.count};
-    CHECK(thrown<Invalid>({}, {}, {}, {.calendar = {1, 2}, .booster_prices = {price}}));
-  }
-
-  for (const BoosterUse& bad : {BoosterUse{"", "hint"}, {"u1", ""}}) {
-    CHECK(thrown<Invalid>({.uses = {bad}}, {}, {}, rules));
-    CHECK(thrown<Invalid>({}, {.uses = {bad}}, {}, rules));
+  for (const Refusal& refusal : refusals) {
+    const auto error = thrown<MergeError>(refusal.save, refusal.history, {}, refusal.rules);
+    check_text(error ? error->what() : "no refusal", refusal.message);
+    CHECK(error->kind == refusal.kind);
   }
 }
 
-void only_a_history_is_limited_to_100_boosters_in_a_list() {
-  const std::vector<BoosterCount> most = booster_list(100), more = booster_list(101);
-  CHECK(merge({}, {.spends = {{"s1", "pack", 0, most}}}, {}, rules).save.stock == most);
-  CHECK(merge({}, {}, {.verified_purchases = {{"t1", "pack", 0, most}}}, rules).save.stock == most);
-
-  using Invalid = std::invalid_argument;
-  CHECK(thrown<Invalid>({}, {.spends = {{"s1", "pack", 0, more}}}, {}, rules));
-  CHECK(thrown<Invalid>({}, {.verified_purchases = {{"t1", "pack", 0, more}}}, {}, rules));
-
-  const Save save{.purchases = {{"t1", "pack", 0, more}}, .spends = {{"s1", "pack", 0, more}}};
-  CHECK(merge(save, {}, {}, rules) == Merged{save, {}});
-
-  const Rules gift{.calendar = {1, 1}, .rewards = {{"r", Gift{}, 0, more}}};
-  CHECK(merge({}, {.claims = {"r"}}, {}, gift).save.stock == more);
-  const Rules daily{.calendar = {1, 1}, .daily_boosters = more};
-  CHECK(merge({}, {.check_ins = {1}}, {}, daily).save.stock == more);
-
-  // The limit is on each copy, so together they can bring more.
-  const Merged joined = merge({}, {.spends = {{"s1", "pack", 0, most}}},
-                              {.spends = {{"s1", "pack", 0, {more.back()}}}}, rules);
-  CHECK(joined.save.stock == more && joined.save.spends == save.spends);
-}
-
-void a_bad_value_throws_and_later_merges_work() {
+void a_bad_value_does_not_affect_later_merges() {
   const Merged before = merge(shared, phone, tablet, rules);
-  using Invalid = std::invalid_argument;
-  CHECK(thrown<Invalid>({.coins = -1}, {}, {}, rules));
-  CHECK(thrown<Invalid>({.streak = {.current = -1}}, {}, {}, rules));
-  CHECK(thrown<Invalid>({}, {.spends = {{"p1", "hint", -10}}}, {}, rules));
-  CHECK(thrown<Invalid>({}, {.unlocks = {{"sea", -10}}}, {}, rules));
-  CHECK(thrown<Invalid>({}, {.verified_purchases = {{"", "pack", 30}}}, {}, rules));
-  CHECK(thrown<Invalid>({}, {.claims = {"not UTF-8: \xff"}}, {}, rules));
-  CHECK(thrown<Invalid>({}, {.verified_purchases = {{"t1", "pack", -30}}}, {}, rules));
-  CHECK(thrown<Invalid>({}, {}, {}, {.calendar = {1, 2}, .daily_bonus = -1}));
-  CHECK(thrown<Invalid>({}, {}, {}, {.calendar = {1, 2}, .finish_bonus = -1}));
-  CHECK(thrown<Invalid>({.paid_finishes = {{"", 1, 1}}}, {}, {}, rules));
-  CHECK(thrown<Invalid>({}, {}, {}, {.calendar = {1, 2}, .rewards = {{"r", Gift{}, -1}}}));
-  CHECK(thrown<Invalid>({}, {}, {}, {.calendar = {.earliest = 2, .today = 1}}));
-  CHECK(thrown<Invalid>({}, {}, {}, {.calendar = {1, 2}, .rewards = {{"r", StreakGoal{-1}, 1}}}));
+  CHECK(thrown<std::invalid_argument>({.coins = -1}, phone, tablet, rules));
+  CHECK(thrown<std::invalid_argument>(shared, {.claims = {"\xff"}}, tablet, rules));
+  CHECK(thrown<std::invalid_argument>(shared, phone, tablet, {.calendar = {2, 1}}));
   CHECK(merge(shared, phone, tablet, rules) == before);
 }
 
@@ -491,20 +454,17 @@ void threads_can_merge_and_fail_at_once() {
 int main() {
   every_field_of_the_save_comes_back();
   every_kind_of_adjustment_comes_back();
+  swapping_or_resending_changes_nothing();
+  a_new_player_has_nothing();
   ids_cross_whole();
+  a_line_keeps_a_zero_byte();
   amounts_and_scores_cross_whole();
   goals_and_streaks_cross_whole();
   days_cross_whole();
   boosters_cross_whole();
   the_finish_bonus_crosses_whole();
   the_ids_of_finishes_cross_whole();
-  swapping_or_resending_changes_nothing();
-  a_new_player_has_nothing();
   a_refused_merge_says_why();
-  a_merge_that_is_refused_for_a_booster_names_it();
-  a_refusal_writes_out_a_zero_byte_but_a_line_keeps_it();
-  a_bad_booster_throws();
-  only_a_history_is_limited_to_100_boosters_in_a_list();
-  a_bad_value_throws_and_later_merges_work();
+  a_bad_value_does_not_affect_later_merges();
   threads_can_merge_and_fail_at_once();
 }
