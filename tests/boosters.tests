@@ -3,24 +3,15 @@
 import ../savemerge { Merged, Rules, Save, merge }
 import ../parts/boosters { BoosterCount }
 import ../parts/histories { History }
-import ../parts/purchases { Purchase }
 import ../parts/rewards { Reward }
 import ../parts/spending { Spend }
-import ../parts/stock { BoosterPrice, BoosterUse }
+import ../parts/stock { BoosterPrice }
 import ../parts/streaks { Calendar }
-import ../parts/values { Coins, Count, Id }
+import ../parts/values { Coins }
+import ./helpers { buying, hints, pack, texts, undos, using }
 
 const today = 20_825  // 2027-01-07
 const rules = Rules { calendar: Calendar { earliest: today - 30, today } }
-
-fn hints(count: Count) -> BoosterCount { BoosterCount { booster: "hint", count } }
-fn undos(count: Count) -> BoosterCount { BoosterCount { booster: "undo", count } }
-
-fn using(booster: Id, ids: [Id]) -> History {
-  History { uses: ids.map(id => BoosterUse { id, booster }) }
-}
-
-fn texts(merged: Merged) -> List<Text> { merged.adjustments.map(line => line.explain()) }
 
 test "the stock comes back sorted, without zero counts" {
   shared = Save { stock: [undos(1), BoosterCount { booster: "shuffle", count: 0 }, hints(2)] }
@@ -172,14 +163,13 @@ test "a bonus or a reward that names a booster twice is refused, even if nobody 
   expect merge(Save {}, History {}, History {}, offers) fails :repeated_booster("hint")
 }
 
-fn starter(transaction: Id, boosters: [BoosterCount]) -> Purchase {
-  Purchase { transaction, product: "starter", coins: 500, boosters }
+const ten_hints = Spend { id: "s1", item: "ten-hints", price: 280, boosters: [hints(10)] }
+
+const busy_phone = History {
+  ..greeting,
+  verified_purchases: [pack("t1", 500, [hints(5), undos(3)])],
 }
 
-fn buying(purchase: Purchase) -> History { History { verified_purchases: [purchase] } }
-
-const ten_hints = Spend { id: "s1", item: "ten-hints", price: 280, boosters: [hints(10)] }
-const busy_phone = History { ..greeting, verified_purchases: [starter("t1", [hints(5), undos(3)])] }
 const busy_tablet = History { ..greeting, spends: [ten_hints], uses: using("hint", ["u1"]).uses }
 
 test "the boosters' lines come after the others, booster by booster" {
@@ -213,13 +203,13 @@ test "a spend's boosters arrive even if its price is forgiven" {
 }
 
 test "copies of a new purchase bring the most of each booster, and of a saved one, none" {
-  phone = buying(starter("t2", [hints(5)]))
-  tablet = buying(starter("t2", [hints(4), undos(3)]))
+  phone = buying("t2", 500, [hints(5)])
+  tablet = buying("t2", 500, [hints(4), undos(3)])
   most = [hints(5), undos(3)]
   expect merge(Save {}, phone, tablet, rules).save
-    == Save { coins: 500, purchases: [starter("t2", most)], stock: most }
+    == Save { coins: 500, purchases: [pack("t2", 500, most)], stock: most }
 
-  shared = Save { purchases: [starter("t2", [])] }
+  shared = Save { purchases: [pack("t2", 500, [])] }
   expect merge(shared, phone, tablet, rules).save == shared
 }
 
@@ -236,7 +226,7 @@ test "copies of a new spend cost the lowest price, and bring the most of each bo
 }
 
 test "a save that has a purchase twice, with different boosters, keeps it once" {
-  shared = Save { purchases: [starter("t2", [hints(4)]), starter("t2", [hints(5)])] }
+  shared = Save { purchases: [pack("t2", 500, [hints(4)]), pack("t2", 500, [hints(5)])] }
   save = merge(shared, History {}, History {}, rules).save
   expect (save.purchases.size, save.stock) == (1, [])
 }
@@ -261,16 +251,16 @@ test "a refusal brings no boosters, and a use may share its id with a spend" {
 
 test "only the final stock has to fit" {
   full = Save { stock: [hints(Int.max_value())] }
-  phone = buying(starter("t1", [hints(1)]))
+  phone = buying("t1", 500, [hints(1)])
   expect merge(full, phone, History {}, rules) fails :too_many_boosters("hint")
   expect merge(full, phone, using("hint", ["u1"]), rules).save.stock == full.stock
 }
 
 test "a purchase or a spend that names a booster twice is refused, even if it's saved or a repeat" {
   twice = [hints(1), undos(1), hints(2)]
-  purchases = [starter("t1", twice)]
+  purchases = [pack("t1", 500, twice)]
   spends = [Spend { ..ten_hints, boosters: twice }]
-  known = Save { purchases: [starter("t1", [])], spends: [ten_hints] }
+  known = Save { purchases: [pack("t1", 500, [])], spends: [ten_hints] }
   (shared, phone) = each(
     (Save { purchases }, History {}),
     (Save { spends }, History {}),
@@ -286,7 +276,7 @@ test "a purchase or a spend that names a booster twice is refused, even if it's 
 test "a late purchase changes the save just when there was overuse without it" {
   shared = Save { coins: 100, stock: [hints(each(0..4))] }
   offers = each(rules, pricing_hints(30))
-  phone = buying(starter("t1", [hints(5)]))
+  phone = buying("t1", 500, [hints(5)])
   without = merge(shared, History {}, two_uses, offers)
   late = merge(without.save, phone, History {}, offers).save
   expect (late != merge(shared, phone, two_uses, offers).save)

@@ -1,16 +1,15 @@
-// Whole merges of players who earn coins by finishing levels.
+// Whole merges of players who finish levels, and earn coins by it.
 
 import ../savemerge { Merged, Rules, Save, merge }
-import ../parts/boosters { BoosterCount }
 import ../parts/finishes { IdentifiedFinish }
 import ../parts/histories { History }
 import ../parts/levels { Level }
-import ../parts/purchases { Purchase }
 import ../parts/rewards { LevelGoal, Reward }
 import ../parts/spending { Spend }
-import ../parts/stock { BoosterPrice, BoosterUse }
+import ../parts/stock { BoosterPrice }
 import ../parts/streaks { Calendar }
-import ../parts/values { Coins, Id }
+import ../parts/values { Id }
+import ./helpers { buying, hints, pack, paying, texts, using }
 
 const rules = Rules { calendar: Calendar { earliest: 1, today: 10 }, finish_bonus: 10 }
 const veteran = Save { coins: 5, levels: [forest(3, 950)] }
@@ -18,11 +17,14 @@ const veteran = Save { coins: 5, levels: [forest(3, 950)] }
 fn forest(stars: u8, score: Int) -> Level { Level { id: "forest-1", stars, score } }
 fn playing(finishes: [Level]) -> History { History { finishes } }
 
-fn paying(price: Coins) -> History {
-  History { spends: [Spend { id: "s1", item: "hint", price }] }
+test "levels from the save and from both devices are kept" {
+  shared = Save { coins: 7, levels: [Level { id: "1", stars: 1, score: 10 }] }
+  phone = History { finishes: [Level { id: "3", stars: 3, score: 30 }] }
+  tablet = History { finishes: [Level { id: "2", stars: 2, score: 20 }] }
+  save = merge(shared, phone, tablet, Rules { ..rules, finish_bonus: 0 }).save
+  expect save.levels.map(level => level.score) == [10, 20, 30]
+  expect save.coins == 7
 }
-
-fn texts(merged: Merged) -> List<Text> { merged.adjustments.map(line => line.explain()) }
 
 test "a first finish is paid, after the line about its level" {
   merged = merge(Save {}, playing([forest(2, 800)]), History {}, rules)
@@ -48,11 +50,11 @@ test "replays that don't beat the best are paid, and the best stays" {
 test "replays pay for spending before any is forgiven" {
   shared = Save { levels: veteran.levels }
   phone = playing([forest(3, 900), forest(3, 910), forest(3, 920)])
-  covered = merge(shared, phone, paying(25), rules)
+  covered = merge(shared, phone, paying("s1", 25), rules)
   expect covered.adjustments.map(line => line.coins()) == [10, 10, 10, -25]
   expect covered.save.coins == 5
 
-  short = merge(shared, phone, paying(45), rules)
+  short = merge(shared, phone, paying("s1", 45), rules)
   expect texts(short).last() == "Forgave 15 coins of overspending."
   expect short.save.coins == 0
 }
@@ -88,17 +90,17 @@ test "a bonus that overflows the balance is refused, unless it's spent" {
   rich = Save { coins: Int.max_value() }
   phone = playing([forest(2, 800)])
   expect merge(rich, phone, History {}, rules) fails :too_many_coins
-  expect merge(rich, phone, paying(10), rules).save.coins == rich.coins
+  expect merge(rich, phone, paying("s1", 10), rules).save.coins == rich.coins
 }
 
 test "payments go by level, stars and score, ahead of purchases, and bring no boosters" {
   cave = Level { id: "cave", stars: 3, score: 999 }
   phone = History {
     finishes: [forest(2, 1), forest(1, 10), cave, forest(1, 9), forest(1, -5)],
-    verified_purchases: [Purchase { transaction: "t1", product: "pack", coins: 7 }],
+    verified_purchases: [pack("t1", 7)],
   }
 
-  daily_boosters = [BoosterCount { booster: "hint", count: 1 }]
+  daily_boosters = [hints(1)]
   merged = merge(veteran, phone, History {}, Rules { ..rules, finish_bonus: 1, daily_boosters })
   expect texts(merged) == [
     "Finished level cave with 3 stars and 999 points.",
@@ -170,7 +172,7 @@ test "replays with ids are paid when they tie with paid ones, and not when they'
   save = merge(Save {}, monday, History {}, rules).save
   expect save.coins == 0
 
-  tuesday = History { ..topping(["p4", "p5", "p6"]), spends: paying(25).spends }
+  tuesday = History { ..topping(["p4", "p5", "p6"]), spends: paying("s1", 25).spends }
   merged = merge(save, tuesday, History {}, rules)
   expect texts(merged) == List.filled(3, top_is_paid) + ["Charged 25 coins for hint (spend s1)."]
   expect merged.save.coins == 5
@@ -178,12 +180,13 @@ test "replays with ids are paid when they tie with paid ones, and not when they'
 }
 
 test "finishes that tie on the two devices are told apart only by their ids" {
-  tablet = History { ..topping(["t1", "p1"]), spends: paying(25).spends }
+  tablet = History { ..topping(["t1", "p1"]), spends: paying("s1", 25).spends }
   merged = merge(Save {}, topping(["p1", "p2"]), tablet, rules)
   expect merged.adjustments.map(line => line.coins()) == [0, 10, 10, 10, -25]
   expect merged.save.coins == 5
 
-  without = merge(Save {}, playing([top, top]), History { ..paying(25), finishes: [top] }, rules)
+  without =
+    merge(Save {}, playing([top, top]), History { ..paying("s1", 25), finishes: [top] }, rules)
   expect without.adjustments.map(line => line.coins()) == [0, 10, 10, -25, 5]
 }
 
@@ -234,7 +237,7 @@ test "a finish with an id that was merged with no bonus is paid once when there 
 
 test "replays pay for overuse, which isn't refunded when the boosters arrive later" {
   offers = Rules { ..rules, booster_prices: [BoosterPrice { booster: "hint", price: 15 }] }
-  tablet = History { uses: [BoosterUse { id: "u1", booster: "hint" }] }
+  tablet = using("hint", ["u1"])
   merged = merge(Save { levels: [top] }, topping(["p1", "p2"]), tablet, offers)
   expect texts(merged) == [
     top_is_paid,
@@ -244,10 +247,8 @@ test "replays pay for overuse, which isn't refunded when the boosters arrive lat
   ]
   expect merged.save.coins == 5
 
-  five_hints = BoosterCount { booster: "hint", count: 5 }
-  pack = Purchase { transaction: "t1", product: "pack", coins: 0, boosters: [five_hints] }
-  later = merge(merged.save, History { verified_purchases: [pack] }, tablet, offers).save
-  expect (later.coins, later.stock) == (5, [five_hints])
+  later = merge(merged.save, buying("t1", 0, [hints(5)]), tablet, offers).save
+  expect (later.coins, later.stock) == (5, [hints(5)])
 }
 
 // There are few ids, levels and results, so ties and copies are common.
