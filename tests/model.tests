@@ -102,7 +102,7 @@ fn Season.rules(self) -> Rules {
   }
 }
 
-fn pack(name: Name, boosters: [BoosterCount]) -> Purchase {
+fn bought(name: Name, boosters: [BoosterCount]) -> Purchase {
   Purchase { transaction: name.name, product: "pack", coins: 20 * Int(name), boosters }
 }
 
@@ -131,7 +131,7 @@ fn history(actions: [Action]) -> History {
         id: id.name,
         level: Level { id: name.name, stars, score },
       })
-      :buy(name, bundle) => played.verified_purchases.push(pack(name, bundle.counts()))
+      :buy(name, bundle) => played.verified_purchases.push(bought(name, bundle.counts()))
       :check_in(day) => played.check_ins.push(day)
       :take_reward(offer) => played.claims.push("r{offer}")
       :spend(name, item, tens, bundle) =>
@@ -168,132 +168,176 @@ fn gained(counts: [BoosterCount], noun: Str, subject: Str) -> List<Move> {
   })
 }
 
-// Returns the next save, how many coins were forgiven, and the boosters' lines in any order.
-fn model(shared: Save, actions: [Action], rules: Rules) -> (Save, Int, List<Move>) {
-  Calendar { earliest, today } = rules.calendar
-  spends = history(actions).spends
-  var save = shared, balance: Int = shared.coins, moves = List<Move>()
+// The next save, how many coins were forgiven, and the boosters' lines in any order.
+data Prediction { save: Save, forgiven: Int, moves: List<Move> }
+
+fn predict(shared: Save, actions: [Action], rules: Rules) -> Prediction {
+  var player = Player { save: shared, balance: shared.coins }
   for action in actions {
     match action {
-      :finish(name, stars, score) | :play(_, name, stars, score) => if save.levels.find_where(
-        level => level.id == name.name
-      ) is some(at) {
-        if stars > save.levels[at].stars { save.levels[at].stars = stars }
-        if score > save.levels[at].score { save.levels[at].score = score }
-      } else {
-        save.levels.push(Level { id: name.name, stars, score })
-      }
-      :buy(name, _) => if not save.purchases.any(saved => saved.transaction == name.name) {
-        copies = actions.filter_map(other => if other is :buy(id, bundle) and id == name {
-          bundle
-        } else {
-          none
-        })
-
-        purchase = pack(name, most_of(copies))
-        save.purchases.push(purchase)
-        balance += purchase.coins
-        moves += gained(purchase.boosters, "transaction", name.name)
-      }
-      :check_in(day) => if earliest <= day <= today + 1 and not save.days.has(day) {
-        save.days.push(day)
-        balance += rules.daily_bonus
-        moves += gained(rules.daily_boosters, "check-in", "1970-01-0{day + 1}")
-      }
+      :finish(name, stars, score) | :play(_, name, stars, score) =>
+        player.finish(name, stars, score)
+      :buy(name, _) => player.buy(name, actions)
+      :check_in(day) => player.check_in(day, rules)
       :take_reward(_) => {}
-      :spend(name, item, tens, _) => {
-        copies = actions.filter_map(
-          other => if other is :spend(id, bought, _, bundle) and (id, bought) == (name, item) {
-            bundle
-          } else {
-            none
-          }
-        )
-        spend = spent(name, item, tens, most_of(copies))
-        is_cheapest = prices_of(spend, spends).min() == spend.price
-        if is_cheapest and prices_of(spend, save.spends).is_empty() {
-          save.spends.push(spend)
-          balance -= spend.price
-          moves += gained(spend.boosters, "spend", name.name)
-        }
-      }
-      :unlock(name, tens) => {
-        is_cheapest =
-          not actions.any(other => other is :unlock(item, price) and item == name and price < tens)
-        if is_cheapest and not save.unlocks.has(name.name) {
-          save.unlocks.push(name.name)
-          balance -= 10 * Int(tens)
-        }
-      }
-      :use(name, item) => {
-        (id, booster) = (name.name, item.name)
-        (text, count) = if save.uses.has(BoosterUse { id, booster }) {
-          ("Didn't count {booster} (use {id}) again.", 0)
-        } else {
-          save.uses.push(BoosterUse { id, booster })
-          ("Used {booster} (use {id}).", -1)
-        }
-
-        moves.push(Move { text, subject: id, booster, count })
-      }
+      :spend(name, item, tens, _) => player.spend(name, item, tens, actions)
+      :unlock(name, tens) => player.unlock(name, tens, actions)
+      :use(name, item) => player.use(name, item)
     }
   }
 
-  var sent_again = copy shared.paid_finishes
-  for finish in history(actions).finishes {
+  played = history(actions)
+  player.pay_anonymous(played.finishes, rules.finish_bonus)
+  player.pay_identified(played.identified_finishes, rules.finish_bonus)
+  player.count_streak(rules.calendar.today)
+  player.grant_rewards(rules.rewards, actions)
+  player.count_stock(rules.booster_prices)
+
+  Player { save, balance, moves } = take player
+  Prediction {
+    save: in_order(Save { ..save, coins: max(balance, 0) }),
+    forgiven: max(-balance, 0),
+    moves,
+  }
+}
+
+// A merge that's under way. The save's coins and stock stay as they were until its end.
+type Player { save: Save, balance: Int, moves: List<Move> = [] }
+
+fn Player.finish(edit self, name: Name, stars: Small, score: Small) {
+  if @save.levels.find_where(level => level.id == name.name) is some(at) {
+    if stars > @save.levels[at].stars { @save.levels[at].stars = stars }
+    if score > @save.levels[at].score { @save.levels[at].score = score }
+  } else {
+    @save.levels.push(Level { id: name.name, stars, score })
+  }
+}
+
+fn Player.buy(edit self, name: Name, actions: [Action]) {
+  if @save.purchases.any(saved => saved.transaction == name.name) { return }
+
+  copies = actions.filter_map(other => if other is :buy(id, bundle) and id == name {
+    bundle
+  } else {
+    none
+  })
+
+  purchase = bought(name, most_of(copies))
+  @save.purchases.push(purchase)
+  @balance += purchase.coins
+  @moves += gained(purchase.boosters, "transaction", name.name)
+}
+
+fn Player.check_in(edit self, day: Weekday, rules: Rules) {
+  if rules.calendar.earliest <= day <= rules.calendar.today + 1 and not @save.days.has(day) {
+    @save.days.push(day)
+    @balance += rules.daily_bonus
+    @moves += gained(rules.daily_boosters, "check-in", "1970-01-0{day + 1}")
+  }
+}
+
+fn Player.spend(edit self, name: Name, item: Item, tens: Small, actions: [Action]) {
+  copies = actions.filter_map(
+    other => if other is :spend(id, what, _, bundle) and (id, what) == (name, item) {
+      bundle
+    } else {
+      none
+    }
+  )
+  spend = spent(name, item, tens, most_of(copies))
+  is_cheapest = not actions.any(
+    other => other is :spend(id, what, price, _) and (id, what) == (name, item) and price < tens
+  )
+  if is_cheapest and prices_of(spend, @save.spends).is_empty() {
+    @save.spends.push(spend)
+    @balance -= spend.price
+    @moves += gained(spend.boosters, "spend", name.name)
+  }
+}
+
+fn Player.unlock(edit self, name: Name, tens: Small, actions: [Action]) {
+  is_cheapest =
+    not actions.any(other => other is :unlock(item, price) and item == name and price < tens)
+  if is_cheapest and not @save.unlocks.has(name.name) {
+    @save.unlocks.push(name.name)
+    @balance -= 10 * Int(tens)
+  }
+}
+
+fn Player.use(edit self, name: Name, item: Item) {
+  (id, booster) = (name.name, item.name)
+  (text, count) = if @save.uses.has(BoosterUse { id, booster }) {
+    ("Didn't count {booster} (use {id}) again.", 0)
+  } else {
+    @save.uses.push(BoosterUse { id, booster })
+    ("Used {booster} (use {id}).", -1)
+  }
+
+  @moves.push(Move { text, subject: id, booster, count })
+}
+
+fn Player.pay_anonymous(edit self, sent: [Level], bonus: Int) {
+  var sent_again = copy @save.paid_finishes
+  for finish in sent {
     if sent_again.find(finish) is some(at) {
       _ = sent_again.remove(at)
-    } else if rules.finish_bonus > 0 {
-      save.paid_finishes.push(finish)
-      balance += rules.finish_bonus
+    } else if bonus > 0 {
+      @save.paid_finishes.push(finish)
+      @balance += bonus
     }
   }
+}
 
-  for finish in history(actions).identified_finishes {
+fn Player.pay_identified(edit self, sent: [IdentifiedFinish], bonus: Int) {
+  for finish in sent {
     play = PlayKey { id: finish.id, level: finish.level.id }
-    if rules.finish_bonus > 0 and not save.paid_plays.has(play) {
-      save.paid_plays.push(play)
-      balance += rules.finish_bonus
+    if bonus > 0 and not @save.paid_plays.has(play) {
+      @save.paid_plays.push(play)
+      @balance += bonus
     }
   }
+}
 
-  save.streak = Streak {
-    current: run_ending(save.days, if save.days.has(today) { today } else { today - 1 }),
-    longest: save.days.map(day => run_ending(save.days, day)).max() else 0,
+fn Player.count_streak(edit self, today: i32) {
+  days = @save.days
+  @save.streak = Streak {
+    current: run_ending(days, if days.has(today) { today } else { today - 1 }),
+    longest: days.map(day => run_ending(days, day)).max() else 0,
   }
+}
 
-  for reward in rules.rewards {
+fn Player.grant_rewards(edit self, offered: [Reward], actions: [Action]) {
+  for reward in offered {
     is_earned = match reward.goal {
       :gift => actions.any(action => action is :take_reward(offer) and "r{offer}" == reward.id)
-      :level(goal) => save.levels.any(level => level.id == goal.id and level.stars >= goal.stars)
-      :total_stars(stars) => save.levels.sum(level => Int(level.stars)) >= stars
-      :streak(days) => save.streak.longest >= days
+      :level(goal) => @save.levels.any(level => level.id == goal.id and level.stars >= goal.stars)
+      :total_stars(stars) => @save.levels.sum(level => Int(level.stars)) >= stars
+      :streak(days) => @save.streak.longest >= days
     }
 
-    if is_earned and not save.rewards.has(reward.id) {
-      save.rewards.push(reward.id)
-      balance += reward.coins
-      moves += gained(reward.boosters, "reward", reward.id)
+    if is_earned and not @save.rewards.has(reward.id) {
+      @save.rewards.push(reward.id)
+      @balance += reward.coins
+      @moves += gained(reward.boosters, "reward", reward.id)
     }
   }
+}
 
-  save.stock = []
+fn Player.count_stock(edit self, prices: [BoosterPrice]) {
+  opening = replace(edit @save.stock, [])
   for booster in ["hint", "undo"] {
-    left = count_in(shared.stock, booster)
-      + moves.filter(move => move.booster == booster).sum(move => move.count)
-    if left > 0 { save.stock.push(BoosterCount { booster, count: left }) }
+    left = count_in(opening, booster)
+      + @moves.filter(move => move.booster == booster).sum(move => move.count)
+    if left > 0 { @save.stock.push(BoosterCount { booster, count: left }) }
     if left >= 0 { continue }
 
-    price = rules.booster_prices.first_where(entry => entry.booster == booster)?.price
+    price = prices.first_where(entry => entry.booster == booster)?.price
     cost = -left * (price else 0)
     verb = if price is none { "Forgave" } else { "Charged {cost.with_noun("coin")} for" }
     text = "{verb} overusing {booster} by {-left}."
-    moves.push(Move { text, subject: booster, booster, count: -left, coins: -cost })
-    balance -= cost
+    @moves.push(Move { text, subject: booster, booster, count: -left, coins: -cost })
+    @balance -= cost
   }
-
-  save.coins = max(balance, 0)
-  (in_order(save), max(-balance, 0), moves)
 }
 
 fn count_in(stock: [BoosterCount], booster: Str) -> Int {
@@ -318,7 +362,7 @@ fn in_order(take save: Save) -> Save {
 }
 
 fn save_after(coins: u32, earlier: [Action]) -> Save {
-  model(Save { coins }, earlier, usual_rules).0
+  predict(Save { coins }, earlier, usual_rules).save
 }
 
 fn forgiven(merged: Merged) -> List<Int> {
@@ -334,11 +378,11 @@ test "a merge agrees with the model" (
 ) {
   rules = each(usual_rules, season.rules())
   shared = save_after(coins, earlier)
-  (expected, shortfall, _) = model(shared, joined(phone, tablet), rules)
+  expected = predict(shared, joined(phone, tablet), rules)
   merged = merge(shared, history(phone), history(tablet), rules)
-  expect merged.save == expected
-  expect forgiven(merged) == if shortfall > 0 { [shortfall] } else { [] }
-  expect shared.coins + merged.adjustments.sum(line => line.coins()) == expected.coins
+  expect merged.save == expected.save
+  expect forgiven(merged) == if expected.forgiven > 0 { [expected.forgiven] } else { [] }
+  expect shared.coins + merged.adjustments.sum(line => line.coins()) == expected.save.coins
 }
 
 // Each booster's gains, uses and overuse come after all the other lines but forgiven coins.
@@ -372,7 +416,7 @@ test "the boosters' lines agree with the model, and are in order" (
     coins: line.coins(),
   })
 
-  expect moves.sorted() == model(shared, joined(phone, busy), rules).2.sorted()
+  expect moves.sorted() == predict(shared, joined(phone, busy), rules).moves.sorted()
   expect lines.map(line => place(line)).is_sorted()
 }
 
@@ -449,7 +493,7 @@ test "each change, repeat and refusal has its line, and there are no others" (
   var played = history(phone + tablet)
   played.verified_purchases.sort()
   played.spends.sort()
-  expected = notices(shared, model(shared, joined(phone, tablet), rules).0, played, rules)
+  expected = notices(shared, predict(shared, joined(phone, tablet), rules).save, played, rules)
   lines = merge(shared, history(phone), history(tablet), rules).adjustments
     .filter(line => what_it_counts(line) is none and line is not :overspending_forgiven(_))
     .filter(line => line.booster() == "")         // The test above has these.
@@ -471,7 +515,7 @@ test "each finish that the model pays has its line, straight after those about l
   rules = each(usual_rules, season.rules())
   shared = save_after(10, earlier + finishing(replays[0]))
   (first, second) = (phone + finishing(replays[1]), tablet + finishing(replays[2]))
-  expected = model(shared, joined(first, second), rules).0
+  expected = predict(shared, joined(first, second), rules).save
   var paid = expected.paid_finishes.map(finish => FinishBonus { finish, coins: rules.finish_bonus })
   for finish in shared.paid_finishes {
     _ = paid.remove(paid.find_where(bonus => bonus.finish == finish) else panic("it's kept"))
@@ -551,7 +595,7 @@ test "merges agree with the model as the rules change and old play is sent again
     rules = round.season.rules()
     phone = if round.resends { played + round.phone } else { copy round.phone }
     merged = merge(save, history(phone), history(round.tablet), rules)
-    expect merged.save == model(save, joined(phone, round.tablet), rules).0
+    expect merged.save == predict(save, joined(phone, round.tablet), rules).save
     for name in merged.adjustments.filter_map(line => what_it_counts(line)) {
       expect paid.add(name)
     }
