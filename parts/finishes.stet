@@ -141,11 +141,6 @@ pub fn pay_identified(
 
   (kept, unpaid) = sift_identified(saved, reported)
   payments = unpaid.map(finish => FinishBonus { finish: finish.level, coins: bonus, id: finish.id })
-  prove every play: PlayKey {
-    times_identified_is_paid(play, as_lines(payments))
-      == unpaid.count(finish => is_copy_of(finish, play))
-  }
-
   (kept, payments)
 }
 

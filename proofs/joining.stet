@@ -202,6 +202,7 @@ proof fn forgiveness_can_follow(
   later_lines_keep_faith(before, save, forgiveness, shared, played, rules)
 }
 
+// Both of those rely on this: what's claimed of the progress ignores lines of any other kind.
 proof fn later_lines_keep_faith(
   before: Merged,
   save: Save,

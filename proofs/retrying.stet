@@ -19,6 +19,8 @@ pub proof fn retrying_changes_nothing(sync: Sync) {
   if sync.run() returns merged {
     spec played = pool(sync.first, sync.second)
     retry_is_not_ambiguous(merged, sync.shared, played, sync.rules)
+
+    // Nor is it refused for its stock or its balance, since its lines move neither.
     if merge_progress(merged.save, played, sync.rules) returns progress {
       retry_adds_nothing(merged, progress, sync.shared, played, sync.rules)
       if list_booster_moves(progress.adjustments, merged.save, played, sync.rules) returns (

@@ -49,7 +49,8 @@ class Inspector {
     };
 
     return name_first_fault({{"finishes", fault_in(finishes)},
-                             {"verified_purchases", fault_in_list(verified_purchases, fault_in_carrier)},
+                             {"verified_purchases",
+                              fault_in_list(verified_purchases, fault_in_carrier)},
                              {"claims", fault_in(claims)},
                              {"spends", fault_in_list(spends, fault_in_carrier)},
                              {"unlocks", fault_in(unlocks)},

@@ -1,4 +1,5 @@
-// Lemmas about the stock: those that `settle` needs for each booster, and then those for resending.
+// Lemmas about the stock: those that `settle` needs for each booster, and then those for resending
+// and retrying.
 
 part of stock
 
