@@ -1,19 +1,22 @@
 # savemerge
-Merges the puzzle progress that a player made offline on two devices. A C++ server passes in the
-last shared save, both play histories and the reward rules, and gets back one save and a line that
-explains each adjustment. Storage and purchase verification stay with the server.
+This library is for the server of a puzzle game that someone plays on two devices, such as a phone and
+an offline tablet. The server, which is in C++, passes in the last save that the devices shared, what
+was played on each since then, and the game's reward rules. It gets back one save, and a line that
+explains each adjustment.
 
-## Build it
-You need Stet, make and a C++20 compiler that takes GNU C, such as gcc or clang.
+A merge keeps the best results, rebuilds the daily streak, grants each reward once, and settles the
+coins and the boosters (such as hints) that were spent on both devices. The server still stores the
+saves and verifies the purchases.
+
+## Run a merge
+You need Stet, make and a C++20 compiler that takes GNU C, such as gcc or clang. Build the library from
+the top of this project:
 ```sh
 stet release savemerge.stet --lib c -o dist/c
 make -f hosts/cpp/Makefile
-dist/cpp/example
 ```
-That runs [example.cpp](hosts/cpp/example.cpp), which prints [this explanation](hosts/cpp/example.txt).
-Its tests are `dist/cpp/tests`, `dist/cpp/bad_values` and `dist/cpp/memory`.
-
-## Call it
+Save this program there as server.cpp. Its player has 30 coins, claims a welcome gift of 50 on both
+devices, and spends 110 in all.
 ```cpp
 #include <iostream>
 #include "savemerge.hpp"
@@ -31,11 +34,12 @@ int main() {
   for (const Adjustment& line : merged.adjustments) std::cout << line.text << '\n';
 }
 ```
-Save that as server.cpp, and run it:
+Then compile it and run it:
 ```sh
 c++ -std=c++20 -Ihosts/cpp -Idist/c server.cpp dist/cpp/savemerge*.o dist/c/libsavemerge.a -pthread -o dist/server
 dist/server
 ```
+It prints the explanation:
 ```text
 Granted the reward welcome, worth 50 coins.
 Didn't grant the reward welcome again.
@@ -43,13 +47,83 @@ Charged 70 coins for hint (spend phone-1).
 Charged 40 coins for undo (spend tablet-1).
 Forgave 30 coins of overspending.
 ```
-[savemerge.hpp](hosts/cpp/savemerge.hpp) has the types. Each line also has a `kind`, a `subject`, its
-`coins`, and a `booster` with the `count` that it added to the stock. `merge` keeps no state, so
-threads can call it at once.
+[example.cpp](hosts/cpp/example.cpp) is a fuller merge, with levels, streaks and boosters. Run it as
+`dist/cpp/example`, and it prints [this explanation](hosts/cpp/example.txt).
 
-It throws `std::invalid_argument` for a bad value. The message names the input, the field, its
-position in any list (from 0) and the rule, as in `in the second history, spends[1].price can't be
-negative`. If there are several, it names one. Only this message can change when the devices are swapped.
+## What a merge takes and returns
+`merge` takes a save, two histories and the rules. It keeps no state, so threads can call it at once.
+[savemerge.hpp](hosts/cpp/savemerge.hpp) declares the types.
+
+A **save** is all of a player's progress, and a new player's is empty.
+- It holds their `coins`, their best result on each of their `levels`, their `stock` of boosters, and
+  the `unlocks` that they own for good.
+- It holds the `days` that they checked in on, and the `streak` that those make.
+- It lists the `purchases`, `rewards`, `spends` and `uses` that have been counted, so that none counts
+  again. Likewise, `paid_plays` lists the paid finishes that have an id, and `paid_finishes` the rest.
+
+A **history** is what one device did since it last got a save, in any order.
+- It lists each finish of a level, with its stars and score. Those that have an id of their own go in
+  `identified_finishes`, and the rest go in `finishes`.
+- It lists the player's `verified_purchases`, their daily `check_ins` and their `claims` of rewards.
+- It lists the coins that went on `spends`, which can be bought again, and on `unlocks`, which can't.
+- It lists the `uses` of boosters.
+
+The **rules** say what play earns and costs. Only the calendar is required.
+- The `calendar` gives the `earliest` day on which a check-in counts, and `today` where the player is.
+- Each day's check-in earns the `daily_bonus` of coins, and the `daily_boosters`.
+- Each finish earns the `finish_bonus`.
+- Each of the one-time `rewards` has a goal, and the coins that it's worth.
+- The `booster_prices` are charged for overuse, which is using more of a booster than the player had.
+
+A purchase, a spend or a reward may also bring `boosters`.
+
+The result has the merged `save` and its `adjustments`, which are the lines of the explanation. Each
+line has a `kind`, a `subject`, an English `text` and the `coins` that it added to the balance. If it's
+about a `booster`, it also has the `count` that it added to the stock.
+
+## What the server has to do
+The library can't check these for you.
+- **Store the whole merged save,** and only if the stored one is still the one that you passed in.
+  Otherwise merge again with the newer one, which is safe even if that has the same play.
+- **Pass only the purchases that you've verified.** While one is waiting to be verified, don't store a
+  merge that forgives overspending, or that forgives or charges for overuse. The player may have used
+  that purchase's coins or boosters, and would get them again or pay for them twice. Merge again once
+  the store has answered.
+- **Give a transaction the same product and coins every time,** even if the pack has since changed.
+- **Give each spend, use and identified finish an id that's unique** over all the player's devices.
+- **Send a finish with the same id every time,** or always with none, or else it's paid twice.
+- **List a finish that has no id once for each time that it was played,** so don't join two uploads
+  that overlap.
+- **Check the histories for tampering.** A device is believed about its levels, prices and boosters,
+  and forgiveness has no limit.
+- **Cap the size of an upload,** since a merge can take [far more memory](#time-and-memory).
+- **Fill in the days of an older save** that only has a streak.
+
+## How it merges
+| What | Rule |
+|-|-|
+| Levels | Each keeps its most stars and its highest score, even from different finishes. |
+| Finishes | Each earns the finish bonus once, even if it's a replay, on top of any reward and with no daily limit. Those with the same id and level are copies of one play, whose line shows the copy with the most stars, then the highest score. |
+| Purchases | Each transaction is kept, and credited once. |
+| Check-ins | Each day earns the daily bonus once. That includes the day after the calendar's `today`, since the player may have flown west. A new one that's later, or before `earliest`, is refused, since a device's clock may be wrong. The save doesn't keep a refused day, so it counts only if it's sent again once the calendar allows it. |
+| Streak | It's rebuilt from the days alone, and replaces the saved one. The current one ends today or yesterday, and the longest counts every saved day, even tomorrow. |
+| One-time rewards | Each is granted once, as soon as the merged progress meets its goal: a level, a total of stars or a streak. A gift is granted when a device claims it. |
+| Spends | Each is kept, and charged once, at the lowest price in the two histories. The same id and item mean the same spend. |
+| Unlocks | An item that's owned for good is charged once, at the lowest price in the two histories. |
+| Gains | Boosters arrive just when the thing that carries them is credited, charged, granted or paid. If copies of a new purchase or spend differ, it brings the most of each. |
+| Uses | Each is kept, and takes one booster from stock once. The same id and booster mean the same use. |
+| Stock | Each booster's count changes by the sum of its lines, which go in order of booster: gains, uses, repeats and overuse. Uses that the stock and all the gains don't cover are charged at the rules' price, or forgiven if there's none. |
+| Coins | The shared balance changes by the sum of the lines. A shortfall is forgiven in the last line, and the player keeps what was bought. |
+
+### Finishes with no id
+Give each finish an id if you can, because **without one, a replay can go unpaid.** Such a finish is
+known only by its level, stars and score. Equal ones count as often as the history that has more of
+them, less those that the save has paid for. So a replay that ties with one that's been paid, or with
+one on the other device, can be taken for that one sent again, and then it earns nothing. A finish
+with no id never matches one that has an id.
+
+## When a merge is refused
+`merge` throws `std::invalid_argument` for a bad value, which is one that breaks a rule in this table.
 
 | Value | What's checked |
 |-|-|
@@ -60,60 +134,20 @@ negative`. If there are several, it names one. Only this message can change when
 | The boosters of a purchase or a spend in a history | There are at most 100 in the list. |
 | A level's or a level goal's stars, a score and a day | Nothing, so any value of its C++ type is good. |
 
-It throws `MergeError` if:
-- one transaction is given with different products or coins
-- the rules list a reward twice
-- one list of counts or prices names a booster twice
-- a booster's final stock, or the charge for its overuse, doesn't fit in 64 bits
-- the balance or the shortfall doesn't fit in 64 bits
+The message names the input, the field, its position in any list (from 0) and the rule, as in `in the
+second history, spends[1].price can't be negative`. If there are several bad values, it names one.
+Only this message can change when the devices are swapped.
 
-Its message writes each zero byte in an id as `\0`. The explanation's lines quote ids as they are.
+It throws `MergeError` when the values are good but have no right answer, for one of five reasons:
+- One transaction is given with different products or coins.
+- The rules list a reward twice.
+- One list of counts or prices names a booster twice.
+- A booster's final stock, or the charge for its overuse, doesn't fit in 64 bits.
+- The balance or the shortfall doesn't fit in 64 bits.
 
-Boosters are optional, and example.cpp shows them. A purchase, a spend or a reward may carry
-`boosters`, the rules may have `daily_boosters` and `booster_prices`, and a history lists its `uses`.
-The save has the `stock`, and the `uses` that have been counted. A purchase or a spend in a history
-may list at most 100 boosters, and more is a bad value. The save and the rules have no such limit.
+That error's message writes each zero byte in an id as `\0`. The explanation quotes ids as they are.
 
-The rules' `finish_bonus` is optional too. It pays for each finish, even a replay, in a `finish_paid`
-line. Give each finish an id, and list it in a history's `identified_finishes`, as example.cpp does.
-The save keeps its `paid_plays` to know those that are sent again.
-
-A finish with no id goes in `finishes`, and the save keeps it in `paid_finishes`. **Without an id, a
-replay can go unpaid:** if it has exactly the level, stars and score of one that's been paid, or of
-one on the other device, it looks like that one sent again. A finish with no id never matches one
-that has an id. [NOTES.md](NOTES.md) has the details.
-
-The server has to:
-- cap the size of an upload, since a merge can take some hundreds of times as much memory (see below)
-- pass only the purchases that it has verified. While one is waiting to be verified, it mustn't store
-  a merge that forgives overspending, or that forgives or charges for overuse. The player may have
-  used that purchase's coins or boosters, and would get them again or pay for them twice. It should
-  merge again once the store has answered.
-- give a transaction the same product and coins every time, even if the pack has since changed
-- give each spend, each use and each identified finish an id that's unique over all the player's devices
-- send a finish with the same id every time, or always with none, or else it's paid twice
-- list a finish that has no id once for each time that it was played, so not join two uploads that overlap
-- check the histories for tampering, since a device is believed and forgiveness has no limit
-- fill in the days of an older save that only has a streak
-- store the whole merged save, and only if the stored one is still the one that it passed in.
-  Otherwise it should merge again with the newer one, which is safe even if that has the same play.
-
-## How it merges
-| What | Rule |
-|-|-|
-| Levels | Each keeps its most stars and its highest score, even from different finishes. |
-| Finishes | Each earns the finish bonus once, on top of any reward. Those with the same id and level are one play, whose line shows the copy with the most stars, then the highest score. Equal finishes with no id count as often as the history that has more of them, less those that the save has paid for. |
-| Purchases | Each transaction is kept, and credited once. |
-| Check-ins | Each day earns the daily bonus once. That includes the day after the calendar's `today`, since the player may have flown west. A new one that's later, or before `earliest`, is refused, since a device's clock may be wrong. The save doesn't keep a refused day, so it counts only if it's sent again once the calendar allows it. |
-| Streak | It's rebuilt from all the days. The current one ends today or yesterday, and the longest counts every saved day, even tomorrow. |
-| One-time rewards | Each is granted once, as soon as the merged progress meets its goal: a level, a total of stars or a streak. A gift is granted when a device claims it. |
-| Spends | Each is kept, and charged once, at the lowest price in the two histories. The same id and item mean the same spend. |
-| Unlocks | An item that's owned for good is charged once, at the lowest price in the two histories. |
-| Gains | Boosters arrive just when the thing that carries them is credited, charged, granted or paid. If copies of a new purchase or spend differ, it brings the most of each. |
-| Uses | Each is kept, and takes one booster from stock once. The same id and booster mean the same use. |
-| Stock | Each booster's count changes by the sum of its lines, which go in order of booster: gains, uses, repeats and overuse. Uses that the stock and all the gains don't cover are charged at the rules' price, or forgiven if there's none. |
-| Coins | The shared balance changes by the sum of the lines. A shortfall is forgiven in the last line, and the player keeps what was bought. |
-
+## Time and memory
 Time and memory grow about in step with the input plus the explanation, which can be much the larger.
 A line takes about 700 bytes and a microsecond or two, and five more bytes for each byte of the ids
 that it quotes. `dist/cpp/scale 1000` times a merge on your machine.
@@ -123,17 +157,15 @@ that it quotes. `dist/cpp/scale 1000` times a merge on your machine.
   each of its boosters. Only the rules limit those, by their lists and their calendar.
 
 ## What's proved
-These hold for every valid input to the library's `merge`. The claims are in savemerge.stet and parts/,
-and those about one merge after another are in [proofs/resending.stet](proofs/resending.stet).
+Stet's compiler proves that these hold for every valid input to the library's `merge`.
 
-Progress and coins:
+### Progress and coins
 - No finished level is lost, and each has exactly the best stars and score that any copy of a finish reached.
-- A finish earns the whole finish bonus, however poor it is, unless it's taken for a repeat (see below).
+- A finish earns the whole finish bonus, however poor it is, unless it's taken for a repeat.
   Each payment has one line and one entry in the save, and a bonus of 0 has neither.
 - Finishes with the same id and level are paid once, whatever they tie with, unless the save has paid
   for that play. The line shows the copy with the most stars, then the highest score.
-- Finishes with no id that tie in level, stars and score are paid as often as the history with more
-  of them lists them, less the times that the save has already paid for one with no id.
+- Finishes with no id are paid exactly as often as [their rule](#finishes-with-no-id) says.
 - No verified purchase is lost. Each new one has one line that credits it, and a saved one has none.
 - The save has just the rewards that it had and those that are earned. Each new one has one line that
   grants it, and a saved one has none.
@@ -146,7 +178,7 @@ Progress and coins:
 - No line says that a day or a reward was refused when the save has it.
 - The current and longest streaks are exactly those of the saved days.
 
-Boosters:
+### Boosters
 - A new purchase or spend carries exactly the most of each booster that any of its copies gives.
 - Boosters arrive only with a purchase that's credited, a spend that's charged, a reward that's
   granted or a day that's paid. Each has one line that adds its whole count, unless that's 0.
@@ -155,7 +187,8 @@ Boosters:
 - A booster's overuse has one line, which only brings its count up to zero. It's charged at the
   rules' price for each use, or forgiven if there's none.
 
-From one merge to the next, so long as each save comes whole from the one before:
+### From one merge to the next
+These hold so long as each save comes whole from the one before.
 - No transaction, day, reward, spend, unlocked item, use or finish with an id counts twice, in coins
   or in boosters, whatever the devices send and however the rules, and so the date, have changed.
 - A finish with no id that's sent again isn't paid again. Two merges together never pay for it more
@@ -166,7 +199,7 @@ From one merge to the next, so long as each save comes whole from the one before
 - Merging the same play into its own result, under the same rules, succeeds, gives the same save and
   moves no coins or boosters.
 
-The merge as a whole:
+### The merge as a whole
 - Swapping the devices gives the same save and the same explanation, or the same refusal.
 - The save's lists come back sorted, and the stock has no zero counts. Only `paid_finishes` can have
   two identical entries.
@@ -176,21 +209,24 @@ The merge as a whole:
   player could gain, and all that they could be charged, counting every use as overuse.
 - A merge never panics, unless memory runs out.
 
-**A replay with no id isn't always paid.** If it ties with a paid finish that had none, or with one on
-the other device, it can be taken for a repeat, and then it earns nothing and has no line. The other
-way round, one that's sent again with other stars or points counts as new, as does a finish with
-another id or level, and a spend or a use with another id, item or booster. Nor can the proofs show
-that the server does its part, as listed above.
+The proofs can't show that [the server does its part](#what-the-server-has-to-do), and they only know
+play by what it's sent as. So a finish that's sent again with another id or level counts as new. So
+does one with no id whose stars or points have changed, and a spend or a use with another id, item or
+booster.
 
-These are only tested, by examples and in part against a plain model on generated play and rules:
-- that each new or better level, changed streak, repeat and refusal has a line, with the right details
-- each line's subject and wording, each error's wording, and the order of the lines, apart from
-  forgiven coins being last
-- handing the arguments and results between C++ and the library, including each line's `coins`,
+## What's only tested
+These are tested by examples, and in part against a plain model on generated play and rules.
+- Each new or better level, changed streak, repeat and refusal has a line, with the right details.
+- Each line has the right subject and wording, and each error has the right wording.
+- The lines come in the right order. It's only proved that forgiven coins are last.
+- The arguments and results cross whole between C++ and the library, including each line's `coins`,
   `booster` and `count`. The tests have ids of up to 2 MB, numbers of up to 64 bits and several threads.
-- that a bad value's message names the right place and rule, for each field that can be bad
-- that the memory for an upload stays within 1,000 times its size, for long ids, long lists and many
-  copies, under rules that give no boosters
-- that a merge frees its memory however it ends, and throws `std::bad_alloc` if there isn't enough
+- A bad value's message names the right place and rule, for each field that can be bad. The values
+  themselves are checked on every call.
+- The memory for an upload stays within 1,000 times its size, for long ids, long lists and many
+  copies, under rules that give no boosters.
+- A merge frees its memory however it ends, and throws `std::bad_alloc` if there isn't enough.
 
-Ids, ranges, UTF-8 and the limit of 100 boosters are checked on every call.
+To check it all, run `stet prove --thorough` and then `stet test --thorough --scripts`. If you're going
+to change the library, [AGENTS.md](AGENTS.md) says where things are, and [NOTES.md](NOTES.md) has the
+rules that must always hold and the finer ones.

@@ -8,6 +8,14 @@ make -s -j4 -f hosts/cpp/Makefile LIB=dist/test/c OUT=dist/test/cpp CXXFLAGS='-O
 dist/test/cpp/example > dist/test/example.txt
 diff hosts/cpp/example.txt dist/test/example.txt
 
+# README.md's program has to print what README.md shows.
+readme_block() { sed -n '/^```'"$1"'$/,/^```$/p' README.md | grep -v '^```'; }
+readme_block cpp > dist/test/server.cpp
+c++ -std=c++20 -Ihosts/cpp -Idist/test/c dist/test/server.cpp dist/test/cpp/savemerge*.o \
+  dist/test/c/libsavemerge.a -pthread -o dist/test/server
+dist/test/server > dist/test/server.txt
+readme_block text | diff - dist/test/server.txt
+
 dist/test/cpp/tests
 dist/test/cpp/bad_values
 dist/test/cpp/memory
